@@ -1,0 +1,17 @@
+# Notes
+
+## Open questions about the spec
+- **Which comes first in the ranking, length or sagas?** The spec names length first, so it's length, and the number of sagas breaks a tie. A long phrase in two sagas outranks a short one in forty.
+- **Is one word a phrase?** The spec gives no least length, so it is. Such rows come last, and are the first to be left out of a full table.
+- **Do occurrences that overlap each count?** They do: "já já" occurs twice in "já já já".
+- **Does "extend" mean to the left as well as the right?** It does. A phrase is omitted if the same word comes before all its occurrences, or the same word after them all.
+
+## Rules that must always hold
+1. No phrase runs from one saga into the next, or into, over or out of an unreadable gap.
+2. The counts beside a phrase are exact: how often it occurs, and in how many sagas.
+3. Every phrase that two or more sagas share is found once, unless all its occurrences extend to the same longer phrase. Nothing else is found.
+4. The table has the longest phrases first, and among those the ones in most sagas. If it's too small, it keeps the best, and I'm told how many there were.
+5. My word array is never altered.
+6. The work is done in my buffers. If my boundaries or buffers are wrong, I'm told so, and nothing is written.
+
+## Other rules

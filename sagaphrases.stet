@@ -1,0 +1,1 @@
+// Finds the phrases that recur across sagas, in buffers that the caller provides.
