@@ -1,0 +1,72 @@
+// Checks where the caller says that the sagas and gaps are, and works out how far a phrase can run
+// from each position. A *passage* is a run of readable words with no saga boundary or gap in it.
+
+// The most words in a corpus. A position is kept in 32 bits, and the sort uses one as a mark.
+export const max_words: Size = (1 << 31) - 1
+
+// A damaged stretch, from the word at `start` up to but not including the one at `end`. If the two
+// are equal, no words stand in for the lost text, and the gap only parts `start` from the word
+// before it.
+pub data Gap { start: u32, end: u32 }
+
+// What's wrong with a corpus. Sagas and gaps are counted from 0.
+pub type BadCorpus =
+  | too_many_words
+  | saga_ends_before_it_starts(saga: Size)
+  | sagas_miss_the_end(last_end: Size, word_count: Size)
+  | gap_ends_before_it_starts(gap: Size)
+  | gap_past_the_end(gap: Size)
+
+BadCorpus is Shown {
+  fn text(self) -> Text {
+    match self {
+      :too_many_words => "a corpus can have at most {max_words} words"
+      :saga_ends_before_it_starts(saga) => "saga {saga} ends before it starts"
+      :sagas_miss_the_end(last_end, word_count) =>
+        "the sagas end at {last_end}, but the words end at {word_count}"
+      :gap_ends_before_it_starts(gap) => "gap {gap} ends before it starts"
+      :gap_past_the_end(gap) => "gap {gap} runs past the last word"
+    }
+  }
+}
+
+// Fails unless the sagas follow each other and cover all the words, and each gap is among them.
+pub fn check(word_count: Size, saga_ends: [u32], gaps: [Gap]) fails BadCorpus {
+  if word_count > max_words { fail :too_many_words }
+
+  for saga in 1..saga_ends.size {
+    if saga_ends[saga] < saga_ends[saga - 1] { fail :saga_ends_before_it_starts(saga) }
+  }
+
+  last_end = saga_ends.last() else 0
+  if last_end != word_count { fail :sagas_miss_the_end(last_end, word_count) }
+
+  for index, gap in gaps {
+    if gap.end < gap.start { fail :gap_ends_before_it_starts(index) }
+    if gap.end > word_count { fail :gap_past_the_end(index) }
+  }
+}
+
+// Sets `reach[at]` to the number of words from `at` to the end of its passage, which is 0 in a gap.
+// Returns the number of readable words.
+pub fn measure_reach(saga_ends: [u32], gaps: [Gap], edit reach: [u32]) -> Size {
+  // A phrase has to stop at the earliest start of the gaps that end after its first word, and a
+  // saga's end acts as an empty gap. So note each start under its gap's end, and carry the least
+  // one backward. That takes the same time however the gaps overlap.
+  reach.fill(u32(reach.size))
+  for end in saga_ends { note_stop(Gap { start: end, end }, edit reach) }
+  for gap in gaps { note_stop(gap, edit reach) }
+
+  var stop = reach.size, readable: Size = 0
+  for at in reverse 0..reach.size {
+    stop = min(stop, reach[at])
+    reach[at] = u32(max(stop - at, 0))
+    readable += Int(stop > at)
+  }
+
+  readable
+}
+
+fn note_stop(gap: Gap, edit stops: [u32]) {
+  if gap.end > 0 { stops[gap.end - 1] = min(stops[gap.end - 1], gap.start) }
+}
