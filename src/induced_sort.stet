@@ -1,0 +1,195 @@
+// Sorts the suffixes of a text in linear time, however much it repeats itself. This is SA-IS, from
+// Nong, Zhang and Chan, "Two Efficient Algorithms for Linear Time Suffix Array Construction".
+//
+// A suffix *falls* if the next one sorts before it, and otherwise *rises* (L and S in the paper).
+// The last one falls. A *valley* (LMS) rises, and comes just after one that falls. Once the valleys
+// are in order, two scans *induce* the order of all the rest.
+
+// Set on an entry of `order` while the suffix before it rises and hasn't been placed yet.
+const follows_a_rise: u32 = 1 << 31
+
+// How many entries ahead a scan asks for the memory that it will need.
+const lookahead = 32
+
+// Fills `order` with the positions of `text`, sorted by the suffixes that start there. Each symbol
+// has to be below `alphabet`. `sizes` and `cursors` are scratch space.
+pub fn sort_suffixes(
+  text: [u32],
+  alphabet: Size,
+  edit order: [u32],
+  edit sizes: [u32],
+  edit cursors: [u32],
+) {
+  require text.size < follows_a_rise, alphabet <= text.size
+  require order.size == text.size, sizes.size >= text.size, cursors.size >= text.size
+
+  if text.is_empty() { return }
+
+  // Inducing from unsorted valleys sorts each one as far as the next valley.
+  count_symbols(text, edit sizes[..alphabet])
+  order.fill(0)
+  point_at_ends(sizes[..alphabet], edit cursors[..alphabet])
+  for_valleys_backward(text, at => push_back(edit order, edit cursors[text[at]], u32(at)))
+  induce(text, edit order, sizes[..alphabet], edit cursors[..alphabet], only_valleys: true)
+  valleys = move_to_front(edit order)
+
+  // If some tie that far, sort the suffixes of a text that has one symbol for each valley. It's at
+  // most half as long, so this goes at most 31 calls deep.
+  names = name_valleys(text, order[..valleys], edit order[valleys..])
+  if names < valleys {
+    _ = move_to_front(edit order[valleys..])
+    order.edit_split(valleys, (sorted, rest) => {
+      for edit name in rest[..valleys] { name -= 1 }
+      sort_suffixes(rest[..valleys], names, edit sorted, edit sizes, edit cursors)
+      restore_positions(text, edit sorted, edit rest[..valleys])
+    })
+
+    count_symbols(text, edit sizes[..alphabet])
+  }
+
+  order[valleys..].fill(0)
+  point_at_ends(sizes[..alphabet], edit cursors[..alphabet])
+  for rank in reverse 0..valleys {
+    if rank >= lookahead { text.prefetch(order[rank - lookahead]) }
+    at = replace(edit order[rank], 0)
+    push_back(edit order, edit cursors[text[at]], at)
+  }
+
+  induce(text, edit order, sizes[..alphabet], edit cursors[..alphabet], only_valleys: false)
+}
+
+// The suffixes that begin with the same symbol have a run of `order` to themselves, their *bucket*.
+fn count_symbols(text: [u32], edit sizes: [u32]) {
+  sizes.fill(0)
+  for symbol in text { sizes[symbol] += 1 }
+}
+
+fn point_at_starts(sizes: [u32], edit cursors: [u32]) {
+  var total: u32 = 0
+  for symbol, size in sizes {
+    cursors[symbol] = total
+    total += size
+  }
+}
+
+fn point_at_ends(sizes: [u32], edit cursors: [u32]) {
+  var total: u32 = 0
+  for symbol, size in sizes {
+    total += size
+    cursors[symbol] = total
+  }
+}
+
+inline fn push_front(edit order: [u32], edit cursor: u32, entry: u32) {
+  order[cursor] = entry
+  cursor += 1
+}
+
+inline fn push_back(edit order: [u32], edit cursor: u32, entry: u32) {
+  cursor -= 1
+  order[cursor] = entry
+}
+
+inline fn for_valleys_backward(text: [u32], visit: fn(Int)) {
+  var rises = false
+  for at in reverse 1..text.size {
+    previous_rises = Int(text[at - 1]) < Int(text[at]) + Int(rises)
+    if rises & (not previous_rises) { visit(at) }
+    rises = previous_rises
+  }
+}
+
+// Starts from valleys at the ends of their buckets, and zeros elsewhere. A zero also stands for
+// position 0, which does no harm, since no suffix comes before that one. With `only_valleys`, every
+// entry but the valleys is left as a zero.
+inline fn induce(
+  text: [u32],
+  edit order: [u32],
+  sizes: [u32],
+  edit cursors: [u32],
+  only_valleys: Bool,
+) {
+  point_at_starts(sizes, edit cursors)
+  place_falling(text, u32(text.size - 1), edit order, edit cursors)
+  for rank in 0..order.size {
+    if order.get(rank + lookahead) is some(soon) { text.prefetch(Int(soon) - 1) }
+    entry = order[rank]
+    if 0 < entry < follows_a_rise {
+      if only_valleys { order[rank] = 0 }
+      place_falling(text, entry - 1, edit order, edit cursors)
+    }
+  }
+
+  point_at_ends(sizes, edit cursors)
+  for rank in reverse 0..order.size {
+    if order.get(rank - lookahead) is some(soon) { text.prefetch(Int(soon) - follows_a_rise - 1) }
+    entry = order[rank]
+    if entry > follows_a_rise {
+      at = entry - follows_a_rise
+      order[rank] = if only_valleys { 0 } else { at }
+      place_rising(text, at - 1, edit order, edit cursors)
+    }
+  }
+}
+
+inline fn place_falling(text: [u32], at: u32, edit order: [u32], edit cursors: [u32]) {
+  previous_rises = at > 0 and text[at - 1] < text[at]
+  push_front(edit order, edit cursors[text[at]], marked(at, previous_rises))
+}
+
+inline fn place_rising(text: [u32], at: u32, edit order: [u32], edit cursors: [u32]) {
+  previous_rises = at > 0 and text[at - 1] <= text[at]
+  push_back(edit order, edit cursors[text[at]], marked(at, previous_rises))
+}
+
+inline fn marked(at: u32, previous_rises: Bool) -> u32 {
+  at | (u32(Int(previous_rises)) * follows_a_rise)
+}
+
+// Moves the entries that aren't zero to the front, in order, and returns how many there are.
+fn move_to_front(edit entries: [u32]) -> Size {
+  var count: Size = 0
+  for at in 0..entries.size {
+    entry = entries[at]
+    entries[count] = entry
+    count += Int(entry != 0)
+  }
+
+  count
+}
+
+// Numbers the valleys from 1 in their sorted order, with the same number for those that match as
+// far as the next valley, and returns the last number. No two valleys are adjacent, so the one at
+// `at` has `names[at / 2]` to itself. The other entries become zeros.
+fn name_valleys(text: [u32], sorted: [u32], edit names: [u32]) -> Size {
+  // Until it's named, a valley's entry is the distance to the next valley or the end of the text.
+  names.fill(0)
+  var next = text.size
+  for_valleys_backward(text, at => {
+    names[at / 2] = u32(next - at)
+    next = at
+  })
+
+  // The next valley's own symbol needn't be compared, since the next name stands for it.
+  var name: u32 = 0, previous = text[..0]
+  for rank, at in sorted {
+    if sorted.get(rank + lookahead) is some(soon) {
+      text.prefetch(soon)
+      names.prefetch(soon / 2)
+    }
+
+    stretch = text[at..at + names[at / 2]]
+    if stretch != previous { name += 1 }
+    names[at / 2] = name
+    previous = stretch
+  }
+
+  name
+}
+
+// Turns each entry of `sorted` from a count of earlier valleys into that valley's position.
+fn restore_positions(text: [u32], edit sorted: [u32], edit positions: [u32]) {
+  var cursor = u32(positions.size)
+  for_valleys_backward(text, at => push_back(edit positions, edit cursor, u32(at)))
+  for edit entry in sorted { entry = positions[entry] }
+}
