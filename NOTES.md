@@ -15,3 +15,4 @@
 6. The work is done in my buffers. If my boundaries or buffers are wrong, I'm told so, and nothing is written.
 
 ## Other rules
+- Phrases with the same length and the same number of sagas are ranked by their occurrences, most first, and then by their word numbers, lowest first.
