@@ -16,3 +16,4 @@
 
 ## Other rules
 - Phrases with the same length and the same number of sagas are ranked by their occurrences, most first, and then by their word numbers, lowest first.
+- A saga may be empty, and a gap may run from one saga into the next.

@@ -35,3 +35,34 @@ pub fn index(sample: Sample) -> Index {
 
   Index { order, shared }
 }
+
+pub data Row { words: List<u32>, sagas: Int, starts: List<u32> }
+
+// Every phrase that the table should have, in order.
+pub fn rows(sample: Sample) -> List<Row> {
+  var starts_of = Map<List<u32>, List<u32>>()
+  for start in 0..sample.words.size {
+    readable = suffix(sample, start)
+    for length in 1..=readable.size {
+      starts_of.get_or_insert(readable[..length].list(), []).push(u32(start))
+    }
+  }
+
+  // A longer phrase accounts for all of a shorter one's occurrences if it occurs just as often.
+  var omitted = Set<List<u32>>()
+  for words, starts in starts_of {
+    for shorter in [words[1..], words[..words.size - 1]] {
+      if starts_of.get(shorter) is some(others) and others.size == starts.size {
+        omitted.add(shorter.list())
+      }
+    }
+  }
+
+  var found = List<Row>()
+  for words, starts in starts_of {
+    sagas = Set.of(starts.map(start => sample.saga_ends.count(end => end <= start))).size
+    if sagas >= 2 and not omitted.has(words) { found.push(Row { words, sagas, starts }) }
+  }
+
+  found.sorted_by(row => (-row.words.size, -row.sagas, -row.starts.size, row.words[..]))
+}

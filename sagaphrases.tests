@@ -1,0 +1,131 @@
+import ./src/model { Index, Row }
+import ./src/samples { Sample, junk }
+
+data Answer { index: Index, rows: List<Row>, phrase_count: Size }
+
+// Calls the library with junk in its buffers, each of which has `slack` more entries than it needs.
+fn run(sample: Sample, capacity: Size, slack: Size = 0) -> Answer {
+  size = sample.words.size
+  var suffixes = junk(size + slack), shared = junk(size + slack)
+  var scratch = junk(scratch_size(size, sample.saga_ends.size) + slack)
+  var table = List.filled(capacity, Phrase { length: 999 })
+  summary = find_phrases(
+    sample.words,
+    sample.saga_ends,
+    sample.gaps,
+    edit suffixes,
+    edit shared,
+    edit scratch,
+    edit table,
+  )
+
+  rows = table[..summary.row_count].map(phrase => Row {
+    words: sample.words[phrase.start..phrase.start + phrase.length].list(),
+    sagas: phrase.sagas,
+    starts: suffixes[phrase.first_suffix..phrase.first_suffix + phrase.occurrences].sorted(),
+  })
+
+  suffixes.truncate(summary.suffix_count)
+  shared.truncate(summary.suffix_count)
+  Answer { index: Index { order: suffixes, shared }, rows, phrase_count: summary.phrase_count }
+}
+
+// Shows each row as its words, its sagas and its occurrences.
+fn phrases(text: Str) -> Text {
+  run(samples.parse(text), text.size).rows
+    .map(row => {
+      "{row.words.map(word => u8(word + 'a')).utf8_lossy()} {row.sagas} {row.starts.size}"
+    })
+    .join(", ")
+}
+
+test phrases {
+  // A phrase has to be in two sagas, but each of its occurrences counts.
+  ""                       => ""
+  "abab"                   => ""
+  "abab|c"                 => ""
+  "abab|ab"                => "ab 2 3"
+  "aaa|aa"                 => "aa 2 3, a 2 5"
+
+  // A part of a longer phrase is listed only if it also occurs without the rest.
+  "xabcy|zabcw"            => "abc 2 2"
+  "abc|abc|abc"            => "abc 3 3"
+  "abc|abc|b"              => "abc 2 2, b 3 3"
+  "abc|abcxbc"             => "abc 2 2, bc 2 3"
+  "abcabc|ab"              => "ab 2 3"
+
+  // Nothing is read across a saga's end or a gap, or from inside a gap.
+  "ab|cd|abcd"             => "ab 2 2, cd 2 2"
+  "ab,cd|abcd"             => "ab 2 2, cd 2 2"
+  "b?c|bac"                => "b 2 2, c 2 2"
+  "b?c|b?c"                => "b 2 2, c 2 2"
+  "??|??"                  => ""
+
+  // The passages of one saga count as one saga, and an empty saga counts as none.
+  "ab?ab,ab"               => ""
+  "|ab||ab|"               => "ab 2 2"
+
+  // Length comes before the number of sagas.
+  "abc|abc|de|de|de|fg|fg" => "abc 2 2, de 3 3, fg 2 2"
+}
+
+fn expected(sample: Sample, capacity: Size) -> Answer {
+  rows = model.rows(sample)
+  Answer {
+    index: model.index(sample),
+    rows: rows.first_items(capacity).list(),
+    phrase_count: rows.size,
+  }
+}
+
+test "every tiny corpus gives the model's answer" {
+  size = each(0..=6)
+  for number in 0..5.pow(size) {
+    sample = samples.numbered(size, number)
+    expect run(sample, size) == expected(sample, size)
+  }
+}
+
+test "a random corpus gives the model's answer" (seed: u32) {
+  sample = samples.generate(seed, 90)
+  expect run(sample, 90) == expected(sample, 90)
+}
+
+test "a small table gets the best rows, and the full count" (seed: u32, capacity: u8) {
+  sample = samples.generate(seed, 60)
+  expect run(sample, capacity % 8) == expected(sample, capacity % 8)
+}
+
+test "buffers may be larger than they need to be" (seed: u32) {
+  sample = samples.generate(seed, 40)
+  expect run(sample, 500, slack: 3) == expected(sample, 500)
+}
+
+// Returns why a call on four words in two sagas is refused, and expects it to write nothing.
+fn refusal(last_end: u32, suffixes_size: Size, shared_size: Size, scratch_entries: Size) -> Text {
+  var suffixes = junk(suffixes_size), shared = junk(shared_size), scratch = junk(scratch_entries)
+  var table = [Phrase {}]
+  _ = find_phrases(
+    [1, 2, 1, 2],
+    [2, last_end],
+    [],
+    edit suffixes,
+    edit shared,
+    edit scratch,
+    edit table,
+  ) catch why {
+    expect (suffixes + shared + scratch) == junk(suffixes_size + shared_size + scratch_entries)
+    expect table == [Phrase {}]
+    return "{why}"
+  }
+
+  "accepted"
+}
+
+test refusal {
+  4, 4, 4, 14 => "accepted"
+  3, 4, 4, 14 => "the sagas end at 3, but the words end at 4"
+  4, 3, 4, 14 => "the suffixes buffer needs room for 4 numbers"
+  4, 4, 3, 14 => "the shared buffer needs room for 4 numbers"
+  4, 4, 4, 13 => "the scratch buffer needs room for 14 numbers"
+}
