@@ -1,0 +1,66 @@
+//! A small corpus tool, which shows how to call the library.
+
+use stet_sagaphrases::{find_phrases, scratch_size, stet, Gap, Phrase, Refusal};
+
+/// All that the library is told about the sagas.
+#[derive(Clone, Debug, Default, PartialEq)]
+pub struct Corpus {
+    pub words: Vec<u32>,
+    pub saga_ends: Vec<u32>,
+    pub gaps: Vec<Gap>,
+}
+
+/// The buffers that a search filled.
+#[derive(Debug, PartialEq)]
+pub struct Findings {
+    pub suffixes: Vec<u32>,
+    pub shared: Vec<u32>,
+    pub table: Vec<Phrase>,
+    pub phrase_count: usize,
+}
+
+impl Corpus {
+    /// Finds the best `most_rows` phrases.
+    pub fn search(&self, most_rows: usize) -> Result<Findings, stet::Error<Refusal>> {
+        let size = self.words.len();
+        let needed = scratch_size(size, self.saga_ends.len()).map_err(stet::Error::Call)?;
+        let (mut suffixes, mut shared, mut scratch) = (vec![0; size], vec![0; size], vec![0; needed]);
+
+        // There are never more phrases than words.
+        let mut table = vec![Phrase::default(); most_rows.min(size)];
+
+        let summary = find_phrases(
+            &self.words,
+            &self.saga_ends,
+            &self.gaps,
+            &mut suffixes,
+            &mut shared,
+            &mut scratch,
+            &mut table,
+        )?;
+
+        suffixes.truncate(summary.suffix_count);
+        shared.truncate(summary.suffix_count);
+        table.truncate(summary.row_count);
+        Ok(Findings { suffixes, shared, table, phrase_count: summary.phrase_count })
+    }
+
+    pub fn words_of(&self, phrase: &Phrase) -> &[u32] {
+        &self.words[phrase.start as usize..][..phrase.length as usize]
+    }
+
+    /// Returns the index of the saga that a position is in.
+    pub fn saga_at(&self, position: u32) -> usize {
+        self.saga_ends.partition_point(|&end| end <= position)
+    }
+}
+
+impl Findings {
+    /// Returns where each occurrence of a phrase starts, in the order of the text.
+    pub fn starts_of(&self, phrase: &Phrase) -> Vec<u32> {
+        let mut starts =
+            self.suffixes[phrase.first_suffix as usize..][..phrase.occurrences as usize].to_vec();
+        starts.sort_unstable();
+        starts
+    }
+}
