@@ -1,0 +1,115 @@
+//! Searches corpora of a million words, which is about as many as the family sagas have.
+
+mod made_up;
+
+use std::cmp::Reverse;
+use std::collections::{BTreeMap, BTreeSet};
+use stock_phrases::Corpus;
+
+const SIZE: usize = 1_000_000;
+
+/// A phrase's words, how many sagas use it, and where it occurs.
+type Row<'a> = (&'a [u32], usize, Vec<u32>);
+
+/// Returns the words that can be read from each position.
+fn plain_suffixes(corpus: &Corpus) -> Vec<&[u32]> {
+    let breaks: BTreeSet<u32> =
+        corpus.gaps.iter().map(|gap| gap.start).chain(corpus.saga_ends.clone()).collect();
+    let mut suffixes: Vec<&[u32]> = (0..corpus.words.len())
+        .map(|at| &corpus.words[at..*breaks.range(at as u32 + 1..).next().unwrap() as usize])
+        .collect();
+    for gap in &corpus.gaps {
+        suffixes[gap.start as usize..gap.end as usize].fill(&[]);
+    }
+    suffixes
+}
+
+/// Finds the phrases without a suffix array, by growing each one a word at a time.
+fn plain_rows<'a>(corpus: &Corpus, suffixes: &[&'a [u32]]) -> Vec<Row<'a>> {
+    let mut rows = vec![];
+    let mut to_grow = vec![(0, (0..suffixes.len() as u32).collect::<Vec<_>>())];
+    while let Some((length, starts)) = to_grow.pop() {
+        let sagas = starts.iter().map(|&at| corpus.saga_at(at)).collect::<BTreeSet<_>>().len();
+        if sagas < 2 {
+            continue;
+        }
+
+        let mut by_next_word = BTreeMap::<u32, Vec<u32>>::new();
+        for &at in &starts {
+            if let Some(&word) = suffixes[at as usize].get(length) {
+                by_next_word.entry(word).or_default().push(at);
+            }
+        }
+
+        let word_before = |at: u32| suffixes[at.checked_sub(1)? as usize].get(..2).map(|pair| pair[0]);
+        let extends_left =
+            word_before(starts[0]).is_some_and(|word| starts.iter().all(|&at| word_before(at) == Some(word)));
+        let extends_right = by_next_word.values().any(|longer| longer.len() == starts.len());
+        if length > 0 && !extends_left && !extends_right {
+            rows.push((&suffixes[starts[0] as usize][..length], sagas, starts));
+        }
+        to_grow.extend(by_next_word.into_values().map(|longer| (length + 1, longer)));
+    }
+
+    rows.sort_by_key(|(words, sagas, starts)| (Reverse((words.len(), *sagas, starts.len())), *words));
+    rows
+}
+
+fn assert_agrees_with_the_plain_search(corpus: &Corpus) {
+    let found = corpus.search(usize::MAX).unwrap();
+    let suffixes = plain_suffixes(corpus);
+
+    let mut order: Vec<usize> = (0..suffixes.len()).filter(|&at| !suffixes[at].is_empty()).collect();
+    order.sort_by_key(|&at| suffixes[at]);
+    assert!(found.suffixes.iter().map(|&at| at as usize).eq(order.iter().copied()));
+
+    let shared = order
+        .windows(2)
+        .map(|pair| suffixes[pair[0]].iter().zip(suffixes[pair[1]]).take_while(|(a, b)| a == b).count());
+    assert!(found.shared.iter().map(|&words| words as usize).eq([0].into_iter().chain(shared)));
+
+    let rows = plain_rows(corpus, &suffixes);
+    assert_eq!((found.phrase_count, found.table.len()), (rows.len(), rows.len()));
+    for (phrase, row) in found.table.iter().zip(rows) {
+        assert_eq!((corpus.words_of(phrase), phrase.sagas as usize, found.starts_of(phrase)), row);
+    }
+
+    assert_eq!(corpus.search(1000).unwrap().table, found.table[..found.table.len().min(1000)]);
+}
+
+#[test]
+fn prose() {
+    assert_agrees_with_the_plain_search(&made_up::prose(SIZE));
+}
+
+#[test]
+fn prose_with_huge_word_numbers() {
+    assert_agrees_with_the_plain_search(&made_up::hashed_prose(SIZE));
+}
+
+#[test]
+fn a_saga_for_each_word() {
+    assert_agrees_with_the_plain_search(&made_up::tiny_sagas(SIZE));
+}
+
+/// It's smaller than the others, since the plain search takes quadratic time on it.
+#[test]
+fn a_fibonacci_word() {
+    assert_agrees_with_the_plain_search(&made_up::fibonacci(20_000));
+}
+
+#[test]
+fn one_word_over_and_over_has_a_phrase_of_every_length() {
+    let found = made_up::one_word(SIZE).search(SIZE).unwrap();
+    let rows = found.table.iter().map(|phrase| (phrase.length, phrase.sagas, phrase.occurrences));
+    let half = SIZE as u32 / 2;
+    assert!(rows.eq((1..=half).rev().map(|length| (length, 2, 2 * (half - length + 1)))));
+}
+
+#[test]
+fn a_copied_saga_is_one_phrase() {
+    let found = made_up::two_copies(SIZE).search(SIZE).unwrap();
+    let [phrase] = found.table[..] else { panic!("found {} phrases", found.phrase_count) };
+    assert_eq!((phrase.length as usize, phrase.sagas), (SIZE / 2, 2));
+    assert_eq!(found.starts_of(&phrase), [0, SIZE as u32 / 2]);
+}
