@@ -1,5 +1,7 @@
 //! A small corpus tool, which shows how to call the library.
 
+pub mod spelling;
+
 use stet_sagaphrases::{find_phrases, scratch_size, stet, Gap, Phrase, Refusal};
 
 /// All that the library is told about the sagas.

@@ -1,0 +1,116 @@
+//! Turns the text of sagas into word numbers, and back. The library never sees any spelling.
+
+use crate::Corpus;
+use std::collections::HashMap;
+use stet_sagaphrases::Gap;
+
+const PUNCTUATION: &str = ".,:;!?()\"'„“”‘’«»-–—…";
+
+#[derive(Default)]
+pub struct Reader {
+    pub corpus: Corpus,
+    spellings: Vec<String>,
+    numbers: HashMap<String, u32>,
+}
+
+impl Reader {
+    /// Adds a saga, ignoring case and punctuation. Square brackets mark damage, and each stretch of
+    /// it becomes an empty gap. A word that's partly in brackets is unreadable too.
+    pub fn add_saga(&mut self, text: &str) -> Result<(), &'static str> {
+        for token in tokens(text)? {
+            match token {
+                Token::Word(spelling) => {
+                    let number = self.number(spelling)?;
+                    self.corpus.words.push(number);
+                }
+                Token::Damage => {
+                    let at = narrow(self.corpus.words.len())?;
+                    self.corpus.gaps.push(Gap { start: at, end: at });
+                }
+            }
+        }
+
+        self.corpus.saga_ends.push(narrow(self.corpus.words.len())?);
+        Ok(())
+    }
+
+    pub fn spell(&self, words: &[u32]) -> String {
+        words.iter().map(|&word| self.spellings[word as usize].as_str()).collect::<Vec<_>>().join(" ")
+    }
+
+    fn number(&mut self, spelling: String) -> Result<u32, &'static str> {
+        let next = narrow(self.spellings.len())?;
+        Ok(*self.numbers.entry(spelling).or_insert_with_key(|spelling| {
+            self.spellings.push(spelling.clone());
+            next
+        }))
+    }
+}
+
+enum Token {
+    Word(String),
+    Damage,
+}
+
+fn tokens(text: &str) -> Result<Vec<Token>, &'static str> {
+    let mut tokens = vec![];
+    let mut open_brackets = 0usize;
+    for piece in text.trim_start_matches('\u{feff}').split_whitespace() {
+        let word = piece.trim_matches(|c| PUNCTUATION.contains(c));
+        if open_brackets > 0 || word.contains(['[', ']']) {
+            tokens.push(Token::Damage);
+        } else if !word.is_empty() {
+            tokens.push(Token::Word(word.to_lowercase()));
+        }
+
+        for c in word.chars() {
+            match c {
+                '[' => open_brackets += 1,
+                ']' => open_brackets = open_brackets.checked_sub(1).ok_or("a ] has no [")?,
+                _ => {}
+            }
+        }
+    }
+
+    if open_brackets > 0 {
+        return Err("a [ has no ]");
+    }
+    Ok(tokens)
+}
+
+fn narrow(count: usize) -> Result<u32, &'static str> {
+    count.try_into().map_err(|_| "there are too many words")
+}
+
+#[cfg(test)]
+mod tests {
+    use super::*;
+
+    #[test]
+    fn case_and_punctuation_are_ignored() {
+        let mut reader = Reader::default();
+        reader.add_saga("\u{feff}Þá mælti — „þá!“").unwrap();
+        reader.add_saga("Mælti.").unwrap();
+        assert_eq!(reader.corpus, Corpus { words: vec![0, 1, 0, 1], saga_ends: vec![3, 4], gaps: vec![] });
+        assert_eq!(reader.spell(&[1, 0]), "mælti þá");
+    }
+
+    #[test]
+    fn what_touches_brackets_is_a_gap() {
+        for text in ["a [...] b", "a [x y z], b", "a ma[ðr] b", "a [x [y] z] b"] {
+            let mut reader = Reader::default();
+            reader.add_saga(text).unwrap();
+            assert_eq!(reader.spell(&reader.corpus.words), "a b");
+            assert!(!reader.corpus.gaps.is_empty());
+            assert!(reader.corpus.gaps.iter().all(|gap| *gap == Gap { start: 1, end: 1 }));
+        }
+    }
+
+    #[test]
+    fn unmatched_brackets_are_refused() {
+        let mut reader = Reader::default();
+        assert_eq!(reader.add_saga("a [b"), Err("a [ has no ]"));
+        assert_eq!(reader.add_saga("a b]"), Err("a ] has no ["));
+        assert_eq!(reader.corpus, Corpus::default());
+    }
+}
