@@ -56,6 +56,21 @@ export fn find_phrases(
   edit scratch: [u32],
   edit table: [Phrase],
 ) -> Summary fails Refusal {
+  claim never allocates
+
+  // A call is refused just when its boundaries are wrong or a buffer is short.
+  claim succeeds
+    == (corpus.is_well_formed(words.size, saga_ends, gaps)
+      and suffixes.size >= words.size
+      and shared.size >= words.size
+      and scratch.size >= 3 * words.size + saga_ends.size)
+  claim if fails {
+    suffixes == old suffixes
+      and shared == old shared
+      and scratch == old scratch
+      and table == old table
+  }
+
   size = words.size
   corpus.check(size, saga_ends, gaps) catch problem { fail :bad_corpus(problem) }
   if suffixes.size < size { fail :too_small(:suffixes, size) }

@@ -30,8 +30,17 @@ BadCorpus is Shown {
   }
 }
 
-// Fails unless the sagas follow each other and cover all the words, and each gap is among them.
+// The sagas follow each other and cover all the words, and each gap is among them.
+pub spec fn is_well_formed(word_count: Int, saga_ends: [u32], gaps: [Gap]) -> Bool {
+  word_count < 1 << 31
+    and (every saga in 1..saga_ends.size { saga_ends[saga - 1] <= saga_ends[saga] })
+    and word_count == (if saga_ends.size == 0 { 0 } else { saga_ends[saga_ends.size - 1] })
+    and (every gap in gaps { gap.start <= gap.end <= word_count })
+}
+
 pub fn check(word_count: Size, saga_ends: [u32], gaps: [Gap]) fails BadCorpus {
+  claim succeeds == is_well_formed(word_count, saga_ends, gaps)
+
   if word_count > max_words { fail :too_many_words }
 
   for saga in 1..saga_ends.size {

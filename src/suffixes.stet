@@ -1,7 +1,7 @@
 // Sorts a corpus's starting positions by the words that follow, and measures how much neighbors
 // share. A *suffix* here is the words from a position to the end of its passage.
 
-import sorted/numbers
+import sorted
 import ./induced_sort
 
 // How many positions ahead a loop asks for the memory that it will need.
@@ -40,7 +40,7 @@ fn renumber(words: [u32], reach: [u32], edit small: [u32], edit spare: [u32]) ->
   }
 
   spare.copy_from(words)
-  numbers.sort_u32s(edit spare)
+  sorted.sort_unstable(edit spare, (a, b) => a < b)
   var count: Size = 1
   for at in 1..spare.size {
     if spare[at] != spare[count - 1] {
