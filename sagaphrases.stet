@@ -58,6 +58,11 @@ export fn find_phrases(
 ) -> Summary fails Refusal {
   claim never allocates
 
+  // No phrase crosses a saga's end or a gap.
+  claim if succeeds {
+    are_unbroken(table, result.row_count, words.size, saga_ends, gaps)
+  }
+
   // A call is refused just when its boundaries are wrong or a buffer is short.
   claim succeeds
     == (corpus.is_well_formed(words.size, saga_ends, gaps)
@@ -92,6 +97,20 @@ export fn find_phrases(
   )
 }
 
+// Each of the table's first rows is one or more words of the corpus, all in one passage.
+spec fn are_unbroken(
+  table: [Phrase],
+  rows: Int,
+  word_count: Int,
+  saga_ends: [u32],
+  gaps: [Gap],
+) -> Bool {
+  0 <= rows <= table.size and every row in table[..rows] {
+    row.start < row.start + row.length <= word_count
+      and corpus.is_unbroken(saga_ends, gaps, row.start, row.start + row.length)
+  }
+}
+
 // `reach` lasts the whole search. Each stage has its own use for the spare buffers, and the sort
 // borrows `shared` as a third.
 fn search(
@@ -106,6 +125,8 @@ fn search(
   edit spare_b: [u32],
   edit per_saga: [u32],
 ) -> Summary {
+  claim are_unbroken(table, result.row_count, reach.size, saga_ends, gaps)
+
   count = corpus.measure_reach(saga_ends, gaps, edit reach)
   suffix_array.sort(words, reach, edit suffixes, edit spare_a, edit spare_b, edit shared)
   order = suffixes[..count]

@@ -56,24 +56,67 @@ pub fn check(word_count: Size, saga_ends: [u32], gaps: [Gap]) fails BadCorpus {
   }
 }
 
+// No saga ends among the words from `start` up to `end`, and they're all on one side of each gap.
+pub spec fn is_unbroken(saga_ends: [u32], gaps: [Gap], start: Int, end: Int) -> Bool {
+  (every saga_end in saga_ends { saga_end <= start or end <= saga_end })
+    and (every gap in gaps { gap.end <= start or end <= gap.start })
+}
+
+// A reach goes down by at most one from each word to the next.
+pub spec fn shrinks_by_steps(reach: [u32]) -> Bool {
+  every at in 1..reach.size { reach[at - 1] <= reach[at] + 1 }
+}
+
 // Sets `reach[at]` to the number of words from `at` to the end of its passage, which is 0 in a gap.
 // Returns the number of readable words.
 pub fn measure_reach(saga_ends: [u32], gaps: [Gap], edit reach: [u32]) -> Size {
+  claim every at in 0..reach.size {
+    at + reach[at] <= reach.size
+      and (reach[at] == 0 or is_unbroken(saga_ends, gaps, at, at + reach[at]))
+  }
+
+  claim shrinks_by_steps(reach)
+
   // A phrase has to stop at the earliest start of the gaps that end after its first word, and a
   // saga's end acts as an empty gap. So note each start under its gap's end, and carry the least
   // one backward. That takes the same time however the gaps overlap.
   reach.fill(u32(reach.size))
-  for end in saga_ends { note_stop(Gap { start: end, end }, edit reach) }
-  for gap in gaps { note_stop(gap, edit reach) }
+  for saga, end in saga_ends {
+    invariant every done in saga_ends[..saga] { is_noted(done, done, reach) }
+
+    note_stop(Gap { start: end, end }, edit reach)
+  }
+
+  for index, gap in gaps {
+    invariant every end in saga_ends { is_noted(end, end, reach) }
+    invariant every done in gaps[..index] { is_noted(done.start, done.end, reach) }
+
+    note_stop(gap, edit reach)
+  }
+
+  spec stops = reach
 
   var stop = reach.size, readable: Size = 0
   for at in reverse 0..reach.size {
+    invariant stop <= reach.size and (every later in at..reach.size { stop <= stops[later] })
+    invariant every earlier in 0..at { reach[earlier] == stops[earlier] }
+    invariant at == reach.size or reach[at] == max(stop - at, 0)
+    invariant every later in at + 1..reach.size { reach[later - 1] <= reach[later] + 1 }
+    invariant every later in at..reach.size {
+      later + reach[later] <= reach.size
+        and (reach[later] == 0 or is_unbroken(saga_ends, gaps, later, later + reach[later]))
+    }
+
     stop = min(stop, reach[at])
     reach[at] = u32(max(stop - at, 0))
     readable += Int(stop > at)
   }
 
   readable
+}
+
+spec fn is_noted(start: Int, end: Int, stops: [u32]) -> Bool {
+  end <= 0 or (end <= stops.size and stops[end - 1] <= start)
 }
 
 fn note_stop(gap: Gap, edit stops: [u32]) {

@@ -27,6 +27,10 @@ fn outranks(a: Phrase, b: Phrase) -> Bool {
 // Adds a phrase to a table that has been offered `offered` others. Once the table is full, it's a
 // heap with its worst row first, and a better phrase takes that row's place.
 pub fn offer(edit table: [Phrase], offered: Size, phrase: Phrase) {
+  claim every row in table[..min(offered + 1, table.size)] {
+    row == phrase or (old table)[..min(offered, table.size)].has(row)
+  }
+
   if offered < table.size {
     table[offered] = phrase
     if offered + 1 == table.size {
@@ -40,6 +44,8 @@ pub fn offer(edit table: [Phrase], offered: Size, phrase: Phrase) {
 
 // Moves a row down the heap until it's worse than its children.
 fn sink(edit heap: [Phrase], from: Size) {
+  claim is_permutation(heap, old heap)
+
   var row = from
   while 2 * row + 1 < heap.size {
     left = 2 * row + 1
@@ -57,6 +63,9 @@ fn sink(edit heap: [Phrase], from: Size) {
 
 // Puts the rows that were kept in order, with the best first, and returns how many there are.
 pub fn finish(edit table: [Phrase], offered: Size) -> Size {
+  claim result == min(offered, table.size)
+  claim is_permutation(table[..result], (old table)[..result])
+
   rows = min(offered, table.size)
   sorted.sort_unstable(edit table[..rows], outranks)
   rows

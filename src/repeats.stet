@@ -16,6 +16,11 @@ const lookahead = 16
 // No suffix has this rank.
 const never_seen = u32.max_value()
 
+// The phrase is no longer than what can be read from its start.
+pub spec fn is_in_reach(phrase: Phrase, reach: [u32]) -> Bool {
+  phrase.start < reach.size and 1 <= phrase.length <= reach[phrase.start]
+}
+
 // Offers `table` each phrase that's in two or more sagas and can't be extended in all its
 // occurrences, and returns how many there are. `firsts`, `echoes` and `latest` are scratch space.
 pub fn collect(
@@ -31,6 +36,12 @@ pub fn collect(
 ) -> Size {
   require reach.size == words.size, shared.size == order.size, latest.size == saga_ends.size
   require firsts.size >= order.size, echoes.size >= order.size
+  proved require shared.is_empty() or shared[0] == 0
+  proved require every rank in 1..order.size {
+    order[rank] < reach.size and shared[rank] <= reach[order[rank]]
+  }
+
+  claim every row in table[..min(result, table.size)] { is_in_reach(row, reach) }
 
   if order.is_empty() { return 0 }
 
@@ -46,6 +57,10 @@ pub fn collect(
   var found: Size = 0
   latest.fill(never_seen)
   for rank, at in order {
+    invariant rank == order.size or top_length == shared[rank]
+    invariant is_nested(firsts, top, top_length, shared)
+    invariant every row in table[..min(found, table.size)] { is_in_reach(row, reach) }
+
     if order.get(rank + lookahead) is some(soon) {
       words.prefetch(Int(soon) - 1)
       reach.prefetch(Int(soon) - 1)
@@ -63,6 +78,10 @@ pub fn collect(
     next_length = if rank + 1 < shared.size { shared[rank + 1] } else { 0 }
     var first = u32(rank), inner_echoes: u32 = 0
     while top_length > next_length {
+      invariant first < shared.size and top_length == shared[first] and top_length <= shared[rank]
+      invariant is_nested(firsts, top, top_length, shared)
+      invariant every row in table[..min(found, table.size)] { is_in_reach(row, reach) }
+
       first = firsts[top]
       inner_echoes += echoes[top]
       occurrences = u32(rank + 1 - first)
@@ -88,6 +107,14 @@ pub fn collect(
   }
 
   found
+}
+
+// Each group on the stack has a longer phrase than the one that encloses it.
+spec fn is_nested(firsts: [u32], top: Int, top_length: Int, shared: [u32]) -> Bool {
+  0 <= top < firsts.size
+    and (every level in 1..top + 1 { firsts[level] < shared.size })
+    and (every level in 1..top { shared[firsts[level]] < shared[firsts[level + 1]] })
+    and (top == 0 or shared[firsts[top]] < top_length)
 }
 
 // Returns none at the start of a passage, where a phrase can't be extended.

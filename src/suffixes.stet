@@ -2,6 +2,7 @@
 // share. A *suffix* here is the words from a position to the end of its passage.
 
 import sorted
+import ./corpus
 import ./induced_sort
 
 // How many positions ahead a loop asks for the memory that it will need.
@@ -106,6 +107,12 @@ pub fn measure_shared(
   edit by_position: [u32],
 ) {
   require reach.size == words.size, by_position.size == words.size, shared.size == order.size
+  proved require corpus.shrinks_by_steps(reach)
+  claim every rank in 1..order.size {
+    order[rank] < reach.size and shared[rank] <= reach[order[rank]]
+  }
+
+  claim shared.is_empty() or shared[0] == 0
 
   no_neighbor = u32(words.size)
   by_position.fill(no_neighbor)
@@ -115,6 +122,9 @@ pub fn measure_shared(
   // one that starts a word earlier, so going through the text in order takes linear time.
   var length: Size = 0
   for at in 0..words.size {
+    invariant if at == 0 { length == 0 } else { length <= reach[at - 1] }
+    invariant every done in 0..at { by_position[done] <= reach[done] }
+
     if by_position.get(at + lookahead) is some(soon) {
       words.prefetch(soon)
       reach.prefetch(soon)
@@ -132,5 +142,7 @@ pub fn measure_shared(
     by_position[at] = u32(length)
   }
 
-  for rank, at in order { shared[rank] = by_position[at] }
+  for rank, at in order {
+    shared[rank] = if rank == 0 { 0 } else { by_position[at] }
+  }
 }
