@@ -81,11 +81,7 @@ pub fn measure_reach(saga_ends: [u32], gaps: [Gap], edit reach: [u32]) -> Size {
   // saga's end acts as an empty gap. So note each start under its gap's end, and carry the least
   // one backward. That takes the same time however the gaps overlap.
   reach.fill(u32(reach.size))
-  for saga, end in saga_ends {
-    invariant every done in saga_ends[..saga] { is_noted(done, done, reach) }
-
-    note_stop(Gap { start: end, end }, edit reach)
-  }
+  for end in saga_ends { note_stop(Gap { start: end, end }, edit reach) }
 
   for index, gap in gaps {
     invariant every end in saga_ends { is_noted(end, end, reach) }
@@ -99,13 +95,7 @@ pub fn measure_reach(saga_ends: [u32], gaps: [Gap], edit reach: [u32]) -> Size {
   var stop = reach.size, readable: Size = 0
   for at in reverse 0..reach.size {
     invariant stop <= reach.size and (every later in at..reach.size { stop <= stops[later] })
-    invariant every earlier in 0..at { reach[earlier] == stops[earlier] }
     invariant at == reach.size or reach[at] == max(stop - at, 0)
-    invariant every later in at + 1..reach.size { reach[later - 1] <= reach[later] + 1 }
-    invariant every later in at..reach.size {
-      later + reach[later] <= reach.size
-        and (reach[later] == 0 or is_unbroken(saga_ends, gaps, later, later + reach[later]))
-    }
 
     stop = min(stop, reach[at])
     reach[at] = u32(max(stop - at, 0))

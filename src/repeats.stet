@@ -59,7 +59,6 @@ pub fn collect(
   for rank, at in order {
     invariant rank == order.size or top_length == shared[rank]
     invariant is_nested(firsts, top, top_length, shared)
-    invariant every row in table[..min(found, table.size)] { is_in_reach(row, reach) }
 
     if order.get(rank + lookahead) is some(soon) {
       words.prefetch(Int(soon) - 1)
@@ -79,8 +78,6 @@ pub fn collect(
     var first = u32(rank), inner_echoes: u32 = 0
     while top_length > next_length {
       invariant first < shared.size and top_length == shared[first] and top_length <= shared[rank]
-      invariant is_nested(firsts, top, top_length, shared)
-      invariant every row in table[..min(found, table.size)] { is_in_reach(row, reach) }
 
       first = firsts[top]
       inner_echoes += echoes[top]

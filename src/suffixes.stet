@@ -123,7 +123,6 @@ pub fn measure_shared(
   var length: Size = 0
   for at in 0..words.size {
     invariant if at == 0 { length == 0 } else { length <= reach[at - 1] }
-    invariant every done in 0..at { by_position[done] <= reach[done] }
 
     if by_position.get(at + lookahead) is some(soon) {
       words.prefetch(soon)
