@@ -32,6 +32,7 @@ pub data Summary {
 // Returns how many numbers `find_phrases` needs in its scratch buffer.
 export fn scratch_size(word_count: Size, saga_count: Size) -> Size {
   require word_count <= max_words, "a corpus has too many words"
+  require saga_count <= (1 << 56) - 3 * word_count, "a corpus has too many sagas"
 
   3 * word_count + saga_count
 }

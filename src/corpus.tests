@@ -43,3 +43,13 @@ test "a corpus may have up to max_words" {
   expect check(2_147_483_647, [2_147_483_647], []) succeeds
   expect check(2_147_483_648, [2_147_483_648], []) fails :too_many_words
 }
+
+fn message(problem: BadCorpus) -> Text { "{problem}" }
+
+test message {
+  :too_many_words                => "a corpus can have at most 2147483647 words"
+  :saga_ends_before_it_starts(3) => "saga 3 ends before it starts"
+  :sagas_miss_the_end(4, 5)      => "the sagas end at 4, but the words end at 5"
+  :gap_ends_before_it_starts(2)  => "gap 2 ends before it starts"
+  :gap_past_the_end(0)           => "gap 0 runs past the last word"
+}

@@ -59,9 +59,11 @@ fn a_short_buffer_is_refused_before_anything_is_written() {
 }
 
 #[test]
-fn too_many_words_have_no_scratch_size() {
+fn impossible_counts_have_no_scratch_size() {
     assert_eq!(scratch_size(MAX_WORDS, 40).unwrap(), 3 * MAX_WORDS + 40);
-    assert!(scratch_size(MAX_WORDS + 1, 40).is_err());
+    let message = |words, sagas| scratch_size(words, sagas).unwrap_err().to_string();
+    assert!(message(MAX_WORDS + 1, 40).contains("too many words"));
+    assert!(message(1, 1 << 56).contains("too many sagas"));
 }
 
 #[test]
