@@ -6,7 +6,9 @@ mod made_up;
 use std::{env, error::Error, time::Instant};
 use stock_phrases::Corpus;
 
-const CORPORA: [(&str, fn(usize) -> Corpus); 6] = [
+type Maker = fn(usize) -> Corpus;
+
+const CORPORA: [(&str, Maker); 6] = [
     ("prose", made_up::prose),
     ("hashed_prose", made_up::hashed_prose),
     ("one_word", made_up::one_word),
