@@ -1,4 +1,5 @@
-//! Searches corpora of a million words, which is about as many as the family sagas have.
+//! Searches corpora of a million words, which is about as many as the family sagas have, and one that's
+//! far larger.
 
 mod made_up;
 
@@ -112,4 +113,17 @@ fn a_copied_saga_is_one_phrase() {
     let [phrase] = found.table[..] else { panic!("found {} phrases", found.phrase_count) };
     assert_eq!((phrase.length as usize, phrase.sagas), (SIZE / 2, 2));
     assert_eq!(found.starts_of(&phrase), [0, SIZE as u32 / 2]);
+}
+
+/// Positions and lengths need more than 24 bits here.
+#[test]
+fn a_corpus_of_thirty_four_million_words() {
+    let pairs = 17_000_000;
+    let words = [3, 5].repeat(pairs as usize);
+    let corpus = Corpus { words, saga_ends: vec![pairs, 2 * pairs], gaps: vec![] };
+    let found = corpus.search(2).unwrap();
+    assert_eq!((found.suffixes.len(), found.phrase_count), (2 * pairs as usize, pairs as usize / 2));
+
+    let rows: Vec<_> = found.table.iter().map(|p| (p.length, p.sagas, found.starts_of(p))).collect();
+    assert_eq!(rows, [(pairs, 2, vec![0, pairs]), (pairs - 2, 2, vec![0, 2, pairs, pairs + 2])]);
 }
