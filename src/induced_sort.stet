@@ -5,11 +5,23 @@
 // The last one falls. A *valley* (LMS) rises, and comes just after one that falls. Once the valleys
 // are in order, two scans *induce* the order of all the rest.
 
+part proofs/valleys, proofs/buckets
+
+import ./proofs/counting { count_below, has_no_repeats, lists }
+
 // Set on an entry of `order` while the suffix before it rises and hasn't been placed yet.
 const follows_a_rise: u32 = 1 << 31
 
 // How many entries ahead a scan asks for the memory that it will need.
 const lookahead = 32
+
+// The suffix at `a` sorts before the one at `b`. The empty one, at the text's end, sorts first.
+pub spec fn precedes(text: [u32], a: Int, b: Int) -> Bool {
+  decreases text.size - a
+
+  if not (0 <= a <= text.size and 0 <= b < text.size) { return false }
+  a == text.size or text[a] < text[b] or (text[a] == text[b] and precedes(text, a + 1, b + 1))
+}
 
 // Fills `order` with the positions of `text`, sorted by the suffixes that start there. Each symbol
 // has to be below `alphabet`. `sizes` and `cursors` are scratch space.
@@ -28,7 +40,7 @@ pub fn sort_suffixes(
   // Inducing from unsorted valleys sorts each one as far as the next valley.
   count_symbols(text, edit sizes[..alphabet])
   order.fill(0)
-  point_at_ends(sizes[..alphabet], edit cursors[..alphabet])
+  point_at_ends(proof_only(text), sizes[..alphabet], edit cursors[..alphabet])
   for_valleys_backward(text, at => push_back(edit order, edit cursors[text[at]], u32(at)))
   induce(text, edit order, sizes[..alphabet], edit cursors[..alphabet], only_valleys: true)
   valleys = move_to_front(edit order)
@@ -48,7 +60,7 @@ pub fn sort_suffixes(
   }
 
   order[valleys..].fill(0)
-  point_at_ends(sizes[..alphabet], edit cursors[..alphabet])
+  point_at_ends(proof_only(text), sizes[..alphabet], edit cursors[..alphabet])
   for rank in reverse 0..valleys {
     if rank >= lookahead { text.prefetch(order[rank - lookahead]) }
     at = replace(edit order[rank], 0)
@@ -60,21 +72,45 @@ pub fn sort_suffixes(
 
 // The suffixes that begin with the same symbol have a run of `order` to themselves, their *bucket*.
 fn count_symbols(text: [u32], edit sizes: [u32]) {
+  proved require is_text(text, sizes.size)
+  claim never panics
+  claim are_sizes(text, sizes)
+
   sizes.fill(0)
-  for symbol in text { sizes[symbol] += 1 }
+  for at, symbol in text {
+    invariant every other in 0..sizes.size {
+      sizes[other] == kinds_below(text, 2 * other + 2, at) - kinds_below(text, 2 * other, at)
+    }
+
+    sizes[symbol] += 1
+  }
 }
 
-fn point_at_starts(sizes: [u32], edit cursors: [u32]) {
+fn point_at_starts(text: ProofOnly<List<u32>>, sizes: [u32], edit cursors: [u32]) {
+  proved require is_text(text, sizes.size), are_sizes(text, sizes), cursors.size == sizes.size
+  claim never panics
+  claim every symbol in 0..cursors.size { cursors[symbol] == first_rank(text, 2 * symbol) }
+
   var total: u32 = 0
   for symbol, size in sizes {
+    invariant total == first_rank(text, 2 * symbol)
+    invariant every done in 0..symbol { cursors[done] == first_rank(text, 2 * done) }
+
     cursors[symbol] = total
     total += size
   }
 }
 
-fn point_at_ends(sizes: [u32], edit cursors: [u32]) {
+fn point_at_ends(text: ProofOnly<List<u32>>, sizes: [u32], edit cursors: [u32]) {
+  proved require is_text(text, sizes.size), are_sizes(text, sizes), cursors.size == sizes.size
+  claim never panics
+  claim every symbol in 0..cursors.size { cursors[symbol] == first_rank(text, 2 * symbol + 2) }
+
   var total: u32 = 0
   for symbol, size in sizes {
+    invariant total == first_rank(text, 2 * symbol)
+    invariant every done in 0..symbol { cursors[done] == first_rank(text, 2 * done + 2) }
+
     total += size
     cursors[symbol] = total
   }
@@ -109,7 +145,7 @@ inline fn induce(
   edit cursors: [u32],
   only_valleys: Bool,
 ) {
-  point_at_starts(sizes, edit cursors)
+  point_at_starts(proof_only(text), sizes, edit cursors)
   place_falling(text, u32(text.size - 1), edit order, edit cursors)
   for rank in 0..order.size {
     if order.get(rank + lookahead) is some(soon) { text.prefetch(Int(soon) - 1) }
@@ -120,7 +156,7 @@ inline fn induce(
     }
   }
 
-  point_at_ends(sizes, edit cursors)
+  point_at_ends(proof_only(text), sizes, edit cursors)
   for rank in reverse 0..order.size {
     if order.get(rank - lookahead) is some(soon) { text.prefetch(Int(soon) - follows_a_rise - 1) }
     entry = order[rank]
