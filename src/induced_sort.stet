@@ -5,7 +5,7 @@
 // The last one falls. A *valley* (LMS) rises, and comes just after one that falls. Once the valleys
 // are in order, two scans *induce* the order of all the rest.
 
-part proofs/valleys, proofs/buckets
+part proofs/valleys, proofs/buckets, proofs/scans
 
 import ./proofs/counting { count_below, has_no_repeats, lists }
 
@@ -42,7 +42,14 @@ pub fn sort_suffixes(
   order.fill(0)
   point_at_ends(proof_only(text), sizes[..alphabet], edit cursors[..alphabet])
   for_valleys_backward(text, at => push_back(edit order, edit cursors[text[at]], u32(at)))
-  induce(text, edit order, sizes[..alphabet], edit cursors[..alphabet], only_valleys: true)
+  induce(
+    text,
+    proof_only([]),
+    edit order,
+    sizes[..alphabet],
+    edit cursors[..alphabet],
+    only_valleys: true,
+  )
   valleys = move_to_front(edit order)
 
   // If some tie that far, sort the suffixes of a text that has one symbol for each valley. It's at
@@ -67,7 +74,14 @@ pub fn sort_suffixes(
     push_back(edit order, edit cursors[text[at]], at)
   }
 
-  induce(text, edit order, sizes[..alphabet], edit cursors[..alphabet], only_valleys: false)
+  induce(
+    text,
+    proof_only([]),
+    edit order,
+    sizes[..alphabet],
+    edit cursors[..alphabet],
+    only_valleys: false,
+  )
 }
 
 // The suffixes that begin with the same symbol have a run of `order` to themselves, their *bucket*.
@@ -140,45 +154,157 @@ inline fn for_valleys_backward(text: [u32], visit: fn(Int)) {
 // entry but the valleys is left as a zero.
 inline fn induce(
   text: [u32],
+  seeds: Ranks,
   edit order: [u32],
   sizes: [u32],
   edit cursors: [u32],
   only_valleys: Bool,
 ) {
+  proved require is_text(text, sizes.size), are_sizes(text, sizes), cursors.size == sizes.size
+  proved require 0 < text.size == order.size, are_seeds(text, seeds), holds(order, seeds)
+  claim never panics
+  claim is_induced_order(text, seeds, order, only_valleys)
+
   point_at_starts(proof_only(text), sizes, edit cursors)
-  place_falling(text, u32(text.size - 1), edit order, edit cursors)
+  fallen = induce_falling(text, seeds, edit order, edit cursors, only_valleys)
+  point_at_ends(proof_only(text), sizes, edit cursors)
+  ranks = induce_rising(text, seeds, fallen, edit order, edit cursors, only_valleys)
+  proof order_is_induced(text, seeds, ranks, order, only_valleys)
+}
+
+inline fn induce_falling(
+  text: [u32],
+  seeds: Ranks,
+  edit order: [u32],
+  edit cursors: [u32],
+  only_valleys: Bool,
+) -> Ranks {
+  proved require is_text(text, cursors.size), 0 < text.size == order.size
+  proved require are_seeds(text, seeds), holds(order, seeds)
+  proved require every symbol in 0..cursors.size { cursors[symbol] == first_rank(text, 2 * symbol) }
+  claim never panics
+  claim have_fallen(text, seeds, result)
+  claim holds_forward(text, order, result, text.size, only_valleys)
+
+  var ranks = seeds
+  proof {
+    forward_fill_starts(text, ranks, cursors)
+    unfold follow_the_next(text, ranks, false)
+    forward_step(text, seeds, ranks, cursors, text.size - 1)
+  }
+
+  place_falling(text, u32(text.size - 1), edit order, edit cursors, edit ranks)
   for rank in 0..order.size {
+    invariant fills_forward(text, ranks, cursors)
+    invariant is_placed_before(text, seeds, ranks, rank)
+    invariant follow_the_next(text, ranks, false)
+    invariant holds_forward(text, order, ranks, rank, only_valleys)
+
     if order.get(rank + lookahead) is some(soon) { text.prefetch(Int(soon) - 1) }
     entry = order[rank]
     if 0 < entry < follows_a_rise {
+      proof forward_step(text, seeds, ranks, cursors, entry - 1)
       if only_valleys { order[rank] = 0 }
-      place_falling(text, entry - 1, edit order, edit cursors)
+      place_falling(text, entry - 1, edit order, edit cursors, edit ranks)
     }
   }
 
-  point_at_ends(proof_only(text), sizes, edit cursors)
+  prove every at in 0..text.size { rises_at(text, at) or ranks[at] != text.size } by {
+    all_have_fallen(text, seeds, ranks, at)
+  }
+
+  ranks
+}
+
+inline fn induce_rising(
+  text: [u32],
+  seeds: Ranks,
+  fallen: Ranks,
+  edit order: [u32],
+  edit cursors: [u32],
+  only_valleys: Bool,
+) -> Ranks {
+  proved require is_text(text, cursors.size), have_fallen(text, seeds, fallen)
+  proved require holds_forward(text, order, fallen, text.size, only_valleys)
+  proved require every symbol in 0..cursors.size {
+    cursors[symbol] == first_rank(text, 2 * symbol + 2)
+  }
+
+  claim never panics
+  claim is_induced(text, seeds, result), holds_backward(text, order, result, 0, only_valleys)
+
+  var ranks: Ranks = proof_only(without_rising(text, fallen))
+  proof {
+    backward_fill_starts(text, ranks, cursors)
+    unfold follow_the_next(text, ranks, true)
+  }
+
   for rank in reverse 0..order.size {
+    invariant fills_backward(text, ranks, cursors)
+    invariant is_placed_after(text, fallen, ranks, rank)
+    invariant follow_the_next(text, ranks, true)
+    invariant holds_backward(text, order, ranks, rank, only_valleys)
+
     if order.get(rank - lookahead) is some(soon) { text.prefetch(Int(soon) - follows_a_rise - 1) }
     entry = order[rank]
     if entry > follows_a_rise {
       at = entry - follows_a_rise
+      proof backward_step(text, fallen, ranks, cursors, at - 1)
       order[rank] = if only_valleys { 0 } else { at }
-      place_rising(text, at - 1, edit order, edit cursors)
+      place_rising(text, at - 1, edit order, edit cursors, edit ranks)
     }
   }
+
+  proof scans_induce(text, seeds, fallen, ranks)
+  ranks
 }
 
-inline fn place_falling(text: [u32], at: u32, edit order: [u32], edit cursors: [u32]) {
+inline fn place_falling(
+  text: [u32],
+  at: u32,
+  edit order: [u32],
+  edit cursors: [u32],
+  edit ranks: Ranks,
+) {
+  proved require fills_forward(text, ranks, cursors), order.size == text.size
+  proved require at < text.size, not rises_at(text, at), ranks[at] == text.size
+  spec rank = (old cursors)[text[at]]
+  claim never panics
+  claim rank < text.size, every other in 0..text.size { (old ranks)[other] != rank }
+  claim ranks == (old ranks).with_item_at(at, rank), fills_forward(text, ranks, cursors)
+  claim order == (old order).with_item_at(rank, u32(entry_for(text, at)))
+
+  proof front_has_room(text, ranks, cursors, at)
+  ranks = proof_only(ranks.with_item_at(at, cursors[text[at]]))
   previous_rises = at > 0 and text[at - 1] < text[at]
   push_front(edit order, edit cursors[text[at]], marked(at, previous_rises))
 }
 
-inline fn place_rising(text: [u32], at: u32, edit order: [u32], edit cursors: [u32]) {
+inline fn place_rising(
+  text: [u32],
+  at: u32,
+  edit order: [u32],
+  edit cursors: [u32],
+  edit ranks: Ranks,
+) {
+  proved require fills_backward(text, ranks, cursors), order.size == text.size
+  proved require rises_at(text, at), ranks[at] == text.size
+  spec rank = (old cursors)[text[at]] - 1
+  claim never panics
+  claim 0 <= rank < text.size, every other in 0..text.size { (old ranks)[other] != rank }
+  claim ranks == (old ranks).with_item_at(at, rank), fills_backward(text, ranks, cursors)
+  claim order == (old order).with_item_at(rank, u32(entry_for(text, at)))
+
+  proof back_has_room(text, ranks, cursors, at)
+  ranks = proof_only(ranks.with_item_at(at, cursors[text[at]] - 1))
   previous_rises = at > 0 and text[at - 1] <= text[at]
   push_back(edit order, edit cursors[text[at]], marked(at, previous_rises))
 }
 
 inline fn marked(at: u32, previous_rises: Bool) -> u32 {
+  proved require at < follows_a_rise
+  claim result == if previous_rises { at + follows_a_rise } else { at }
+
   at | (u32(Int(previous_rises)) * follows_a_rise)
 }
 

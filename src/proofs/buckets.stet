@@ -1,10 +1,11 @@
 // Why a bucket always has room for the next suffix that's put in it.
-//
-// Each kind of suffix has a run of ranks to itself. While the suffixes are placed, a proof keeps a
-// list `ranks` of where each one is. It has `text.size` for those that aren't placed yet, and ends
-// with a -1 for the empty suffix.
+// Each kind of suffix has a run of ranks to itself.
 
 part of induced_sort
+
+// Where the suffix at each position has been placed, or `text.size` if it hasn't. It ends with a -1
+// for the empty suffix. Only proofs have this list, so it takes no memory.
+type Ranks = ProofOnly<List<Int>>
 
 spec fn is_text(text: [u32], alphabet: Int) -> Bool {
   text.size < follows_a_rise and every symbol in text { symbol < alphabet }
