@@ -5,9 +5,9 @@
 // The last one falls. A *valley* (LMS) rises, and comes just after one that falls. Once the valleys
 // are in order, two scans *induce* the order of all the rest.
 
-part proofs/valleys, proofs/buckets, proofs/scans
+part proofs/valleys, proofs/buckets, proofs/scans, proofs/names, proofs/seeds
 
-import ./proofs/counting { count_below, has_no_repeats, lists }
+import ./proofs/counting { count_below, has_no_repeats, lists, nth_passing }
 
 // Set on an entry of `order` while the suffix before it rises and hasn't been placed yet.
 const follows_a_rise: u32 = 1 << 31
@@ -23,6 +23,12 @@ pub spec fn precedes(text: [u32], a: Int, b: Int) -> Bool {
   a == text.size or text[a] < text[b] or (text[a] == text[b] and precedes(text, a + 1, b + 1))
 }
 
+pub spec fn is_in_order(text: [u32], order: [u32]) -> Bool {
+  every later in 0..order.size {
+    every earlier in 0..later { precedes(text, order[earlier], order[later]) }
+  }
+}
+
 // Fills `order` with the positions of `text`, sorted by the suffixes that start there. Each symbol
 // has to be below `alphabet`. `sizes` and `cursors` are scratch space.
 pub fn sort_suffixes(
@@ -34,31 +40,39 @@ pub fn sort_suffixes(
 ) {
   require text.size < follows_a_rise, alphabet <= text.size
   require order.size == text.size, sizes.size >= text.size, cursors.size >= text.size
+  proved require every symbol in text { symbol < alphabet }
+  decreases text.size
+  claim never panics except ["deep recursion"]
+  claim is_in_order(text, order)
+  claim (every at in order { at < text.size }), every at in 0..text.size { lists(order, at) }
 
   if text.is_empty() { return }
 
   // Inducing from unsorted valleys sorts each one as far as the next valley.
   count_symbols(text, edit sizes[..alphabet])
-  order.fill(0)
   point_at_ends(proof_only(text), sizes[..alphabet], edit cursors[..alphabet])
-  for_valleys_backward(text, at => push_back(edit order, edit cursors[text[at]], u32(at)))
+  unsorted = seed_valleys(text, edit order, edit cursors[..alphabet])
   induce(
     text,
-    proof_only([]),
+    unsorted,
     edit order,
     sizes[..alphabet],
     edit cursors[..alphabet],
     only_valleys: true,
   )
+  spec induced = order
   valleys = move_to_front(edit order)
+  proof {
+    kept_valleys(text, unsorted, induced, order[..valleys])
+    valleys_are_sparse(text, text.size)
+  }
 
   // If some tie that far, sort the suffixes of a text that has one symbol for each valley. It's at
   // most half as long, so this goes at most 31 calls deep.
-  names = name_valleys(text, order[..valleys], edit order[valleys..])
+  names = name_valleys(text, unsorted, order[..valleys], edit order[valleys..])
   if names < valleys {
-    _ = move_to_front(edit order[valleys..])
+    reduce(proof_only(text), edit order[valleys..], names)
     order.edit_split(valleys, (sorted, rest) => {
-      for edit name in rest[..valleys] { name -= 1 }
       sort_suffixes(rest[..valleys], names, edit sorted, edit sizes, edit cursors)
       restore_positions(text, edit sorted, edit rest[..valleys])
     })
@@ -66,22 +80,11 @@ pub fn sort_suffixes(
     count_symbols(text, edit sizes[..alphabet])
   }
 
-  order[valleys..].fill(0)
+  prove are_sorted_valleys(text, order[..valleys])
   point_at_ends(proof_only(text), sizes[..alphabet], edit cursors[..alphabet])
-  for rank in reverse 0..valleys {
-    if rank >= lookahead { text.prefetch(order[rank - lookahead]) }
-    at = replace(edit order[rank], 0)
-    push_back(edit order, edit cursors[text[at]], at)
-  }
-
-  induce(
-    text,
-    proof_only([]),
-    edit order,
-    sizes[..alphabet],
-    edit cursors[..alphabet],
-    only_valleys: false,
-  )
+  seeds = seed_sorted_valleys(text, valleys, edit order, edit cursors[..alphabet])
+  induce(text, seeds, edit order, sizes[..alphabet], edit cursors[..alphabet], only_valleys: false)
+  proof sorted_seeds_sort_all(text, seeds, order)
 }
 
 // The suffixes that begin with the same symbol have a run of `order` to themselves, their *bucket*.
@@ -103,7 +106,7 @@ fn count_symbols(text: [u32], edit sizes: [u32]) {
 fn point_at_starts(text: ProofOnly<List<u32>>, sizes: [u32], edit cursors: [u32]) {
   proved require is_text(text, sizes.size), are_sizes(text, sizes), cursors.size == sizes.size
   claim never panics
-  claim every symbol in 0..cursors.size { cursors[symbol] == first_rank(text, 2 * symbol) }
+  claim are_at_starts(text, cursors)
 
   var total: u32 = 0
   for symbol, size in sizes {
@@ -118,7 +121,7 @@ fn point_at_starts(text: ProofOnly<List<u32>>, sizes: [u32], edit cursors: [u32]
 fn point_at_ends(text: ProofOnly<List<u32>>, sizes: [u32], edit cursors: [u32]) {
   proved require is_text(text, sizes.size), are_sizes(text, sizes), cursors.size == sizes.size
   claim never panics
-  claim every symbol in 0..cursors.size { cursors[symbol] == first_rank(text, 2 * symbol + 2) }
+  claim are_at_ends(text, cursors)
 
   var total: u32 = 0
   for symbol, size in sizes {
@@ -140,13 +143,83 @@ inline fn push_back(edit order: [u32], edit cursor: u32, entry: u32) {
   order[cursor] = entry
 }
 
-inline fn for_valleys_backward(text: [u32], visit: fn(Int)) {
-  var rises = false
+// For a scan from the end of the text. Says whether `at` is a valley, and changes `rises` from
+// whether its suffix rises to whether the one before it does.
+inline fn passes_valley(text: [u32], at: Int, edit rises: Bool) -> Bool {
+  proved require 0 < at < text.size, rises == rises_at(text, at)
+  claim never panics
+  claim result == is_valley(text, at), rises == rises_at(text, at - 1)
+
+  previous_rises = Int(text[at - 1]) < Int(text[at]) + Int(rises)
+  replace(edit rises, previous_rises) & (not previous_rises)
+}
+
+// Puts the valleys at the ends of their buckets, and zeros elsewhere.
+fn seed_valleys(text: [u32], edit order: [u32], edit cursors: [u32]) -> Ranks {
+  proved require is_text(text, cursors.size), 0 < text.size == order.size
+  proved require are_at_ends(text, cursors)
+  claim never panics
+  claim are_seeds(text, result), holds(order, result)
+
+  order.fill(0)
+  var ranks: Ranks = proof_only(none_placed(text)), rises = false
+  proof backward_fill_starts(text, ranks, cursors)
   for at in reverse 1..text.size {
-    previous_rises = Int(text[at - 1]) < Int(text[at]) + Int(rises)
-    if rises & (not previous_rises) { visit(at) }
-    rises = previous_rises
+    invariant rises == rises_at(text, at - 1)
+    invariant fills_backward(text, ranks, cursors), holds(order, ranks)
+    invariant every other in 0..text.size {
+      (ranks[other] != text.size) == (other >= at and is_valley(text, other))
+    }
+
+    if passes_valley(text, at, edit rises) {
+      place_rising(text, u32(at), edit order, edit cursors, edit ranks)
+    }
   }
+
+  ranks
+}
+
+// The same, for valleys that are at the front of `order`. It keeps them in that order.
+fn seed_sorted_valleys(
+  text: [u32],
+  valleys: Size,
+  edit order: [u32],
+  edit cursors: [u32],
+) -> Ranks {
+  proved require is_text(text, cursors.size), valleys <= text.size == order.size
+  proved require are_at_ends(text, cursors), are_sorted_valleys(text, order[..valleys])
+  claim never panics
+  claim are_seeds(text, result), holds(order, result), are_sorted_seeds(text, result)
+
+  spec sorted = order[..valleys]
+  order[valleys..].fill(0)
+  var ranks: Ranks = proof_only(none_placed(text))
+  proof backward_fill_starts(text, ranks, cursors)
+  for rank in reverse 0..valleys {
+    invariant fills_backward(text, ranks, cursors), are_moved_from(text, sorted, ranks, rank)
+    invariant every other in 0..text.size {
+      ranks[other] == text.size
+        or (is_valley(text, other)
+          and rank <= ranks[other] < text.size
+          and order[ranks[other]] == other)
+    }
+
+    invariant every index, entry in order {
+      if index < rank {
+        entry == sorted[index]
+      } else {
+        entry == 0 or (entry < text.size and ranks[entry] == index)
+      }
+    }
+
+    if rank >= lookahead { text.prefetch(order[rank - lookahead]) }
+    proof move_step(text, sorted, ranks, cursors, rank)
+    at = replace(edit order[rank], 0)
+    place_rising(text, at, edit order, edit cursors, edit ranks)
+  }
+
+  proof moved_seeds_are_sorted(text, sorted, ranks)
+  ranks
 }
 
 // Starts from valleys at the ends of their buckets, and zeros elsewhere. A zero also stands for
@@ -181,7 +254,7 @@ inline fn induce_falling(
 ) -> Ranks {
   proved require is_text(text, cursors.size), 0 < text.size == order.size
   proved require are_seeds(text, seeds), holds(order, seeds)
-  proved require every symbol in 0..cursors.size { cursors[symbol] == first_rank(text, 2 * symbol) }
+  proved require are_at_starts(text, cursors)
   claim never panics
   claim have_fallen(text, seeds, result)
   claim holds_forward(text, order, result, text.size, only_valleys)
@@ -226,10 +299,7 @@ inline fn induce_rising(
 ) -> Ranks {
   proved require is_text(text, cursors.size), have_fallen(text, seeds, fallen)
   proved require holds_forward(text, order, fallen, text.size, only_valleys)
-  proved require every symbol in 0..cursors.size {
-    cursors[symbol] == first_rank(text, 2 * symbol + 2)
-  }
-
+  proved require are_at_ends(text, cursors)
   claim never panics
   claim is_induced(text, seeds, result), holds_backward(text, order, result, 0, only_valleys)
 
@@ -310,8 +380,18 @@ inline fn marked(at: u32, previous_rises: Bool) -> u32 {
 
 // Moves the entries that aren't zero to the front, in order, and returns how many there are.
 fn move_to_front(edit entries: [u32]) -> Size {
+  claim never panics
+  claim result <= entries.size, are_nonzeros(old entries, entries[..result])
+
   var count: Size = 0
   for at in 0..entries.size {
+    invariant count == nonzeros_before(old entries, at)
+    invariant every later in at..entries.size { entries[later] == (old entries)[later] }
+    invariant every done in 0..at {
+      index = nonzeros_before(old entries, done)
+      (old entries)[done] == 0 or (index < count and entries[index] == (old entries)[done])
+    }
+
     entry = entries[at]
     entries[count] = entry
     count += Int(entry != 0)
@@ -323,35 +403,122 @@ fn move_to_front(edit entries: [u32]) -> Size {
 // Numbers the valleys from 1 in their sorted order, with the same number for those that match as
 // far as the next valley, and returns the last number. No two valleys are adjacent, so the one at
 // `at` has `names[at / 2]` to itself. The other entries become zeros.
-fn name_valleys(text: [u32], sorted: [u32], edit names: [u32]) -> Size {
-  // Until it's named, a valley's entry is the distance to the next valley or the end of the text.
-  names.fill(0)
-  var next = text.size
-  for_valleys_backward(text, at => {
-    names[at / 2] = u32(next - at)
-    next = at
-  })
+fn name_valleys(text: [u32], seeds: Ranks, sorted: [u32], edit names: [u32]) -> Size {
+  proved require 0 < text.size < follows_a_rise, text.size <= 2 * names.size
+  proved require are_induced_valleys(text, seeds, sorted)
+  claim never panics
+  claim are_names(text, names, result)
+  claim result < sorted.size or are_sorted_valleys(text, sorted)
+
+  // Until it's named, a valley's entry is the size of its stretch.
+  measure_stretches(text, edit names)
 
   // The next valley's own symbol needn't be compared, since the next name stands for it.
   var name: u32 = 0, previous = text[..0]
   for rank, at in sorted {
+    invariant name == last_name(text, sorted, rank)
+    invariant previous == if rank == 0 { text[..0] } else { stretch_at(text, sorted[rank - 1]) }
+    invariant are_only_at_valleys(text, names)
+    invariant every index, valley in sorted {
+      names[valley / 2]
+        == if index < rank {
+          last_name(text, sorted, index + 1)
+        } else {
+          next_valley(text, valley) - valley
+        }
+    }
+
     if sorted.get(rank + lookahead) is some(soon) {
       text.prefetch(soon)
       names.prefetch(soon / 2)
     }
 
+    prove every index, valley in sorted { index == rank or valley / 2 != at / 2 }
     stretch = text[at..at + names[at / 2]]
     if stretch != previous { name += 1 }
     names[at / 2] = name
     previous = stretch
   }
 
+  proof naming_is_done(text, seeds, sorted, names)
   name
 }
 
-// Turns each entry of `sorted` from a count of earlier valleys into that valley's position.
-fn restore_positions(text: [u32], edit sorted: [u32], edit positions: [u32]) {
-  var cursor = u32(positions.size)
-  for_valleys_backward(text, at => push_back(edit positions, edit cursor, u32(at)))
-  for edit entry in sorted { entry = positions[entry] }
+// Sets `sizes[at / 2]` to the distance from the valley at `at` to the next one or the end of the
+// text, and the other entries to zeros.
+fn measure_stretches(text: [u32], edit sizes: [u32]) {
+  proved require 0 < text.size < follows_a_rise, text.size <= 2 * sizes.size
+  claim never panics
+  claim are_only_at_valleys(text, sizes)
+  claim every at in 0..text.size {
+    not is_valley(text, at) or sizes[at / 2] == next_valley(text, at) - at
+  }
+
+  sizes.fill(0)
+  var next = text.size, rises = false
+  for at in reverse 1..text.size {
+    invariant rises == rises_at(text, at - 1), next == next_valley(text, at - 1)
+    invariant are_only_at_valleys(text, sizes)
+    invariant every done in at..text.size {
+      not is_valley(text, done) or sizes[done / 2] == next_valley(text, done) - done
+    }
+
+    if passes_valley(text, at, edit rises) {
+      sizes[at / 2] = u32(next - at)
+      next = at
+    }
+  }
+}
+
+// Moves the names to the front, and counts them from 0, so that they're a text to be sorted.
+fn reduce(text: ProofOnly<List<u32>>, edit names: [u32], last: Size) {
+  spec valleys = valleys_before(text, text.size)
+  proved require are_names(text, names, last)
+  claim never panics
+  claim valleys <= names.size, is_reduction(text, names[..valleys])
+  claim every name in names[..valleys] { name < last }
+
+  count = move_to_front(edit names)
+  spec kept = names[..count]
+  proof kept_names(text, old names, last, kept)
+  for edit name in names[..count] { name -= 1 }
+  prove every index in 0..count { names[index] + 1 == kept[index] }
+}
+
+// `sorted` has the sorted suffixes of `reduced`, each as a count of earlier valleys. This turns
+// each into that valley's position, and writes over `reduced`.
+fn restore_positions(text: [u32], edit sorted: [u32], edit reduced: [u32]) {
+  proved require 0 < text.size < follows_a_rise, is_reduction(text, reduced)
+  proved require sorted.size == reduced.size, every index in sorted { index < reduced.size }
+  proved require is_in_order(reduced, sorted)
+  claim never panics
+  claim are_sorted_valleys(text, sorted)
+
+  list_valleys(text, edit reduced)
+  for edit entry in sorted { entry = reduced[entry] }
+  prove every rank, at in sorted {
+    is_valley(text, at) and valleys_before(text, at) == (old sorted)[rank]
+  }
+
+  prove every later in 0..sorted.size {
+    every earlier in 0..later { precedes(text, sorted[earlier], sorted[later]) }
+  } by {
+    reduction_keeps_order(text, old reduced, sorted[earlier], sorted[later])
+  }
+}
+
+fn list_valleys(text: [u32], edit positions: [u32]) {
+  proved require 0 < text.size < follows_a_rise, positions.size == valleys_before(text, text.size)
+  claim never panics
+  claim every index, at in positions { is_valley(text, at) and valleys_before(text, at) == index }
+
+  var cursor = u32(positions.size), rises = false
+  for at in reverse 1..text.size {
+    invariant rises == rises_at(text, at - 1), cursor == valleys_before(text, at) <= positions.size
+    invariant every index in cursor..positions.size {
+      is_valley(text, positions[index]) and valleys_before(text, positions[index]) == index
+    }
+
+    if passes_valley(text, at, edit rises) { push_back(edit positions, edit cursor, u32(at)) }
+  }
 }

@@ -33,6 +33,14 @@ spec fn are_sizes(text: [u32], sizes: [u32]) -> Bool {
   }
 }
 
+spec fn are_at_starts(text: [u32], cursors: [u32]) -> Bool {
+  every symbol in 0..cursors.size { cursors[symbol] == first_rank(text, 2 * symbol) }
+}
+
+spec fn are_at_ends(text: [u32], cursors: [u32]) -> Bool {
+  every symbol in 0..cursors.size { cursors[symbol] == first_rank(text, 2 * symbol + 2) }
+}
+
 // How many of a kind's suffixes start before `end`, and aren't placed yet.
 spec fn waiting(text: [u32], ranks: [Int], of_kind: Int, end: Int) -> Int {
   decreases end
@@ -120,7 +128,7 @@ proof fn one_stops_waiting(text: [u32], ranks: [Int], at: Int, rank: Int, of_kin
 proof fn forward_fill_starts(text: [u32], ranks: [Int], cursors: [u32]) {
   require is_text(text, cursors.size), is_laid_out(text, ranks)
   require every at in 0..text.size { rises_at(text, at) or ranks[at] == text.size }
-  require every symbol in 0..cursors.size { cursors[symbol] == first_rank(text, 2 * symbol) }
+  require are_at_starts(text, cursors)
   claim fills_forward(text, ranks, cursors)
 
   prove every symbol in 0..cursors.size {
@@ -134,7 +142,7 @@ proof fn forward_fill_starts(text: [u32], ranks: [Int], cursors: [u32]) {
 proof fn backward_fill_starts(text: [u32], ranks: [Int], cursors: [u32]) {
   require is_text(text, cursors.size), is_laid_out(text, ranks)
   require every at in 0..text.size { not rises_at(text, at) or ranks[at] == text.size }
-  require every symbol in 0..cursors.size { cursors[symbol] == first_rank(text, 2 * symbol + 2) }
+  require are_at_ends(text, cursors)
   claim fills_backward(text, ranks, cursors)
 
   prove every symbol in 0..cursors.size {

@@ -79,3 +79,24 @@ pub proof fn fewer_pass(limit: Int, f: fn(Int) -> Bool, g: fn(Int) -> Bool) {
 
   if limit > 0 { fewer_pass(limit - 1, f, g) }
 }
+
+pub proof fn count_grows(low: Int, high: Int, passes: fn(Int) -> Bool) {
+  require 0 <= low <= high
+  decreases high
+  claim count_below(low, passes) + Int(low < high and passes(low)) <= count_below(high, passes)
+
+  if low < high { count_grows(low, high - 1, passes) }
+}
+
+// The number that passes, and has `count` smaller ones that do.
+pub spec fn nth_passing(count: Int, limit: Int, passes: fn(Int) -> Bool) -> Int {
+  require 0 <= count < count_below(limit, passes)
+  decreases limit
+  claim 0 <= result < limit, passes(result), count_below(result, passes) == count
+
+  if count < count_below(limit - 1, passes) {
+    nth_passing(count, limit - 1, passes)
+  } else {
+    limit - 1
+  }
+}
