@@ -1,7 +1,7 @@
 // Finds the phrases that recur across sagas, in buffers that the caller provides.
 
 import ./src/corpus { BadCorpus, Gap, max_words }
-import ./src/ranking { Phrase }
+import ./src/ranking { Offered, Phrase }
 import ./src/repeats
 import ./src/suffixes as suffix_array
 
@@ -132,6 +132,7 @@ fn search(
   suffix_array.sort(words, reach, edit suffixes, edit spare_a, edit spare_b, edit shared)
   order = suffixes[..count]
   suffix_array.measure_shared(words, reach, order, edit shared[..count], edit spare_a)
+  var found: Offered = proof_only([])
   phrase_count = repeats.collect(
     words,
     saga_ends,
@@ -139,10 +140,12 @@ fn search(
     order,
     shared[..count],
     edit table,
+    edit found,
     edit spare_a,
     edit spare_b,
     edit per_saga,
   )
 
-  Summary { suffix_count: count, row_count: ranking.finish(edit table, phrase_count), phrase_count }
+  row_count = ranking.finish(edit table, phrase_count, found)
+  Summary { suffix_count: count, row_count, phrase_count }
 }

@@ -1,6 +1,6 @@
 // Keeps the best phrases in a table of a fixed size.
 
-import sorted
+import ./in_place
 
 // A phrase that two or more sagas use.
 pub data Phrase {
@@ -16,38 +16,107 @@ pub data Phrase {
   first_suffix: u32 = 0,
 }
 
+// The phrases that a table has been offered. Only proofs have this list, so it takes no memory.
+pub type Offered = ProofOnly<List<Phrase>>
+
+// The order of the table. It's written apart from `outranks`, so that a slip in one is caught.
+pub spec fn ranks_above(a: Phrase, b: Phrase) -> Bool {
+  (a.length, a.sagas, a.occurrences, b.first_suffix)
+    > (b.length, b.sagas, b.occurrences, a.first_suffix)
+}
+
 // Two phrases of the same length have different suffixes, so no two rows tie.
 fn outranks(a: Phrase, b: Phrase) -> Bool {
+  claim result == ranks_above(a, b)
+
   if a.length != b.length { return a.length > b.length }
   if a.sagas != b.sagas { return a.sagas > b.sagas }
   if a.occurrences != b.occurrences { return a.occurrences > b.occurrences }
   a.first_suffix < b.first_suffix
 }
 
-// Adds a phrase to a table that has been offered `offered` others. Once the table is full, it's a
+// `rows` has some of the phrases, with none twice, and no phrase that's left out ranks above a row.
+pub spec fn are_best_of(rows: [Phrase], phrases: [Phrase]) -> Bool {
+  rows.all_distinct(row => row)
+    and (every row in rows { phrases.has(row) })
+    and every phrase in phrases {
+      rows.has(phrase)
+        or (rows.size < phrases.size and rows.all(row => not ranks_above(phrase, row)))
+    }
+}
+
+// The table has as many of the best phrases as fit. Once it's full, it's a heap.
+pub spec fn is_keeping(table: [Phrase], offered: [Phrase]) -> Bool {
+  opaque
+
+  are_best_of(table[..min(offered.size, table.size)], offered)
+    and (offered.size < table.size or is_heap_from(table, 0))
+}
+
+// No row from `first` on ranks above its children.
+spec fn is_heap_from(heap: [Phrase], first: Int) -> Bool {
+  every child in 1..heap.size {
+    (child - 1) / 2 < first or not ranks_above(heap[(child - 1) / 2], heap[child])
+  }
+}
+
+// Adds a phrase to a table that has been offered `count` others. Once the table is full, it's a
 // heap with its worst row first, and a better phrase takes that row's place.
-pub fn offer(edit table: [Phrase], offered: Size, phrase: Phrase) {
-  claim every row in table[..min(offered + 1, table.size)] {
-    row == phrase or (old table)[..min(offered, table.size)].has(row)
+pub fn offer(edit table: [Phrase], count: Size, offered: Offered, phrase: Phrase) {
+  proved require offered.size == count, is_keeping(table, offered), not offered.has(phrase)
+  claim never panics
+  claim is_keeping(table, offered + [phrase])
+
+  proof unfold is_keeping(table, offered)
+  if count < table.size {
+    table[count] = phrase
+    proof all_are_kept((old table)[..count], offered, phrase)
+    prove table[..count + 1] == (old table)[..count] + [phrase]
+    if count + 1 == table.size {
+      spec filled = table
+      for row in reverse 0..table.size / 2 {
+        invariant is_heap_from(table, row), is_permutation(table, filled)
+
+        sink(edit table, row)
+      }
+
+      proof best_in_any_order(filled, table, offered + [phrase])
+    }
+  } else if table.size > 0 {
+    prove every row in 0..table.size { not ranks_above(table[0], table[row]) } by {
+      first_is_worst(table, row)
+    }
+
+    if outranks(phrase, table[0]) {
+      table[0] = phrase
+      spec replaced = table
+      proof worst_is_replaced(old table, offered, phrase)
+      sink(edit table, 0)
+      proof best_in_any_order(replaced, table, offered + [phrase])
+    }
   }
 
-  if offered < table.size {
-    table[offered] = phrase
-    if offered + 1 == table.size {
-      for row in reverse 0..table.size / 2 { sink(edit table, row) }
-    }
-  } else if table.size > 0 and outranks(phrase, table[0]) {
-    table[0] = phrase
-    sink(edit table, 0)
-  }
+  proof unfold is_keeping(table, offered + [phrase])
 }
 
 // Moves a row down the heap until it's worse than its children.
 fn sink(edit heap: [Phrase], from: Size) {
-  claim is_permutation(heap, old heap)
+  proved require is_heap_from(heap, from + 1)
+  claim never panics
+  claim is_permutation(heap, old heap), is_heap_from(heap, from)
 
   var row = from
   while 2 * row + 1 < heap.size {
+    invariant from <= row, row == from or from <= (row - 1) / 2, is_permutation(heap, old heap)
+    invariant every child in 1..heap.size {
+      parent = (child - 1) / 2
+      if parent == row {
+        row == from or not ranks_above(heap[(row - 1) / 2], heap[child])
+      } else {
+        parent < from or not ranks_above(heap[parent], heap[child])
+      }
+    }
+
     left = 2 * row + 1
     worse = if left + 1 < heap.size and outranks(heap[left], heap[left + 1]) {
       left + 1
@@ -62,11 +131,45 @@ fn sink(edit heap: [Phrase], from: Size) {
 }
 
 // Puts the rows that were kept in order, with the best first, and returns how many there are.
-pub fn finish(edit table: [Phrase], offered: Size) -> Size {
-  claim result == min(offered, table.size)
-  claim is_permutation(table[..result], (old table)[..result])
+pub fn finish(edit table: [Phrase], count: Size, offered: Offered) -> Size {
+  proved require offered.size == count, is_keeping(table, offered)
+  claim never panics
+  claim result == min(count, table.size), are_best_of(table[..result], offered)
+  claim every later in 0..result {
+    every earlier in 0..later { not ranks_above(table[later], table[earlier]) }
+  }
 
-  rows = min(offered, table.size)
-  sorted.sort_unstable(edit table[..rows], outranks)
+  proof unfold is_keeping(table, offered)
+  rows = min(count, table.size)
+  in_place.sort(edit table[..rows], outranks)
+  proof best_in_any_order((old table)[..rows], table[..rows], offered)
   rows
+}
+
+proof fn first_is_worst(heap: [Phrase], row: Int) {
+  require is_heap_from(heap, 0), 0 <= row < heap.size
+  decreases row
+  claim not ranks_above(heap[0], heap[row])
+
+  if row > 0 { first_is_worst(heap, (row - 1) / 2) }
+}
+
+proof fn all_are_kept(rows: [Phrase], offered: [Phrase], phrase: Phrase) {
+  require are_best_of(rows, offered), rows.size == offered.size, not offered.has(phrase)
+  claim are_best_of(rows + [phrase], offered + [phrase])
+}
+
+proof fn worst_is_replaced(rows: [Phrase], offered: [Phrase], phrase: Phrase) {
+  require are_best_of(rows, offered), 0 < rows.size <= offered.size, not offered.has(phrase)
+  require ranks_above(phrase, rows[0]), every row in rows { not ranks_above(rows[0], row) }
+  claim are_best_of(rows.with_item_at(0, phrase), offered + [phrase])
+}
+
+proof fn best_in_any_order(rows: [Phrase], reordered: [Phrase], offered: [Phrase]) {
+  require are_best_of(rows, offered), is_permutation(reordered, rows)
+  claim are_best_of(reordered, offered)
+
+  permutation_size(reordered, rows)
+  permutation_distinct(reordered, rows, row => row)
+  permutation_has_same_items(reordered, rows)
 }

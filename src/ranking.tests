@@ -2,8 +2,11 @@ import random
 
 fn ranked(phrases: [Phrase], capacity: Size) -> List<Phrase> {
   var table = List.filled(capacity, Phrase { length: 999 })
-  for offered, phrase in phrases { offer(edit table, offered, phrase) }
-  table.truncate(finish(edit table, phrases.size))
+  for count, phrase in phrases {
+    offer(edit table, count, proof_only(phrases[..count]), phrase)
+  }
+
+  table.truncate(finish(edit table, phrases.size, proof_only(phrases)))
   table
 }
 

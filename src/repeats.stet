@@ -8,7 +8,7 @@
 // earlier one in the group. Each is noted once, in the innermost group that has both, and handed
 // outward as groups end (Hui, "Color Set Size Problem with Applications to String Matching").
 
-import ./ranking { Phrase }
+import ./ranking { Offered, Phrase }
 
 // How many suffixes ahead the pass asks for the memory that it will need.
 const lookahead = 16
@@ -30,6 +30,7 @@ pub fn collect(
   order: [u32],
   shared: [u32],
   edit table: [Phrase],
+  edit offered: Offered,
   edit firsts: [u32],
   edit echoes: [u32],
   edit latest: [u32],
@@ -85,7 +86,8 @@ pub fn collect(
       sagas = occurrences - inner_echoes
       if sagas >= 2 and last_change > first {
         phrase = Phrase { start: at, length: top_length, sagas, occurrences, first_suffix: first }
-        ranking.offer(edit table, found, phrase)
+        ranking.offer(edit table, found, offered, phrase)
+        offered = proof_only(offered + [phrase])
         found += 1
       }
 

@@ -1,0 +1,42 @@
+// A sort that doesn't allocate, and whose order is proved.
+
+import sorted
+
+pub inline fn sort<T: Plain>(edit items: [T], before: fn(T, T) -> Bool) {
+  claim is_permutation(items, old items)
+  claim every later in 0..items.size {
+    every earlier in 0..later { not before(items[later], items[earlier]) }
+  }
+
+  // The library's sort is fast, but makes no claim about the order. So an insertion sort follows
+  // it, which only compares each item with its neighbor if they're in order already.
+  sorted.sort_unstable(edit items, before)
+  spec presorted = items
+  insertion_sort(edit items, before)
+  proof permutation_transitive(items, presorted, old items)
+}
+
+inline fn insertion_sort<T: Plain>(edit items: [T], before: fn(T, T) -> Bool) {
+  claim is_permutation(items, old items)
+  claim every later in 0..items.size {
+    every earlier in 0..later { not before(items[later], items[earlier]) }
+  }
+
+  for next in 0..items.size {
+    invariant is_permutation(items, old items)
+    invariant every later in 0..next {
+      every earlier in 0..later { not before(items[later], items[earlier]) }
+    }
+
+    var at = next
+    while at > 0 and before(items[at], items[at - 1]) {
+      invariant 0 <= at <= next, is_permutation(items, old items)
+      invariant every later in 0..next + 1 {
+        every earlier in 0..later { later == at or not before(items[later], items[earlier]) }
+      }
+
+      items.swap(at - 1, at)
+      at -= 1
+    }
+  }
+}
