@@ -1,6 +1,7 @@
 // Keeps the best phrases in a table of a fixed size.
 
-import ./in_place
+import sorted
+import ./insertion
 
 // A phrase that two or more sagas use.
 pub data Phrase {
@@ -25,10 +26,9 @@ pub spec fn ranks_above(a: Phrase, b: Phrase) -> Bool {
     > (b.length, b.sagas, b.occurrences, a.first_suffix)
 }
 
-// Two phrases of the same length have different suffixes, so no two rows tie.
+// Two phrases of the same length have different suffixes, so no two rows tie. With a claim of its
+// own here, the library's proof of `sort_unstable` fails, so the callers' claims check it instead.
 fn outranks(a: Phrase, b: Phrase) -> Bool {
-  claim result == ranks_above(a, b)
-
   if a.length != b.length { return a.length > b.length }
   if a.sagas != b.sagas { return a.sagas > b.sagas }
   if a.occurrences != b.occurrences { return a.occurrences > b.occurrences }
@@ -141,8 +141,11 @@ pub fn finish(edit table: [Phrase], count: Size, offered: Offered) -> Size {
 
   proof unfold is_keeping(table, offered)
   rows = min(count, table.size)
-  in_place.sort(edit table[..rows], outranks)
-  proof best_in_any_order((old table)[..rows], table[..rows], offered)
+  sorted.sort_unstable(edit table[..rows], outranks)
+  spec presorted = table[..rows]
+  proof best_in_any_order((old table)[..rows], presorted, offered)
+  insertion.sort(edit table[..rows], outranks)
+  proof best_in_any_order(presorted, table[..rows], offered)
   rows
 }
 

@@ -1,22 +1,8 @@
-// A sort that doesn't allocate, and whose order is proved.
-
-import sorted
+// An insertion sort, which follows each call of `sorted.sort_unstable`. That one is fast, but makes
+// no claim about the order. This one does, and on a list that's in order already, it only compares
+// each item with its neighbor.
 
 pub inline fn sort<T: Plain>(edit items: [T], before: fn(T, T) -> Bool) {
-  claim is_permutation(items, old items)
-  claim every later in 0..items.size {
-    every earlier in 0..later { not before(items[later], items[earlier]) }
-  }
-
-  // The library's sort is fast, but makes no claim about the order. So an insertion sort follows
-  // it, which only compares each item with its neighbor if they're in order already.
-  sorted.sort_unstable(edit items, before)
-  spec presorted = items
-  insertion_sort(edit items, before)
-  proof permutation_transitive(items, presorted, old items)
-}
-
-inline fn insertion_sort<T: Plain>(edit items: [T], before: fn(T, T) -> Bool) {
   claim is_permutation(items, old items)
   claim every later in 0..items.size {
     every earlier in 0..later { not before(items[later], items[earlier]) }

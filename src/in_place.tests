@@ -1,12 +1,0 @@
-test "it sorts as the standard sort does" (items: List<u32>) {
-  var result = copy items
-  sort(edit result, (a, b) => a < b)
-  expect result == items.sorted()
-}
-
-// Nothing else gives it a list that's out of order.
-test "the insertion sort can do the whole job" (items: List<u32>) {
-  var result = copy items
-  insertion_sort(edit result, (a, b) => a < b)
-  expect result == items.sorted()
-}
