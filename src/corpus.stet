@@ -1,6 +1,10 @@
 // Checks where the caller says that the sagas and gaps are, and works out how far a phrase can run
 // from each position. A *passage* is a run of readable words with no saga boundary or gap in it.
 
+part proofs/stops
+
+import ./proofs/counting { count_below }
+
 // The most words in a corpus. A position is kept in 32 bits, and the sort uses one as a mark.
 export const max_words: Size = (1 << 31) - 1
 
@@ -62,30 +66,50 @@ pub spec fn is_unbroken(saga_ends: [u32], gaps: [Gap], start: Int, end: Int) -> 
     and (every gap in gaps { gap.end <= start or end <= gap.start })
 }
 
-// A reach goes down by at most one from each word to the next.
-pub spec fn shrinks_by_steps(reach: [u32]) -> Bool {
-  every at in 1..reach.size { reach[at - 1] <= reach[at] + 1 }
+// Each reach ends within the corpus, and goes down by one at each word until its passage ends.
+pub spec fn counts_down(reach: [u32]) -> Bool {
+  every at in 0..reach.size {
+    at + reach[at] <= reach.size and (reach[at] <= 1 or reach[at + 1] == reach[at] - 1)
+  }
+}
+
+// The words in each position's reach are unbroken, and one more wouldn't be.
+pub spec fn is_reach(saga_ends: [u32], gaps: [Gap], reach: [u32]) -> Bool {
+  every at in 0..reach.size {
+    at + reach[at] <= reach.size
+      and (reach[at] == 0 or is_unbroken(saga_ends, gaps, at, at + reach[at]))
+      and (at + reach[at] == reach.size or not is_unbroken(saga_ends, gaps, at, at + reach[at] + 1))
+  }
+}
+
+pub spec fn readable_before(reach: [u32], end: Int) -> Int {
+  count_below(end, at => (reach.get(at) else 0) > 0)
 }
 
 // Sets `reach[at]` to the number of words from `at` to the end of its passage, which is 0 in a gap.
 // Returns the number of readable words.
 pub fn measure_reach(saga_ends: [u32], gaps: [Gap], edit reach: [u32]) -> Size {
-  claim every at in 0..reach.size {
-    at + reach[at] <= reach.size
-      and (reach[at] == 0 or is_unbroken(saga_ends, gaps, at, at + reach[at]))
-  }
-
-  claim shrinks_by_steps(reach)
+  proved require is_well_formed(reach.size, saga_ends, gaps)
+  claim never panics
+  claim is_reach(saga_ends, gaps, reach), counts_down(reach)
+  claim result == readable_before(reach, reach.size)
 
   // A phrase has to stop at the earliest start of the gaps that end after its first word, and a
   // saga's end acts as an empty gap. So note each start under its gap's end, and carry the least
   // one backward. That takes the same time however the gaps overlap.
   reach.fill(u32(reach.size))
-  for end in saga_ends { note_stop(Gap { start: end, end }, edit reach) }
+  proof ends_are_in_order(reach.size, saga_ends, gaps)
+  for index, end in saga_ends {
+    invariant every done in saga_ends[..index] { is_noted(done, done, reach) }
+    invariant are_stops(saga_ends, gaps, reach)
+
+    note_stop(Gap { start: end, end }, edit reach)
+  }
 
   for index, gap in gaps {
     invariant every end in saga_ends { is_noted(end, end, reach) }
     invariant every done in gaps[..index] { is_noted(done.start, done.end, reach) }
+    invariant are_stops(saga_ends, gaps, reach)
 
     note_stop(gap, edit reach)
   }
@@ -94,19 +118,23 @@ pub fn measure_reach(saga_ends: [u32], gaps: [Gap], edit reach: [u32]) -> Size {
 
   var stop = reach.size, readable: Size = 0
   for at in reverse 0..reach.size {
-    invariant stop <= reach.size and (every later in at..reach.size { stop <= stops[later] })
-    invariant at == reach.size or reach[at] == max(stop - at, 0)
+    invariant stop == first_stop(stops, at)
+    invariant every other in 0..reach.size {
+      reach[other]
+        == if other < at { stops[other] } else { max(first_stop(stops, other) - other, 0) }
+    }
+
+    invariant readable
+      == passing_before(stops, stops.size) - passing_before(stops, at)
+      <= reach.size - at
 
     stop = min(stop, reach[at])
     reach[at] = u32(max(stop - at, 0))
     readable += Int(stop > at)
   }
 
+  proof stops_give_reach(saga_ends, gaps, stops, reach)
   readable
-}
-
-spec fn is_noted(start: Int, end: Int, stops: [u32]) -> Bool {
-  end <= 0 or (end <= stops.size and stops[end - 1] <= start)
 }
 
 fn note_stop(gap: Gap, edit stops: [u32]) {

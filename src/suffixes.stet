@@ -107,7 +107,7 @@ pub fn measure_shared(
   edit by_position: [u32],
 ) {
   require reach.size == words.size, by_position.size == words.size, shared.size == order.size
-  proved require corpus.shrinks_by_steps(reach)
+  proved require corpus.counts_down(reach)
   claim every rank in 1..order.size {
     order[rank] < reach.size and shared[rank] <= reach[order[rank]]
   }
