@@ -1,0 +1,158 @@
+// Why sorting the symbols as one text sorts the suffixes of the passages.
+
+part of suffixes
+
+// The small numbers of the readable words are below `limit`, and compare as the words do.
+spec fn are_renumbered(words: [u32], reach: [u32], small: [u32], limit: Int) -> Bool {
+  reach.size == words.size
+    and small.size == words.size
+    and (every at in 0..words.size { reach[at] == 0 or small[at] < limit })
+    and every a in 0..words.size {
+      every b in 0..words.size {
+        reach[a] == 0 or reach[b] == 0 or (small[a] < small[b]) == (words[a] < words[b])
+      }
+    }
+}
+
+// How many of the passages that end before `end` have this last word.
+spec fn endings(words: [u32], reach: [u32], word: Int, end: Int) -> Int {
+  require end <= words.size, end <= reach.size
+  decreases end
+  claim 0 <= result <= max(end, 0)
+
+  if end <= 0 { return 0 }
+  endings(words, reach, word, end - 1) + Int(reach[end - 1] == 1 and words[end - 1] == word)
+}
+
+proof fn endings_grow(words: [u32], reach: [u32], word: Int, low: Int, high: Int) {
+  require 0 <= low <= high <= words.size, reach.size == words.size
+  decreases high
+  claim endings(words, reach, word, low) <= endings(words, reach, word, high)
+
+  if low < high { endings_grow(words, reach, word, low, high - 1) }
+}
+
+// A word has a symbol for each passage that it ends, and one more if it's used anywhere else.
+spec fn are_enough(words: [u32], reach: [u32], counts: [u32]) -> Bool {
+  reach.size == words.size and every at, word in words {
+    reach[at] == 0
+      or (word < counts.size
+        and endings(words, reach, word, words.size) + Int(reach[at] > 1) <= counts[word])
+  }
+}
+
+// The first of a word's symbols.
+spec fn first_symbol(counts: [u32], word: Int) -> Int {
+  require word <= counts.size
+  decreases word
+  claim result >= 0
+
+  if word <= 0 { 0 } else { first_symbol(counts, word - 1) + counts[word - 1] }
+}
+
+proof fn first_symbols_grow(counts: [u32], low: Int, high: Int) {
+  require 0 <= low <= high <= counts.size
+  decreases high
+  claim first_symbol(counts, low) <= first_symbol(counts, high)
+
+  if low < high { first_symbols_grow(counts, low, high - 1) }
+}
+
+proof fn first_symbol_is_sum(counts: [u32], word: Int) {
+  require 0 <= word <= counts.size
+  decreases word
+  claim first_symbol(counts, word) == counts[..word].sum()
+
+  if word > 0 { first_symbol_is_sum(counts, word - 1) }
+}
+
+spec fn symbol_at(words: [u32], reach: [u32], counts: [u32], at: Int) -> Int {
+  require reach.size == words.size, 0 <= at < words.size
+
+  if reach[at] == 0 or words[at] >= counts.size { return first_symbol(counts, counts.size) }
+  first_symbol(counts, words[at])
+    + endings(words, reach, words[at], if reach[at] == 1 { at } else { words.size })
+}
+
+proof fn symbol_is_its_words(words: [u32], reach: [u32], counts: [u32], at: Int) {
+  require are_enough(words, reach, counts), 0 <= at < words.size, reach[at] > 0
+  claim first_symbol(counts, words[at])
+    <= symbol_at(words, reach, counts, at)
+    < first_symbol(counts, words[at] + 1)
+    <= first_symbol(counts, counts.size)
+
+  endings_grow(words, reach, words[at], at + 1, words.size)
+  first_symbols_grow(counts, words[at] + 1, counts.size)
+}
+
+// A readable word's symbol is below another's just as its suffix's first word sorts first.
+spec fn symbols_compare(words: [u32], reach: [u32], symbols: [u32], a: Int, b: Int) -> Bool {
+  if reach[b] == 0 or words[a] < words[b] { return symbols[a] < symbols[b] }
+  if words[a] > words[b] { return true }
+  if reach[a] > 1 { return reach[b] == 1 or symbols[a] == symbols[b] }
+  symbols[a] < symbols[b] or (reach[b] == 1 and a >= b)
+}
+
+spec fn are_symbols(words: [u32], reach: [u32], symbols: [u32]) -> Bool {
+  reach.size == words.size and symbols.size == words.size and every a in 0..words.size {
+    every b in 0..words.size {
+      reach[a] == 0 or symbols_compare(words, reach, symbols, a, b)
+    }
+  }
+}
+
+proof fn symbols_are_separated(words: [u32], reach: [u32], counts: [u32], symbols: [u32]) {
+  require are_enough(words, reach, counts), symbols.size == words.size
+  require every at, symbol in symbols { symbol == symbol_at(words, reach, counts, at) }
+  claim are_symbols(words, reach, symbols)
+
+  prove every a in 0..words.size {
+    every b in 0..words.size {
+      reach[a] == 0 or symbols_compare(words, reach, symbols, a, b)
+    }
+  } by {
+    symbol_is_its_words(words, reach, counts, a)
+    if reach[b] > 0 {
+      symbol_is_its_words(words, reach, counts, b)
+      if words[a] < words[b] { first_symbols_grow(counts, words[a] + 1, words[b]) }
+      if reach[b] > 1 or a < b {
+        endings_grow(words, reach, words[a], a + 1, if reach[b] > 1 { words.size } else { b })
+      }
+    }
+  }
+}
+
+proof fn symbols_keep_order(words: [u32], reach: [u32], symbols: [u32], a: Int, b: Int) {
+  require corpus.counts_down(reach), are_symbols(words, reach, symbols)
+  require 0 <= a < words.size, induced_sort.precedes(symbols, a, b), reach[b] > 0, a != b
+  decreases words.size - a
+  claim comes_before(words, reach, a, b)
+
+  prove symbols_compare(words, reach, symbols, b, a)
+
+  if reach[a] > 1 and reach[b] > 1 and words[a] == words[b] {
+    symbols_keep_order(words, reach, symbols, a + 1, b + 1)
+  }
+}
+
+// The unreadable positions sort last, so the others fill the front of the order.
+proof fn readable_come_first(words: [u32], reach: [u32], symbols: [u32], order: [u32]) {
+  require corpus.counts_down(reach), are_symbols(words, reach, symbols), order.size == words.size
+  require induced_sort.is_in_order(symbols, order), every at in order { at < words.size }
+  require every at in 0..words.size { lists(order, at) }
+  claim is_suffix_array(words, reach, order[..corpus.readable_before(reach, reach.size)])
+
+  induced_sort.in_order_has_no_repeats(symbols, order)
+  prove every later in 0..order.size {
+    every earlier in 0..later {
+      reach[order[later]] == 0 or comes_before(words, reach, order[earlier], order[later])
+    }
+  } by {
+    symbols_keep_order(words, reach, symbols, order[earlier], order[later])
+  }
+
+  count = order.find_where(at => (reach.get(at) else 0) == 0) else order.size
+  prove every rank, at in order { (reach[at] > 0) == (rank < count) }
+  prove every at in 0..words.size { reach[at] == 0 or lists(order[..count], at) }
+  counting.count_of_listed(order[..count], reach.size, at => (reach.get(at) else 0) > 0)
+}
