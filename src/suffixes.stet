@@ -1,7 +1,7 @@
 // Sorts a corpus's starting positions by the words that follow, and measures how much neighbors
 // share. A *suffix* here is the words from a position to the end of its passage.
 
-part proofs/symbols
+part proofs/symbols, proofs/neighbors
 
 import sorted
 import ./corpus
@@ -34,6 +34,26 @@ pub spec fn is_suffix_array(words: [u32], reach: [u32], order: [u32]) -> Bool {
     and (every at in 0..words.size { reach[at] == 0 or lists(order, at) })
     and every later in 0..order.size {
       every earlier in 0..later { comes_before(words, reach, order[earlier], order[later]) }
+    }
+}
+
+// How many words the suffixes at `a` and `b` begin with in common.
+pub spec fn common(words: [u32], reach: [u32], a: Int, b: Int) -> Int {
+  require reach.size == words.size
+  decreases words.size - a
+  claim result >= 0
+
+  if not (0 <= a < words.size and 0 <= b < words.size) { return 0 }
+  if reach[a] == 0 or reach[b] == 0 or words[a] != words[b] { return 0 }
+  if reach[a] == 1 or reach[b] == 1 { 1 } else { 1 + common(words, reach, a + 1, b + 1) }
+}
+
+// `order` is the suffix array, and `shared` has what each suffix shares with the one before it.
+pub spec fn is_index(words: [u32], reach: [u32], order: [u32], shared: [u32]) -> Bool {
+  is_suffix_array(words, reach, order)
+    and shared.size == order.size
+    and every rank, length in shared {
+      length == if rank == 0 { 0 } else { common(words, reach, order[rank - 1], order[rank]) }
     }
 }
 
@@ -250,22 +270,34 @@ pub fn measure_shared(
   edit by_position: [u32],
 ) {
   require reach.size == words.size, by_position.size == words.size, shared.size == order.size
-  proved require corpus.counts_down(reach)
-  claim every rank in 1..order.size {
-    order[rank] < reach.size and shared[rank] <= reach[order[rank]]
-  }
-
-  claim shared.is_empty() or shared[0] == 0
+  proved require words.size <= corpus.max_words, is_suffix_array(words, reach, order)
+  claim never panics
+  claim is_index(words, reach, order, shared)
 
   no_neighbor = u32(words.size)
   by_position.fill(no_neighbor)
-  for rank in 1..order.size { by_position[order[rank]] = order[rank - 1] }
+  proof suffix_array_has_no_repeats(words, reach, order)
+  for rank in 1..order.size {
+    invariant every done in 1..rank { by_position[order[done]] == order[done - 1] }
+    invariant every at, neighbor in by_position {
+      neighbor == no_neighbor or comes_before(words, reach, neighbor, at)
+    }
+
+    by_position[order[rank]] = order[rank - 1]
+  }
+
+  spec neighbors = by_position
+  proof neighbors_share_most(words, reach, order, neighbors)
 
   // Each entry changes from a neighbor to a length. A suffix shares at most one word fewer than the
   // one that starts a word earlier, so going through the text in order takes linear time.
   var length: Size = 0
   for at in 0..words.size {
-    invariant if at == 0 { length == 0 } else { length <= reach[at - 1] }
+    invariant length == if at == 0 { 0 } else { common(words, reach, neighbors[at - 1], at - 1) }
+    invariant every other, entry in by_position {
+      entry
+        == if other < at { common(words, reach, neighbors[other], other) } else { neighbors[other] }
+    }
 
     if by_position.get(at + lookahead) is some(soon) {
       words.prefetch(soon)
@@ -276,15 +308,39 @@ pub fn measure_shared(
     if neighbor == no_neighbor {
       length = 0
     } else {
-      limit = min(reach[at], reach[neighbor])
-      length = max(length - 1, 0)
-      while length < limit and words[at + length] == words[neighbor + length] { length += 1 }
+      proof if at > 0 { shares_one_fewer_at_most(words, reach, neighbors, at) }
+      length = extend_match(words, reach, neighbor, at, max(length - 1, 0))
     }
 
     by_position[at] = u32(length)
   }
 
   for rank, at in order {
+    invariant every done in 0..rank {
+      shared[done] == if done == 0 { 0 } else { by_position[order[done]] }
+    }
+
     shared[rank] = if rank == 0 { 0 } else { by_position[at] }
   }
+}
+
+// Returns how many words two suffixes share, given that it's at least `known`.
+inline fn extend_match(words: [u32], reach: [u32], a: Size, b: Size, known: Size) -> Size {
+  proved require reach.size == words.size, corpus.counts_down(reach), a < words.size, b < words.size
+  proved require known <= common(words, reach, a, b)
+  claim never panics
+  claim result == common(words, reach, a, b) <= reach[a]
+
+  proof common_is_exact(words, reach, a, b)
+  spec exact = common(words, reach, a, b)
+  limit = min(reach[a], reach[b])
+  var length = known
+  while length < limit and words[a + length] == words[b + length] {
+    invariant length <= exact
+
+    length += 1
+  }
+
+  prove length == exact or words[a..a + exact][length] == words[b..b + exact][length]
+  length
 }

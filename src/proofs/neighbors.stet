@@ -1,0 +1,121 @@
+// How the order of two suffixes bounds the words that they share.
+
+part of suffixes
+
+pub proof fn order_is_strict(words: [u32], reach: [u32], a: Int, b: Int) {
+  require reach.size == words.size, comes_before(words, reach, a, b)
+  decreases words.size - a
+  claim a != b, not comes_before(words, reach, b, a)
+
+  if words[a] == words[b] and reach[a] > 1 { order_is_strict(words, reach, a + 1, b + 1) }
+}
+
+pub proof fn common_is_mutual(words: [u32], reach: [u32], a: Int, b: Int) {
+  require reach.size == words.size
+  decreases words.size - a
+  claim common(words, reach, a, b) == common(words, reach, b, a)
+
+  if 0 <= a < words.size { common_is_mutual(words, reach, a + 1, b + 1) }
+}
+
+// The words that two suffixes share are equal and in reach, and the next two aren't.
+pub proof fn common_is_exact(words: [u32], reach: [u32], a: Int, b: Int) {
+  require reach.size == words.size, corpus.counts_down(reach)
+  require 0 <= a < words.size, 0 <= b < words.size
+  decreases words.size - a
+
+  spec length = common(words, reach, a, b)
+  claim length <= reach[a], length <= reach[b], words[a..a + length] == words[b..b + length]
+  claim length == reach[a] or length == reach[b] or words[a + length] != words[b + length]
+  claim if comes_before(words, reach, a, b) {
+    if length == reach[a] {
+      length < reach[b] or a < b
+    } else {
+      length < reach[b] and words[a + length] < words[b + length]
+    }
+  }
+
+  if reach[a] > 1 and reach[b] > 1 and words[a] == words[b] {
+    common_is_exact(words, reach, a + 1, b + 1)
+    prove words[a..a + length] == [words[a]] + words[a + 1..a + length]
+    prove words[b..b + length] == [words[b]] + words[b + 1..b + length]
+  }
+}
+
+// Two suffixes share just what they both share with one that sorts between them.
+pub proof fn common_across(words: [u32], reach: [u32], a: Int, between: Int, b: Int) {
+  require reach.size == words.size
+  require comes_before(words, reach, a, between), comes_before(words, reach, between, b)
+  decreases words.size - a
+  claim common(words, reach, a, b)
+    == min(common(words, reach, a, between), common(words, reach, between, b))
+
+  if words[a] == words[b] and reach[a] > 1 {
+    common_across(words, reach, a + 1, between + 1, b + 1)
+  }
+}
+
+// Each position's entry is the one just before it in the order, or `words.size` if there's none.
+spec fn are_neighbors(words: [u32], reach: [u32], neighbors: [u32]) -> Bool {
+  opaque
+
+  reach.size == words.size and neighbors.size == words.size and every at, neighbor in neighbors {
+    every other in 0..words.size {
+      not comes_before(words, reach, other, at)
+        or common(words, reach, other, at) <= common(words, reach, neighbor, at)
+    }
+  }
+}
+
+proof fn suffix_array_has_no_repeats(words: [u32], reach: [u32], order: [u32]) {
+  require is_suffix_array(words, reach, order)
+  claim counting.has_no_repeats(order)
+
+  prove every later in 0..order.size {
+    every earlier in 0..later { order[earlier] != order[later] }
+  } by {
+    order_is_strict(words, reach, order[earlier], order[later])
+  }
+}
+
+proof fn neighbors_share_most(words: [u32], reach: [u32], order: [u32], neighbors: [u32]) {
+  require is_suffix_array(words, reach, order), neighbors.size == words.size
+  require every rank in 1..order.size { neighbors[order[rank]] == order[rank - 1] }
+  claim are_neighbors(words, reach, neighbors)
+
+  prove every i, at in order {
+    every j, other in order {
+      not comes_before(words, reach, other, at)
+        or common(words, reach, other, at) <= common(words, reach, neighbors[at], at)
+    }
+  } by {
+    order_is_strict(words, reach, other, at)
+    prove j < i
+    if j < i - 1 { common_across(words, reach, other, order[i - 1], at) }
+  }
+
+  prove every at, neighbor in neighbors {
+    every other in 0..words.size {
+      not comes_before(words, reach, other, at)
+        or common(words, reach, other, at) <= common(words, reach, neighbor, at)
+    }
+  } by {
+    prove lists(order, at) and lists(order, other)
+  }
+
+  unfold are_neighbors(words, reach, neighbors)
+}
+
+// A suffix shares at most one word fewer with its neighbor than the one a word earlier does.
+proof fn shares_one_fewer_at_most(words: [u32], reach: [u32], neighbors: [u32], at: Int) {
+  require reach.size == words.size, neighbors.size == words.size, 0 < at < words.size
+  require are_neighbors(words, reach, neighbors)
+  require neighbors[at - 1] == words.size or comes_before(words, reach, neighbors[at - 1], at - 1)
+  claim common(words, reach, neighbors[at - 1], at - 1) - 1
+    <= common(words, reach, neighbors[at], at)
+
+  unfold are_neighbors(words, reach, neighbors)
+  if common(words, reach, neighbors[at - 1], at - 1) > 1 {
+    prove comes_before(words, reach, neighbors[at - 1] + 1, at)
+  }
+}
