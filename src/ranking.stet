@@ -149,6 +149,12 @@ pub fn finish(edit table: [Phrase], count: Size, offered: Offered) -> Size {
   rows
 }
 
+pub proof fn nothing_is_kept(table: [Phrase]) {
+  claim is_keeping(table, [])
+
+  unfold is_keeping(table, [])
+}
+
 proof fn first_is_worst(heap: [Phrase], row: Int) {
   require is_heap_from(heap, 0), 0 <= row < heap.size
   decreases row

@@ -8,6 +8,9 @@
 // earlier one in the group. Each is noted once, in the innermost group that has both, and handed
 // outward as groups end (Hui, "Color Set Size Problem with Applications to String Matching").
 
+part proofs/groups
+
+import ./corpus
 import ./ranking { Offered, Phrase }
 
 // How many suffixes ahead the pass asks for the memory that it will need.
@@ -16,9 +19,99 @@ const lookahead = 16
 // No suffix has this rank.
 const never_seen = u32.max_value()
 
-// The phrase is no longer than what can be read from its start.
-pub spec fn is_in_reach(phrase: Phrase, reach: [u32]) -> Bool {
-  phrase.start < reach.size and 1 <= phrase.length <= reach[phrase.start]
+// What the pass reads of the suffix at each rank. One with no word before it has -1 for that.
+pub spec data Ranked { order: [u32], shared: [u32], sagas: [Int], words_before: [Int] }
+
+pub spec fn saga_at(saga_ends: [u32], at: Int) -> Int {
+  saga_ends.find_where(end => at < end) else saga_ends.size
+}
+
+pub spec fn word_or_none(words: [u32], reach: [u32], at: Int) -> Int {
+  if 0 < at <= min(words.size, reach.size) and reach[at - 1] > 1 { words[at - 1] } else { -1 }
+}
+
+pub spec fn Ranked.of(
+  words: [u32],
+  saga_ends: [u32],
+  reach: [u32],
+  order: [u32],
+  shared: [u32],
+) -> Ranked {
+  sagas = order.map(at => saga_at(saga_ends, at))
+  Ranked { order, shared, sagas, words_before: order.map(at => word_or_none(words, reach, at)) }
+}
+
+// The fewest words that two neighbors share, among the ranks from `first` up to `end`.
+pub spec fn least_shared(shared: [u32], first: Int, end: Int) -> Int {
+  decreases end
+  claim result >= 0
+  claim not (0 < end <= shared.size) or result <= shared[end - 1]
+
+  if not (0 < end <= shared.size) { return 0 }
+  if end <= first + 2 {
+    shared[end - 1]
+  } else {
+    min(least_shared(shared, first, end - 1), shared[end - 1])
+  }
+}
+
+// The last rank before `end` that's in this saga, or -1.
+pub spec fn last_seen(sagas: [Int], saga: Int, end: Int) -> Int {
+  decreases end
+  claim -1 <= result < max(end, 0)
+
+  if not (0 < end <= sagas.size) { return -1 }
+  if sagas[end - 1] == saga { end - 1 } else { last_seen(sagas, saga, end - 1) }
+}
+
+pub spec fn echo_count(sagas: [Int], first: Int, end: Int) -> Int {
+  decreases end
+  claim 0 <= result <= max(end - first - 1, 0)
+
+  if not (0 <= first < end <= sagas.size) { return 0 }
+  echo_count(sagas, first, end - 1) + Int(last_seen(sagas, sagas[end - 1], end - 1) >= first)
+}
+
+// The last rank before `end` whose suffix doesn't come after the same word as its neighbor does.
+pub spec fn last_change_before(words_before: [Int], end: Int) -> Int {
+  decreases end
+  claim 0 <= result < max(end, 1)
+
+  if not (1 < end <= words_before.size) { return 0 }
+  is_same = words_before[end - 1] == words_before[end - 2] and words_before[end - 1] >= 0
+  if is_same { last_change_before(words_before, end - 1) } else { end - 1 }
+}
+
+pub spec fn Ranked.is_group(self, first: Int, end: Int, length: Int) -> Bool {
+  0 <= first
+    and first + 1 < end <= @shared.size
+    and length == least_shared(@shared, first, end)
+    and @shared[first] < length
+    and (end == @shared.size or @shared[end] < length)
+}
+
+pub spec fn Ranked.describes(self, row: Phrase) -> Bool {
+  end = row.first_suffix + row.occurrences
+  0 < end <= @order.size
+    and row.start == @order[end - 1]
+    and row.sagas == row.occurrences - echo_count(@sagas, row.first_suffix, end)
+}
+
+// The row is for a group that's in two or more sagas, and doesn't always come after the same word.
+pub spec fn Ranked.is_row(self, row: Phrase) -> Bool {
+  opaque
+
+  end = row.first_suffix + row.occurrences
+  @is_group(row.first_suffix, end, row.length)
+    and @describes(row)
+    and row.sagas >= 2
+    and last_change_before(@words_before, end) > row.first_suffix
+}
+
+pub spec fn Ranked.are_the_rows(self, rows: [Phrase]) -> Bool {
+  rows.all_distinct(row => row)
+    and (every row in rows { @is_row(row) })
+    and every row: Phrase { not @is_row(row) or rows.has(row) }
 }
 
 // Offers `table` each phrase that's in two or more sagas and can't be extended in all its
@@ -37,18 +130,29 @@ pub fn collect(
 ) -> Size {
   require reach.size == words.size, shared.size == order.size, latest.size == saga_ends.size
   require firsts.size >= order.size, echoes.size >= order.size
+  proved require corpus.is_well_formed(words.size, saga_ends, []), offered.size == 0
+  proved require order.size <= words.size, every at in order { at < words.size }
   proved require shared.is_empty() or shared[0] == 0
-  proved require every rank in 1..order.size {
-    order[rank] < reach.size and shared[rank] <= reach[order[rank]]
+  spec ranked = Ranked.of(words, saga_ends, reach, order, shared)
+  claim never panics
+  claim ranked.are_the_rows(offered), result == offered.size <= order.size
+  claim ranking.is_keeping(table, offered)
+
+  proof {
+    corpus.ends_are_in_order(words.size, saga_ends, [])
+    ranking.nothing_is_kept(table)
+    no_rows_yet(ranked)
   }
 
-  claim every row in table[..min(result, table.size)] { is_in_reach(row, reach) }
-
-  if order.is_empty() { return 0 }
+  if order.is_empty() {
+    proof all_rows_are_found(ranked, offered)
+    return 0
+  }
 
   // The stack has each group's first rank and its echoes. It needn't have their lengths, since a
   // group's first suffix shares exactly the enclosing group's phrase with the suffix before it.
   var top: Size = 0, top_length: u32 = 0
+  spec var lengths: [Int] = [0]
   firsts[0] = 0
   echoes[0] = 0
 
@@ -58,8 +162,14 @@ pub fn collect(
   var found: Size = 0
   latest.fill(never_seen)
   for rank, at in order {
-    invariant rank == order.size or top_length == shared[rank]
-    invariant is_nested(firsts, top, top_length, shared)
+    invariant lengths.size == top + 1, top_length == lengths[top] == (shared.get(rank) else 0)
+    invariant is_stack(shared, firsts, lengths, rank)
+    invariant are_echoes(ranked.sagas, firsts, echoes, top, rank, 0)
+    invariant are_latest(ranked.sagas, latest, rank)
+    invariant last_change == last_change_before(ranked.words_before, rank)
+    invariant rank == 0 or is_word(previous_word, ranked.words_before[rank - 1])
+    invariant found == offered.size, found + top <= rank, ranking.is_keeping(table, offered)
+    invariant has_rows(ranked, offered, rank, top_length)
 
     if order.get(rank + lookahead) is some(soon) {
       words.prefetch(Int(soon) - 1)
@@ -69,35 +179,50 @@ pub fn collect(
     word = word_before(words, reach, at)
     if word is none or word != previous_word { last_change = rank }
     previous_word = word
+    prove last_change == last_change_before(ranked.words_before, rank + 1)
 
-    saga = saga_ends.partition_point(end => end <= at)
-    earlier = replace(edit latest[saga], u32(rank))
-    if earlier != never_seen { echoes[innermost_with(firsts[..top + 1], earlier)] += 1 }
+    saga = find_saga(saga_ends, at)
+    note_echo(proof_only(ranked.sagas), rank, saga, firsts[..top + 1], edit echoes, edit latest)
 
     // End the groups that the next suffix isn't in.
     next_length = if rank + 1 < shared.size { shared[rank + 1] } else { 0 }
     var first = u32(rank), inner_echoes: u32 = 0
+    proof next_rank_starts(ranked, offered, rank, top_length)
     while top_length > next_length {
-      invariant first < shared.size and top_length == shared[first] and top_length <= shared[rank]
+      invariant lengths.size == top + 1, first <= rank, top_length == lengths[top] == shared[first]
+      invariant is_stack(shared, firsts, lengths, rank), top == 0 or firsts[top] < first
+      invariant first == rank or least_shared(shared, first, rank + 1) > next_length
+      invariant inner_echoes == echo_count(ranked.sagas, first, rank + 1)
+      invariant are_echoes(ranked.sagas, firsts, echoes, top, rank + 1, inner_echoes)
+      invariant found == offered.size, found + top <= rank, ranking.is_keeping(table, offered)
+      invariant has_rows(ranked, offered, rank + 1, top_length)
 
       first = firsts[top]
       inner_echoes += echoes[top]
       occurrences = u32(rank + 1 - first)
       sagas = occurrences - inner_echoes
+      phrase = Phrase { start: at, length: top_length, sagas, occurrences, first_suffix: first }
+      proof {
+        group_ends(ranked, offered, phrase)
+        unfold ranked.is_row(phrase)
+      }
+
       if sagas >= 2 and last_change > first {
-        phrase = Phrase { start: at, length: top_length, sagas, occurrences, first_suffix: first }
         ranking.offer(edit table, found, offered, phrase)
         offered = proof_only(offered + [phrase])
         found += 1
       }
 
+      spec lengths = lengths[..top]
       top -= 1
       top_length = shared[first]
     }
 
+    proof rank_is_done(ranked, offered, rank + 1, top_length)
     if top_length < next_length {
       top += 1
       top_length = next_length
+      spec lengths = lengths + [next_length]
       firsts[top] = first
       echoes[top] = 0
     }
@@ -105,15 +230,8 @@ pub fn collect(
     echoes[top] += inner_echoes
   }
 
+  proof all_rows_are_found(ranked, offered)
   found
-}
-
-// Each group on the stack has a longer phrase than the one that encloses it.
-spec fn is_nested(firsts: [u32], top: Int, top_length: Int, shared: [u32]) -> Bool {
-  0 <= top < firsts.size
-    and (every level in 1..top + 1 { firsts[level] < shared.size })
-    and (every level in 1..top { shared[firsts[level]] < shared[firsts[level + 1]] })
-    and (top == 0 or shared[firsts[top]] < top_length)
 }
 
 // Returns none at the start of a passage, where a phrase can't be extended.
@@ -121,7 +239,40 @@ inline fn word_before(words: [u32], reach: [u32], at: u32) -> u32? {
   if at > 0 and reach[at - 1] > 1 { words[at - 1] } else { none }
 }
 
-// Returns the level of the innermost group on the stack that has an earlier rank in it.
-inline fn innermost_with(firsts: [u32], rank: u32) -> Size {
-  firsts.partition_point(first => first <= rank) - 1
+inline fn find_saga(saga_ends: [u32], at: u32) -> Size {
+  proved require any end in saga_ends { at < end }
+  proved require every later in 0..saga_ends.size {
+    every earlier in 0..later { saga_ends[earlier] <= saga_ends[later] }
+  }
+
+  claim result == saga_at(saga_ends, at) < saga_ends.size
+
+  saga_ends.partition_point(end => end <= at)
+}
+
+// If the suffix's saga has been seen before, notes an echo in the innermost group that has both.
+// `firsts` is the stack.
+inline fn note_echo(
+  sagas: ProofOnly<List<Int>>,
+  rank: Size,
+  saga: Size,
+  firsts: [u32],
+  edit echoes: [u32],
+  edit latest: [u32],
+) {
+  proved require rank < sagas.size <= corpus.max_words, saga == sagas[rank] < latest.size
+  proved require are_latest(sagas, latest, rank)
+  proved require are_echoes(sagas, firsts, echoes, firsts.size - 1, rank, 0), firsts[0] == 0
+  proved require every inner in 0..firsts.size {
+    every outer in 0..inner { firsts[outer] <= firsts[inner] }
+  }
+
+  claim never panics
+  claim are_latest(sagas, latest, rank + 1)
+  claim are_echoes(sagas, firsts, echoes, firsts.size - 1, rank + 1, 0)
+
+  earlier = replace(edit latest[saga], u32(rank))
+  if earlier != never_seen {
+    echoes[firsts.partition_point(first => first <= earlier) - 1] += 1
+  }
 }
