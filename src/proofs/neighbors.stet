@@ -67,7 +67,7 @@ spec fn are_neighbors(words: [u32], reach: [u32], neighbors: [u32]) -> Bool {
   }
 }
 
-proof fn suffix_array_has_no_repeats(words: [u32], reach: [u32], order: [u32]) {
+pub proof fn suffix_array_has_no_repeats(words: [u32], reach: [u32], order: [u32]) {
   require is_suffix_array(words, reach, order)
   claim counting.has_no_repeats(order)
 

@@ -1,0 +1,272 @@
+// Why a run of sorted suffixes has just a phrase's occurrences, and so what it says of the phrase.
+
+import ../corpus
+import ../repeats { Ranked, echo_count, last_change_before, last_seen, least_shared, saga_at }
+import ../suffixes { common }
+import ./counting { count_below, lists }
+import ./index { Index, occurring_is_sharing, readable_is_in_reach }
+
+pub spec fn ranked(index: Index) -> Ranked {
+  Ranked.of(index.sagas.words, index.sagas.ends, index.reach, index.order, index.shared)
+}
+
+// The ranks from `first` up to `end` have the suffixes that begin with the phrase at `start`.
+pub spec data Run { start: Int, length: Int, first: Int, end: Int }
+
+pub spec fn Run.is_in(self, index: Index) -> Bool {
+  0 <= @first < @end <= index.order.size
+    and index.order.size == index.shared.size
+    and index.sagas.can_read(@start, @length)
+    and (any rank in @first..@end { index.order[rank] == @start })
+    and index.shared[@first] < @length
+    and (@end == index.shared.size or index.shared[@end] < @length)
+    and every rank in @first + 1..@end { index.shared[rank] >= @length }
+}
+
+pub proof fn ranks_share_the_least(index: Index, low: Int, high: Int) {
+  require index.is_right(), 0 <= low < high < index.order.size
+  decreases high
+  claim common(index.sagas.words, index.reach, index.order[low], index.order[high])
+    == least_shared(index.shared, low, high + 1)
+
+  if low + 1 < high {
+    order = index.order
+    ranks_share_the_least(index, low, high - 1)
+    suffixes.common_across(index.sagas.words, index.reach, order[low], order[high - 1], order[high])
+  }
+}
+
+// A phrase occurs at two ranks just if all the neighbors between them share it.
+pub proof fn occurs_across(index: Index, length: Int, a: Int, b: Int) {
+  require index.is_right(), 0 <= a < index.order.size, 0 <= b < index.order.size
+  require index.sagas.can_read(index.order[a], min(length, 1)), length >= 1
+  require a != b or index.sagas.can_read(index.order[a], length)
+  claim index.sagas.occurs_at(index.order[a], length, index.order[b])
+    == every rank in min(a, b) + 1..max(a, b) + 1 { index.shared[rank] >= length }
+
+  if a == b {
+    unfold index.sagas.occurs_at(index.order[a], length, index.order[b])
+  } else {
+    occurring_is_sharing(index, index.order[a], length, index.order[b])
+    suffixes.common_is_mutual(index.sagas.words, index.reach, index.order[a], index.order[b])
+    ranks_share_the_least(index, min(a, b), max(a, b))
+    repeats.least_is_least(index.shared, min(a, b), max(a, b) + 1)
+  }
+}
+
+pub proof fn run_has_the_occurrences(index: Index, run: Run) {
+  require index.is_right(), run.is_in(index)
+  claim every rank, at in index.order {
+    index.sagas.occurs_at(run.start, run.length, at) == (run.first <= rank < run.end)
+  }
+
+  claim every at in 0..index.reach.size {
+    index.sagas.occurs_at(run.start, run.length, at) == lists(index.order[run.first..run.end], at)
+  }
+
+  own = index.order.find_where(at => at == run.start) else 0
+  suffixes.suffix_array_has_no_repeats(index.sagas.words, index.reach, index.order)
+  prove run.first <= own < run.end and index.order[own] == run.start
+  prove every rank, at in index.order {
+    index.sagas.occurs_at(run.start, run.length, at) == (run.first <= rank < run.end)
+  } by {
+    occurs_across(index, run.length, own, rank)
+  }
+
+  prove every at in 0..index.reach.size {
+    not index.sagas.occurs_at(run.start, run.length, at) or lists(index.order, at)
+  } by {
+    occurring_is_sharing(index, run.start, run.length, at)
+  }
+}
+
+pub proof fn run_counts_occurrences(index: Index, run: Run) {
+  require index.is_right(), run.is_in(index)
+  claim index.sagas.occurrence_count(run.start, run.length) == run.end - run.first
+
+  run_has_the_occurrences(index, run)
+  suffixes.suffix_array_has_no_repeats(index.sagas.words, index.reach, index.order)
+  counting.count_of_listed(
+    index.order[run.first..run.end],
+    index.sagas.words.size,
+    at => index.sagas.occurs_at(run.start, run.length, at),
+  )
+}
+
+proof fn last_seen_is_last(sagas: [Int], saga: Int, first: Int, end: Int) {
+  require 0 <= first, 0 <= end <= sagas.size
+  decreases end
+  claim (last_seen(sagas, saga, end) >= first) == any rank in first..end { sagas[rank] == saga }
+
+  if end > 0 { last_seen_is_last(sagas, saga, first, end - 1) }
+}
+
+// Each suffix that isn't an echo adds one saga.
+proof fn echoes_leave_the_sagas(sagas: [Int], limit: Int, first: Int, end: Int) {
+  require 0 <= first <= end <= sagas.size, every saga in sagas { 0 <= saga < limit }
+  decreases end
+  claim count_below(limit, saga => last_seen(sagas, saga, end) >= first)
+    == end - first - echo_count(sagas, first, end)
+
+  if end == first {
+    counting.none_pass(limit, saga => last_seen(sagas, saga, end) >= first)
+  } else {
+    echoes_leave_the_sagas(sagas, limit, first, end - 1)
+    if last_seen(sagas, sagas[end - 1], end - 1) >= first {
+      counting.same_tests(
+        limit,
+        saga => last_seen(sagas, saga, end - 1) >= first,
+        saga => last_seen(sagas, saga, end) >= first,
+      )
+    } else {
+      counting.one_more_passes(
+        limit,
+        sagas[end - 1],
+        saga => last_seen(sagas, saga, end - 1) >= first,
+        saga => last_seen(sagas, saga, end) >= first,
+      )
+    }
+  }
+}
+
+proof fn saga_has_the_position(word_count: Int, ends: [u32], at: Int) {
+  require corpus.is_well_formed(word_count, ends, []), 0 <= at < word_count
+  claim 0 <= saga_at(ends, at) < ends.size
+  claim every saga in 0..ends.size {
+    (saga == saga_at(ends, at)) == ((saga == 0 or ends[saga - 1] <= at) and at < ends[saga])
+  }
+
+  corpus.ends_are_in_order(word_count, ends, [])
+}
+
+proof fn run_has_the_saga(index: Index, run: Run, saga: Int) {
+  require index.is_right(), run.is_in(index), 0 <= saga < index.sagas.ends.size
+  claim index.sagas.occurs_in(run.start, run.length, saga)
+    == (last_seen(ranked(index).sagas, saga, run.end) >= run.first)
+
+  ends = index.sagas.ends
+  sagas = ranked(index).sagas
+  run_has_the_occurrences(index, run)
+  corpus.ends_are_in_order(index.reach.size, ends, [])
+  last_seen_is_last(sagas, saga, run.first, run.end)
+  prove every rank, at in index.order {
+    (sagas[rank] == saga) == ((saga == 0 or ends[saga - 1] <= at) and at < ends[saga])
+  } by {
+    saga_has_the_position(index.reach.size, ends, at)
+  }
+}
+
+pub proof fn run_counts_sagas(index: Index, run: Run) {
+  require index.is_right(), run.is_in(index)
+
+  spec sagas = ranked(index).sagas
+  claim index.sagas.saga_count(run.start, run.length)
+    == run.end - run.first - echo_count(sagas, run.first, run.end)
+
+  limit = index.sagas.ends.size
+  prove every rank, saga in sagas { 0 <= saga < limit } by {
+    saga_has_the_position(index.reach.size, index.sagas.ends, index.order[rank])
+  }
+
+  prove every saga in 0..limit {
+    index.sagas.occurs_in(run.start, run.length, saga)
+      == (last_seen(sagas, saga, run.end) >= run.first)
+  } by {
+    run_has_the_saga(index, run, saga)
+  }
+
+  echoes_leave_the_sagas(sagas, limit, run.first, run.end)
+  sagas_are_counted(index, run, sagas)
+}
+
+proof fn sagas_are_counted(index: Index, run: Run, sagas: [Int]) {
+  spec limit = index.sagas.ends.size
+
+  require every saga in 0..limit {
+    index.sagas.occurs_in(run.start, run.length, saga)
+      == (last_seen(sagas, saga, run.end) >= run.first)
+  }
+
+  claim index.sagas.saga_count(run.start, run.length)
+    == count_below(limit, saga => last_seen(sagas, saga, run.end) >= run.first)
+
+  counting.same_tests(
+    limit,
+    saga => index.sagas.occurs_in(run.start, run.length, saga),
+    saga => last_seen(sagas, saga, run.end) >= run.first,
+  )
+}
+
+// A phrase extends to the right just if all the neighbors in its run share more than it.
+pub proof fn run_extends_right(index: Index, run: Run) {
+  require index.is_right(), run.is_in(index), run.first + 1 < run.end
+  claim index.sagas.extends_right(run.start, run.length)
+    == (least_shared(index.shared, run.first, run.end) > run.length)
+
+  run_has_the_occurrences(index, run)
+  repeats.least_is_least(index.shared, run.first, run.end)
+  own = index.order.find_where(at => at == run.start) else 0
+  suffixes.suffix_array_has_no_repeats(index.sagas.words, index.reach, index.order)
+  prove run.first <= own < run.end and index.order[own] == run.start
+  other = if own == run.first { run.end - 1 } else { run.first }
+  if least_shared(index.shared, run.first, run.end) > run.length {
+    occurs_across(index, run.length + 1, own, other)
+    unfold index.sagas.occurs_at(run.start, run.length + 1, index.order[other])
+    prove every rank in run.first..run.end {
+      index.sagas.occurs_at(run.start, run.length + 1, index.order[rank])
+    } by {
+      occurs_across(index, run.length + 1, own, rank)
+    }
+  } else if index.sagas.extends_right(run.start, run.length) {
+    prove index.sagas.occurs_at(run.start, run.length + 1, index.order[run.first])
+    prove index.sagas.occurs_at(run.start, run.length + 1, index.order[run.end - 1])
+    if own != run.first { occurs_across(index, run.length + 1, own, run.first) }
+    if own != run.end - 1 { occurs_across(index, run.length + 1, own, run.end - 1) }
+  }
+}
+
+proof fn last_change_is_last(words_before: [Int], first: Int, end: Int) {
+  require 0 <= first, first + 1 < end <= words_before.size
+  decreases end
+  claim (last_change_before(words_before, end) <= first)
+    == (words_before[first] >= 0
+      and every rank in first..end { words_before[rank] == words_before[first] })
+
+  if first + 2 < end { last_change_is_last(words_before, first, end - 1) }
+}
+
+proof fn occurs_a_word_earlier(index: Index, start: Int, length: Int, at: Int) {
+  require index.is_right(), index.sagas.occurs_at(start, length, at)
+
+  spec word = repeats.word_or_none(index.sagas.words, index.reach, start)
+  claim index.sagas.occurs_at(start - 1, length + 1, at - 1)
+    == (word >= 0 and word == repeats.word_or_none(index.sagas.words, index.reach, at))
+
+  occurring_is_sharing(index, start, length, at)
+  occurring_is_sharing(index, start - 1, length + 1, at - 1)
+}
+
+pub proof fn run_extends_left(index: Index, run: Run) {
+  require index.is_right(), run.is_in(index), run.first + 1 < run.end
+
+  spec words_before = ranked(index).words_before
+  claim index.sagas.extends_left(run.start, run.length)
+    == (last_change_before(words_before, run.end) <= run.first)
+
+  word = repeats.word_or_none(index.sagas.words, index.reach, run.start)
+  run_has_the_occurrences(index, run)
+  last_change_is_last(words_before, run.first, run.end)
+  prove any rank in run.first..run.end { words_before[rank] == word }
+  prove every rank in run.first..run.end {
+    index.sagas.occurs_at(run.start - 1, run.length + 1, index.order[rank] - 1)
+      == (word >= 0 and words_before[rank] == word)
+  } by {
+    occurs_a_word_earlier(index, run.start, run.length, index.order[rank])
+  }
+
+  if index.sagas.extends_left(run.start, run.length) {
+    prove every rank in run.first..run.end { word >= 0 and words_before[rank] == word } by {
+      prove index.sagas.occurs_at(run.start, run.length, index.order[rank])
+    }
+  }
+}

@@ -1,0 +1,153 @@
+// What the answer has to be, in terms of just the caller's words, saga ends and gaps. The claims on
+// `find_phrases` are written with these. None of it runs, and none of it calls the library's code.
+//
+// A phrase is named by where one of its occurrences starts, and by its length.
+
+import ./corpus { Gap }
+import ./proofs/counting { count_below, has_no_repeats, lists }
+import ./ranking { Phrase }
+
+pub spec data Sagas { words: [u32], ends: [u32], gaps: [Gap] }
+
+// These are one or more words of the corpus, with no saga's end or gap among them.
+pub spec fn Sagas.can_read(self, start: Int, length: Int) -> Bool {
+  0 <= start < start + length <= @words.size
+    and corpus.is_unbroken(@ends, @gaps, start, start + length)
+}
+
+pub spec fn Sagas.occurs_at(self, start: Int, length: Int, at: Int) -> Bool {
+  opaque
+
+  @can_read(start, length)
+    and @can_read(at, length)
+    and @words[start..start + length] == @words[at..at + length]
+}
+
+pub spec fn Sagas.occurs_in(self, start: Int, length: Int, saga: Int) -> Bool {
+  0 <= saga < @ends.size and any at in (if saga == 0 { 0 } else { @ends[saga - 1] })..@ends[saga] {
+    @occurs_at(start, length, at)
+  }
+}
+
+pub spec fn Sagas.occurrence_count(self, start: Int, length: Int) -> Int {
+  count_below(@words.size, at => @occurs_at(start, length, at))
+}
+
+pub spec fn Sagas.saga_count(self, start: Int, length: Int) -> Int {
+  count_below(@ends.size, saga => @occurs_in(start, length, saga))
+}
+
+// All the phrase's occurrences are followed by the same word.
+pub spec fn Sagas.extends_right(self, start: Int, length: Int) -> Bool {
+  every at in 0..@words.size {
+    not @occurs_at(start, length, at) or @occurs_at(start, length + 1, at)
+  }
+}
+
+// All the phrase's occurrences come after the same word.
+pub spec fn Sagas.extends_left(self, start: Int, length: Int) -> Bool {
+  every at in 0..@words.size {
+    not @occurs_at(start, length, at) or @occurs_at(start - 1, length + 1, at - 1)
+  }
+}
+
+// The phrase is one that the search has to find.
+pub spec fn Sagas.is_wanted(self, start: Int, length: Int) -> Bool {
+  opaque
+
+  @saga_count(start, length) >= 2
+    and not @extends_right(start, length)
+    and not @extends_left(start, length)
+}
+
+// What can be read from `a` and from `b` is the same for just `length` words, and there `a` sorts
+// first: by a lower word, by ending sooner, or if they both end, by its position.
+pub spec fn Sagas.sorts_before(self, a: Int, b: Int, length: Int) -> Bool {
+  opaque
+
+  (length == 0 or @occurs_at(a, length, b))
+    and if @can_read(a, length + 1) {
+      @can_read(b, length + 1) and @words[a + length] < @words[b + length]
+    } else {
+      @can_read(b, length + 1) or a < b
+    }
+}
+
+// `suffixes` has each readable position once, in order, and `shared` has their shared lengths.
+pub spec fn Sagas.is_index(self, suffixes: [u32], shared: [u32]) -> Bool {
+  has_no_repeats(suffixes)
+    and (every at in suffixes { @can_read(at, 1) })
+    and (every at in 0..@words.size { not @can_read(at, 1) or lists(suffixes, at) })
+    and shared.size == suffixes.size
+    and (shared.size == 0 or shared[0] == 0)
+    and every rank in 1..suffixes.size {
+      @sorts_before(suffixes[rank - 1], suffixes[rank], shared[rank])
+    }
+}
+
+// The row's counts are exact, and its part of `suffixes` has all its occurrences and nothing else.
+pub spec fn Sagas.is_exact(self, row: Phrase, suffixes: [u32]) -> Bool {
+  opaque
+
+  end = row.first_suffix + row.occurrences
+  row.occurrences == @occurrence_count(row.start, row.length)
+    and row.sagas == @saga_count(row.start, row.length)
+    and end <= suffixes.size
+    and (every at in suffixes[row.first_suffix..end] { @occurs_at(row.start, row.length, at) })
+    and every at in 0..@words.size {
+      not @occurs_at(row.start, row.length, at) or lists(suffixes[row.first_suffix..end], at)
+    }
+}
+
+pub spec fn Sagas.is_row_for(self, row: Phrase, start: Int, length: Int) -> Bool {
+  row.length == length and @occurs_at(start, length, row.start)
+}
+
+// The row's phrase is longer than the other. Or else it's in more sagas, or else it occurs more
+// often, or else it has the lower word where they first differ.
+pub spec fn Sagas.ranks_above(self, row: Phrase, start: Int, length: Int) -> Bool {
+  opaque
+
+  sagas = @saga_count(start, length)
+  occurrences = @occurrence_count(start, length)
+  if row.length != length { return row.length > length }
+  if row.sagas != sagas { return row.sagas > sagas }
+  if row.occurrences != occurrences { return row.occurrences > occurrences }
+  any same in 0..length { @sorts_before(row.start, start, same) }
+}
+
+// Each row ranks above the later ones, so no phrase has two.
+pub spec fn Sagas.are_ranked(self, rows: [Phrase]) -> Bool {
+  every later in 0..rows.size {
+    every earlier in 0..later {
+      @ranks_above(rows[earlier], rows[later].start, rows[later].length)
+    }
+  }
+}
+
+// A wanted phrase has a row, unless some were left out and every row ranks above it.
+pub spec fn Sagas.has_the_best(self, rows: [Phrase], are_some_left_out: Bool) -> Bool {
+  every start in 0..@words.size {
+    every length in 1..@words.size + 1 {
+      if @is_wanted(start, length) {
+        (any row in rows { @is_row_for(row, start, length) })
+          or (are_some_left_out and every row in rows { @ranks_above(row, start, length) })
+      }
+    }
+  }
+}
+
+// The list has one row for each wanted phrase, and no others.
+pub spec fn Sagas.are_all_wanted(self, rows: [Phrase]) -> Bool {
+  (every row in rows { @is_wanted(row.start, row.length) })
+    and @has_the_best(rows, false)
+    and every later in 0..rows.size {
+      every earlier in 0..later {
+        not @is_row_for(rows[earlier], rows[later].start, rows[later].length)
+      }
+    }
+}
+
+pub spec fn Sagas.has_phrase_count(self, count: Int) -> Bool {
+  any rows: List<Phrase> { rows.size == count and @are_all_wanted(rows) }
+}
