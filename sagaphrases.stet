@@ -1,8 +1,11 @@
 // Finds the phrases that recur across sagas, in buffers that the caller provides.
 
 import ./src/corpus { BadCorpus, Gap, max_words }
+import ./src/proofs/indexing
+import ./src/proofs/rows as row_proofs
 import ./src/ranking { Offered, Phrase }
 import ./src/repeats
+import ./src/rules { Sagas }
 import ./src/suffixes as suffix_array
 
 pub type Buffer = suffixes | shared | scratch
@@ -57,11 +60,43 @@ export fn find_phrases(
   edit scratch: [u32],
   edit table: [Phrase],
 ) -> Summary fails Refusal {
+  spec sagas = Sagas { words, ends: saga_ends, gaps }
+
   claim never allocates
 
-  // No phrase crosses a saga's end or a gap.
+  // No run-time check stops a call, and every call ends.
+  claim never panics except ["deep recursion"]
+  claim terminates
+
+  // The suffixes are in order, and their shared lengths are exact.
   claim if succeeds {
-    are_unbroken(table, result.row_count, words.size, saga_ends, gaps)
+    result.suffix_count <= words.size
+      and sagas.is_index(suffixes[..result.suffix_count], shared[..result.suffix_count])
+  }
+
+  // Each row is a phrase that has to be found, with its exact counts and all its occurrences.
+  claim if succeeds {
+    result.row_count == min(result.phrase_count, table.size)
+      and every row in table[..result.row_count] {
+        sagas.is_wanted(row.start, row.length)
+          and sagas.is_exact(row, suffixes[..result.suffix_count])
+      }
+  }
+
+  // The rows are in order, and a phrase is left out only if they fill the table and all beat it.
+  claim if succeeds {
+    sagas.are_ranked(table[..result.row_count])
+      and sagas.has_the_best(table[..result.row_count], result.phrase_count > table.size)
+  }
+
+  // The count of phrases is exact, whether or not they fit.
+  claim if succeeds {
+    sagas.has_phrase_count(result.phrase_count) and result.phrase_count <= words.size
+  }
+
+  // No phrase crosses a saga's end or a gap, at its `start` or at any other occurrence.
+  claim if succeeds {
+    are_unbroken(table, result.row_count, suffixes, words.size, saga_ends, gaps)
   }
 
   // A call is refused just when its boundaries are wrong or a buffer is short.
@@ -98,10 +133,12 @@ export fn find_phrases(
   )
 }
 
-// Each of the table's first rows is one or more words of the corpus, all in one passage.
+// Each of the table's first rows is one or more words of the corpus, all in one passage, and so is
+// each of the occurrences that it counts.
 spec fn are_unbroken(
   table: [Phrase],
   rows: Int,
+  suffixes: [u32],
   word_count: Int,
   saga_ends: [u32],
   gaps: [Gap],
@@ -109,6 +146,11 @@ spec fn are_unbroken(
   0 <= rows <= table.size and every row in table[..rows] {
     row.start < row.start + row.length <= word_count
       and corpus.is_unbroken(saga_ends, gaps, row.start, row.start + row.length)
+      and row.first_suffix + row.occurrences <= suffixes.size
+      and every rank in row.first_suffix..row.first_suffix + row.occurrences {
+        suffixes[rank] + row.length <= word_count
+          and corpus.is_unbroken(saga_ends, gaps, suffixes[rank], suffixes[rank] + row.length)
+      }
   }
 }
 
@@ -126,12 +168,31 @@ fn search(
   edit spare_b: [u32],
   edit per_saga: [u32],
 ) -> Summary {
-  claim are_unbroken(table, result.row_count, reach.size, saga_ends, gaps)
+  spec sagas = Sagas { words, ends: saga_ends, gaps }
+  proved require corpus.is_well_formed(words.size, saga_ends, gaps)
+  proved require suffixes.size == words.size, shared.size == words.size, reach.size == words.size
+  proved require spare_a.size == words.size, spare_b.size == words.size
+  proved require per_saga.size == saga_ends.size
+  claim never panics except ["deep recursion"]
+  claim result.phrase_count <= result.suffix_count <= words.size
+  claim result.row_count == min(result.phrase_count, table.size)
+  claim sagas.is_index(suffixes[..result.suffix_count], shared[..result.suffix_count])
+  claim every row in table[..result.row_count] {
+    sagas.is_wanted(row.start, row.length) and sagas.is_exact(row, suffixes[..result.suffix_count])
+  }
+
+  claim sagas.are_ranked(table[..result.row_count])
+  claim sagas.has_the_best(table[..result.row_count], result.phrase_count > table.size)
+  claim sagas.has_phrase_count(result.phrase_count)
+  claim are_unbroken(table, result.row_count, suffixes, words.size, saga_ends, gaps)
 
   count = corpus.measure_reach(saga_ends, gaps, edit reach)
   suffix_array.sort(words, reach, edit suffixes, edit spare_a, edit spare_b, edit shared)
   order = suffixes[..count]
   suffix_array.measure_shared(words, reach, order, edit shared[..count], edit spare_a)
+  spec index = indexing.Index { sagas, reach, order, shared: shared[..count] }
+  proof indexing.index_keeps_the_rules(index)
+
   var found: Offered = proof_only([])
   phrase_count = repeats.collect(
     words,
@@ -147,5 +208,19 @@ fn search(
   )
 
   row_count = ranking.finish(edit table, phrase_count, found)
+  proof {
+    row_proofs.count_keeps_the_rules(index, found)
+    row_proofs.table_keeps_the_rules(index, found, table[..row_count])
+    prove every row in table[..row_count] {
+      sagas.can_read(row.start, row.length)
+        and row.first_suffix + row.occurrences <= count
+        and every rank in row.first_suffix..row.first_suffix + row.occurrences {
+          sagas.can_read(order[rank], row.length)
+        }
+    } by {
+      row_proofs.row_can_be_read(index, row)
+    }
+  }
+
   Summary { suffix_count: count, row_count, phrase_count }
 }

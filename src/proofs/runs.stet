@@ -4,7 +4,7 @@ import ../corpus
 import ../repeats { Ranked, echo_count, last_change_before, last_seen, least_shared, saga_at }
 import ../suffixes { common }
 import ./counting { count_below, lists }
-import ./index { Index, occurring_is_sharing, readable_is_in_reach }
+import ./indexing { Index, occurring_is_sharing, readable_is_in_reach }
 
 pub spec fn ranked(index: Index) -> Ranked {
   Ranked.of(index.sagas.words, index.sagas.ends, index.reach, index.order, index.shared)

@@ -1,0 +1,278 @@
+// Why the rows that the pass offers, and those that the table keeps, are what rules.stet asks for.
+
+import ../ranking { Phrase }
+import ../repeats
+import ../suffixes { common }
+import ./counting { lists }
+import ./indexing { Index, occurring_is_sharing, order_is_the_rules }
+import ./runs { Run, ranked }
+
+spec fn run_of(row: Phrase) -> Run {
+  first = row.first_suffix
+  Run { start: row.start, length: row.length, first, end: first + row.occurrences }
+}
+
+proof fn row_is_a_run(index: Index, row: Phrase) {
+  require index.is_right(), ranked(index).is_row(row)
+  claim run_of(row).is_in(index), row.occurrences >= 2
+  claim row.start == index.order[run_of(row).end - 1]
+  claim row.length == repeats.least_shared(index.shared, row.first_suffix, run_of(row).end)
+
+  unfold ranked(index).is_row(row)
+  end = run_of(row).end
+  repeats.least_is_least(index.shared, row.first_suffix, end)
+  occurring_is_sharing(index, index.order[end - 2], row.length, row.start)
+  unfold index.sagas.occurs_at(index.order[end - 2], row.length, row.start)
+}
+
+proof fn row_is_right(index: Index, row: Phrase) {
+  require index.is_right(), ranked(index).is_row(row)
+  claim index.sagas.is_wanted(row.start, row.length), index.sagas.is_exact(row, index.order)
+
+  row_is_a_run(index, row)
+  runs.run_has_the_occurrences(index, run_of(row))
+  runs.run_counts_occurrences(index, run_of(row))
+  runs.run_counts_sagas(index, run_of(row))
+  runs.run_extends_right(index, run_of(row))
+  runs.run_extends_left(index, run_of(row))
+  unfold ranked(index).is_row(row)
+  unfold index.sagas.is_wanted(row.start, row.length)
+  unfold index.sagas.is_exact(row, index.order)
+}
+
+spec fn run_start(shared: [u32], length: Int, rank: Int) -> Int {
+  require 0 <= rank < shared.size
+  decreases rank
+  claim 0 <= result <= rank, result == 0 or shared[result] < length
+  claim every later in result + 1..rank + 1 { shared[later] >= length }
+
+  if rank == 0 or shared[rank] < length { rank } else { run_start(shared, length, rank - 1) }
+}
+
+spec fn run_end(shared: [u32], length: Int, rank: Int) -> Int {
+  require 0 <= rank < shared.size
+  decreases shared.size - rank
+  claim rank < result <= shared.size, result == shared.size or shared[result] < length
+  claim every later in rank + 1..result { shared[later] >= length }
+
+  is_last = rank + 1 == shared.size or shared[rank + 1] < length
+  if is_last { rank + 1 } else { run_end(shared, length, rank + 1) }
+}
+
+// The row that the pass offers for a wanted phrase.
+proof fn wanted_has_a_row(index: Index, offered: [Phrase], start: Int, length: Int) {
+  require index.is_right(),
+    ranked(index).are_the_rows(offered),
+    index.sagas.is_wanted(start, length)
+  claim any row in offered {
+    row.length == length and Run { ..run_of(row), start }.is_in(index)
+  }
+
+  wanted_can_be_read(index, start, length)
+  indexing.readable_is_in_reach(index, start, length)
+  indexing.index_keeps_the_rules(index)
+  prove lists(index.order, start)
+  own = index.order.find_where(at => at == start) else 0
+  first = run_start(index.shared, length, own)
+  end = run_end(index.shared, length, own)
+  run = Run { start, length, first, end }
+  prove run.is_in(index)
+
+  unfold index.sagas.is_wanted(start, length)
+  runs.run_counts_sagas(index, run)
+  runs.run_extends_right(index, run)
+  runs.run_extends_left(index, run)
+  repeats.least_is_least(index.shared, first, end)
+  row = Phrase {
+    start: index.order[end - 1],
+    length: u32(length),
+    sagas: u32(index.sagas.saga_count(start, length)),
+    occurrences: u32(end - first),
+    first_suffix: u32(first),
+  }
+
+  unfold ranked(index).is_row(row)
+  prove ranked(index).is_row(row)
+  prove offered.has(row)
+}
+
+proof fn wanted_can_be_read(index: Index, start: Int, length: Int) {
+  require index.sagas.is_wanted(start, length)
+  claim index.sagas.can_read(start, length)
+
+  unfold index.sagas.is_wanted(start, length)
+  prove every at in 0..index.sagas.words.size {
+    index.sagas.can_read(start, length) or not index.sagas.occurs_at(start, length, at)
+  } by {
+    unfold index.sagas.occurs_at(start, length, at)
+  }
+}
+
+// Two rows of the same length are the same row, or else their runs are apart.
+proof fn rows_are_apart(index: Index, a: Phrase, b: Phrase) {
+  require index.is_right(), ranked(index).is_row(a), ranked(index).is_row(b)
+  require a.length == b.length, a.first_suffix <= b.first_suffix
+  claim a == b or run_of(a).end <= b.first_suffix
+
+  row_is_a_run(index, a)
+  row_is_a_run(index, b)
+  unfold ranked(index).is_row(a)
+  unfold ranked(index).is_row(b)
+}
+
+// A row that's better than another ranks above that one's phrase, wherever that's said to start.
+proof fn better_row_ranks_above(index: Index, row: Phrase, other: Phrase, start: Int) {
+  require index.is_right(), ranked(index).is_row(row), ranked(index).is_row(other)
+  require row != other, not ranking.ranks_above(other, row)
+
+  spec run = Run { ..run_of(other), start }
+
+  require run.is_in(index)
+
+  claim index.sagas.ranks_above(row, start, other.length)
+
+  runs.run_counts_occurrences(index, run)
+  runs.run_counts_sagas(index, run)
+  unfold ranked(index).is_row(other)
+  unfold index.sagas.ranks_above(row, start, other.length)
+  if row.length == other.length and row.first_suffix <= other.first_suffix {
+    rows_are_apart(index, row, other)
+    row_is_a_run(index, row)
+    runs.run_has_the_occurrences(index, run_of(row))
+    occurring_is_sharing(index, row.start, row.length, start)
+    prove suffixes.comes_before(index.sagas.words, index.reach, row.start, start)
+    order_is_the_rules(index, row.start, start)
+    prove common(index.sagas.words, index.reach, row.start, start) < row.length
+  }
+}
+
+proof fn each_phrase_has_one_row(index: Index, a: Phrase, b: Phrase) {
+  require index.is_right(), ranked(index).is_row(a), ranked(index).is_row(b), a != b
+  claim not index.sagas.is_row_for(a, b.start, b.length)
+
+  if a.length == b.length {
+    if a.first_suffix <= b.first_suffix {
+      rows_are_apart(index, a, b)
+    } else {
+      rows_are_apart(index, b, a)
+    }
+
+    row_is_a_run(index, a)
+    row_is_a_run(index, b)
+    runs.run_has_the_occurrences(index, run_of(b))
+  }
+}
+
+proof fn wanted_is_kept_or_outranked(
+  index: Index,
+  offered: [Phrase],
+  rows: [Phrase],
+  start: Int,
+  length: Int,
+) {
+  require index.is_right(), ranked(index).are_the_rows(offered), ranking.are_best_of(rows, offered)
+  require index.sagas.is_wanted(start, length)
+  claim (any row in rows { index.sagas.is_row_for(row, start, length) })
+    or (rows.size < offered.size
+      and every row in rows { index.sagas.ranks_above(row, start, length) })
+
+  wanted_has_a_row(index, offered, start, length)
+  prove every own in offered {
+    if own.length == length and Run { ..run_of(own), start }.is_in(index) {
+      index.sagas.is_row_for(own, start, length)
+        and (rows.has(own) or every row in rows { index.sagas.ranks_above(row, start, length) })
+    }
+  } by {
+    row_is_a_run(index, own)
+    runs.run_has_the_occurrences(index, Run { ..run_of(own), start })
+    if not rows.has(own) {
+      prove every row in rows { index.sagas.ranks_above(row, start, length) } by {
+        better_row_ranks_above(index, row, own, start)
+      }
+    }
+  }
+}
+
+proof fn best_are_kept(index: Index, offered: [Phrase], rows: [Phrase]) {
+  require index.is_right(), ranked(index).are_the_rows(offered), ranking.are_best_of(rows, offered)
+  claim index.sagas.has_the_best(rows, rows.size < offered.size)
+
+  prove every start in 0..index.reach.size {
+    every length in 1..index.reach.size + 1 {
+      if index.sagas.is_wanted(start, length) {
+        (any row in rows { index.sagas.is_row_for(row, start, length) })
+          or (rows.size < offered.size
+            and every row in rows { index.sagas.ranks_above(row, start, length) })
+      }
+    }
+  } by {
+    wanted_is_kept_or_outranked(index, offered, rows, start, length)
+  }
+}
+
+pub proof fn count_keeps_the_rules(index: Index, offered: [Phrase]) {
+  require index.is_right(), ranked(index).are_the_rows(offered), offered.size <= index.reach.size
+  claim index.sagas.has_phrase_count(offered.size)
+
+  best_are_kept(index, offered, offered)
+  prove every row in offered { index.sagas.is_wanted(row.start, row.length) } by {
+    row_is_right(index, row)
+  }
+
+  prove every later in 0..offered.size {
+    every earlier in 0..later {
+      not index.sagas.is_row_for(offered[earlier], offered[later].start, offered[later].length)
+    }
+  } by {
+    each_phrase_has_one_row(index, offered[earlier], offered[later])
+  }
+
+  prove index.sagas.are_all_wanted(offered)
+}
+
+pub proof fn table_keeps_the_rules(index: Index, offered: [Phrase], rows: [Phrase]) {
+  require index.is_right(), ranked(index).are_the_rows(offered), ranking.are_best_of(rows, offered)
+  require every later in 0..rows.size {
+    every earlier in 0..later { not ranking.ranks_above(rows[later], rows[earlier]) }
+  }
+
+  claim every row in rows {
+    index.sagas.is_wanted(row.start, row.length) and index.sagas.is_exact(row, index.order)
+  }
+
+  claim index.sagas.are_ranked(rows), index.sagas.has_the_best(rows, rows.size < offered.size)
+
+  best_are_kept(index, offered, rows)
+  prove every row in rows { ranked(index).is_row(row) }
+  prove every row in rows {
+    index.sagas.is_wanted(row.start, row.length) and index.sagas.is_exact(row, index.order)
+  } by {
+    row_is_right(index, row)
+  }
+
+  prove every later in 0..rows.size {
+    every earlier in 0..later {
+      index.sagas.ranks_above(rows[earlier], rows[later].start, rows[later].length)
+    }
+  } by {
+    row_is_a_run(index, rows[later])
+    better_row_ranks_above(index, rows[earlier], rows[later], rows[later].start)
+  }
+}
+
+pub proof fn row_can_be_read(index: Index, row: Phrase) {
+  require index.sagas.is_wanted(row.start, row.length), index.sagas.is_exact(row, index.order)
+
+  spec end = row.first_suffix + row.occurrences
+  claim index.sagas.can_read(row.start, row.length), end <= index.order.size
+  claim every rank in row.first_suffix..end { index.sagas.can_read(index.order[rank], row.length) }
+
+  wanted_can_be_read(index, row.start, row.length)
+  unfold index.sagas.is_exact(row, index.order)
+  prove every rank in row.first_suffix..end {
+    index.sagas.can_read(index.order[rank], row.length)
+  } by {
+    prove index.order[row.first_suffix..end][rank - row.first_suffix] == index.order[rank]
+    unfold index.sagas.occurs_at(row.start, row.length, index.order[rank])
+  }
+}
