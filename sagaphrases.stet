@@ -36,6 +36,7 @@ pub data Summary {
 export fn scratch_size(word_count: Size, saga_count: Size) -> Size {
   require word_count <= max_words, "a corpus has too many words"
   require saga_count <= (1 << 56) - 3 * word_count, "a corpus has too many sagas"
+  claim result == 3 * word_count + saga_count
 
   3 * word_count + saga_count
 }
@@ -64,7 +65,7 @@ export fn find_phrases(
 
   claim never allocates
 
-  // No run-time check stops a call, and every call ends.
+  // No run-time check stops a call, and every call ends. That it fits on the stack is only tested.
   claim never panics except ["deep recursion"]
   claim terminates
 

@@ -41,7 +41,7 @@ pub fn sort_suffixes(
   require text.size < follows_a_rise, alphabet <= text.size
   require order.size == text.size, sizes.size >= text.size, cursors.size >= text.size
   proved require every symbol in text { symbol < alphabet }
-  decreases text.size
+  decreases 32 - u32(text.size).leading_zeros()  // The number of bits in the size.
   claim never panics except ["deep recursion"]
   claim is_in_order(text, order)
   claim (every at in order { at < text.size }), every at in 0..text.size { lists(order, at) }

@@ -115,6 +115,18 @@ fn a_copied_saga_is_one_phrase() {
     assert_eq!(found.starts_of(&phrase), [0, SIZE as u32 / 2]);
 }
 
+/// The proofs leave out the stack. The suffix sort goes deepest on a Fibonacci word, and huge word
+/// numbers and a large table each take a quicksort.
+#[test]
+fn a_search_fits_on_a_small_stack() {
+    for corpus in [made_up::fibonacci(SIZE), made_up::hashed_prose(SIZE)] {
+        let expected = corpus.search(SIZE).unwrap();
+        let small = std::thread::Builder::new().stack_size(256 << 10);
+        let found = small.spawn(move || corpus.search(SIZE).unwrap()).unwrap().join().unwrap();
+        assert!(found == expected);
+    }
+}
+
 /// Positions and lengths need more than 24 bits here.
 #[test]
 fn a_corpus_of_thirty_four_million_words() {
