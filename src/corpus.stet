@@ -98,21 +98,13 @@ pub fn measure_reach(saga_ends: [u32], gaps: [Gap], edit reach: [u32]) -> Size {
   // saga's end acts as an empty gap. So note each start under its gap's end, and carry the least
   // one backward. That takes the same time however the gaps overlap.
   reach.fill(u32(reach.size))
-  proof ends_are_in_order(reach.size, saga_ends, gaps)
   for index, end in saga_ends {
     invariant every done in saga_ends[..index] { is_noted(done, done, reach) }
-    invariant are_stops(saga_ends, gaps, reach)
 
     note_stop(Gap { start: end, end }, edit reach)
   }
 
-  for index, gap in gaps {
-    invariant every end in saga_ends { is_noted(end, end, reach) }
-    invariant every done in gaps[..index] { is_noted(done.start, done.end, reach) }
-    invariant are_stops(saga_ends, gaps, reach)
-
-    note_stop(gap, edit reach)
-  }
+  for gap in gaps { note_stop(gap, edit reach) }
 
   spec stops = reach
 

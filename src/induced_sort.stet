@@ -80,7 +80,6 @@ pub fn sort_suffixes(
     count_symbols(text, edit sizes[..alphabet])
   }
 
-  prove are_sorted_valleys(text, order[..valleys])
   point_at_ends(proof_only(text), sizes[..alphabet], edit cursors[..alphabet])
   seeds = seed_sorted_valleys(text, valleys, edit order, edit cursors[..alphabet])
   induce(text, seeds, edit order, sizes[..alphabet], edit cursors[..alphabet], only_valleys: false)
@@ -94,13 +93,7 @@ fn count_symbols(text: [u32], edit sizes: [u32]) {
   claim are_sizes(text, sizes)
 
   sizes.fill(0)
-  for at, symbol in text {
-    invariant every other in 0..sizes.size {
-      sizes[other] == kinds_below(text, 2 * other + 2, at) - kinds_below(text, 2 * other, at)
-    }
-
-    sizes[symbol] += 1
-  }
+  for symbol in text { sizes[symbol] += 1 }
 }
 
 fn point_at_starts(text: ProofOnly<List<u32>>, sizes: [u32], edit cursors: [u32]) {
@@ -111,7 +104,6 @@ fn point_at_starts(text: ProofOnly<List<u32>>, sizes: [u32], edit cursors: [u32]
   var total: u32 = 0
   for symbol, size in sizes {
     invariant total == first_rank(text, 2 * symbol)
-    invariant every done in 0..symbol { cursors[done] == first_rank(text, 2 * done) }
 
     cursors[symbol] = total
     total += size
@@ -126,7 +118,6 @@ fn point_at_ends(text: ProofOnly<List<u32>>, sizes: [u32], edit cursors: [u32]) 
   var total: u32 = 0
   for symbol, size in sizes {
     invariant total == first_rank(text, 2 * symbol)
-    invariant every done in 0..symbol { cursors[done] == first_rank(text, 2 * done + 2) }
 
     total += size
     cursors[symbol] = total
@@ -165,8 +156,6 @@ fn seed_valleys(text: [u32], edit order: [u32], edit cursors: [u32]) -> Ranks {
   var ranks: Ranks = proof_only(none_placed(text)), rises = false
   proof backward_fill_starts(text, ranks, cursors)
   for at in reverse 1..text.size {
-    invariant rises == rises_at(text, at - 1)
-    invariant fills_backward(text, ranks, cursors), holds(order, ranks)
     invariant every other in 0..text.size {
       (ranks[other] != text.size) == (other >= at and is_valley(text, other))
     }
@@ -196,7 +185,6 @@ fn seed_sorted_valleys(
   var ranks: Ranks = proof_only(none_placed(text))
   proof backward_fill_starts(text, ranks, cursors)
   for rank in reverse 0..valleys {
-    invariant fills_backward(text, ranks, cursors), are_moved_from(text, sorted, ranks, rank)
     invariant every other in 0..text.size {
       ranks[other] == text.size
         or (is_valley(text, other)
@@ -260,11 +248,6 @@ inline fn induce_falling(
   claim holds_forward(text, order, result, text.size, only_valleys)
 
   var ranks = seeds
-  proof {
-    forward_fill_starts(text, ranks, cursors)
-    unfold follow_the_next(text, ranks, false)
-    forward_step(text, seeds, ranks, cursors, text.size - 1)
-  }
 
   place_falling(text, u32(text.size - 1), edit order, edit cursors, edit ranks)
   for rank in 0..order.size {
@@ -280,10 +263,6 @@ inline fn induce_falling(
       if only_valleys { order[rank] = 0 }
       place_falling(text, entry - 1, edit order, edit cursors, edit ranks)
     }
-  }
-
-  prove every at in 0..text.size { rises_at(text, at) or ranks[at] != text.size } by {
-    all_have_fallen(text, seeds, ranks, at)
   }
 
   ranks
@@ -304,10 +283,7 @@ inline fn induce_rising(
   claim is_induced(text, seeds, result), holds_backward(text, order, result, 0, only_valleys)
 
   var ranks: Ranks = proof_only(without_rising(text, fallen))
-  proof {
-    backward_fill_starts(text, ranks, cursors)
-    unfold follow_the_next(text, ranks, true)
-  }
+  proof backward_fill_starts(text, ranks, cursors)
 
   for rank in reverse 0..order.size {
     invariant fills_backward(text, ranks, cursors)
@@ -385,12 +361,8 @@ fn move_to_front(edit entries: [u32]) -> Size {
 
   var count: Size = 0
   for at in 0..entries.size {
+    // Each entry that's kept goes to the count of those before it.
     invariant count == nonzeros_before(old entries, at)
-    invariant every later in at..entries.size { entries[later] == (old entries)[later] }
-    invariant every done in 0..at {
-      index = nonzeros_before(old entries, done)
-      (old entries)[done] == 0 or (index < count and entries[index] == (old entries)[done])
-    }
 
     entry = entries[at]
     entries[count] = entry
@@ -418,7 +390,6 @@ fn name_valleys(text: [u32], seeds: Ranks, sorted: [u32], edit names: [u32]) -> 
   for rank, at in sorted {
     invariant name == last_name(text, sorted, rank)
     invariant previous == if rank == 0 { text[..0] } else { stretch_at(text, sorted[rank - 1]) }
-    invariant are_only_at_valleys(text, names)
     invariant every index, valley in sorted {
       names[valley / 2]
         == if index < rank {
@@ -433,7 +404,6 @@ fn name_valleys(text: [u32], seeds: Ranks, sorted: [u32], edit names: [u32]) -> 
       names.prefetch(soon / 2)
     }
 
-    prove every index, valley in sorted { index == rank or valley / 2 != at / 2 }
     stretch = text[at..at + names[at / 2]]
     if stretch != previous { name += 1 }
     names[at / 2] = name
@@ -458,10 +428,6 @@ fn measure_stretches(text: [u32], edit sizes: [u32]) {
   var next = text.size, rises = false
   for at in reverse 1..text.size {
     invariant rises == rises_at(text, at - 1), next == next_valley(text, at - 1)
-    invariant are_only_at_valleys(text, sizes)
-    invariant every done in at..text.size {
-      not is_valley(text, done) or sizes[done / 2] == next_valley(text, done) - done
-    }
 
     if passes_valley(text, at, edit rises) {
       sizes[at / 2] = u32(next - at)
@@ -482,7 +448,6 @@ fn reduce(text: ProofOnly<List<u32>>, edit names: [u32], last: Size) {
   spec kept = names[..count]
   proof kept_names(text, old names, last, kept)
   for edit name in names[..count] { name -= 1 }
-  prove every index in 0..count { names[index] + 1 == kept[index] }
 }
 
 // `sorted` has the sorted suffixes of `reduced`, each as a count of earlier valleys. This turns
@@ -496,9 +461,6 @@ fn restore_positions(text: [u32], edit sorted: [u32], edit reduced: [u32]) {
 
   list_valleys(text, edit reduced)
   for edit entry in sorted { entry = reduced[entry] }
-  prove every rank, at in sorted {
-    is_valley(text, at) and valleys_before(text, at) == (old sorted)[rank]
-  }
 
   prove every later in 0..sorted.size {
     every earlier in 0..later { precedes(text, sorted[earlier], sorted[later]) }

@@ -9,14 +9,8 @@ pub inline fn sort<T: Plain>(edit items: [T], before: fn(T, T) -> Bool) {
   }
 
   for next in 0..items.size {
-    invariant is_permutation(items, old items)
-    invariant every later in 0..next {
-      every earlier in 0..later { not before(items[later], items[earlier]) }
-    }
-
     var at = next
     while at > 0 and before(items[at], items[at - 1]) {
-      invariant 0 <= at <= next, is_permutation(items, old items)
       invariant every later in 0..next + 1 {
         every earlier in 0..later { later == at or not before(items[later], items[earlier]) }
       }

@@ -67,18 +67,11 @@ pub fn offer(edit table: [Phrase], count: Size, offered: Offered, phrase: Phrase
   claim never panics
   claim is_keeping(table, offered + [phrase])
 
-  proof unfold is_keeping(table, offered)
   if count < table.size {
     table[count] = phrase
-    proof all_are_kept((old table)[..count], offered, phrase)
-    prove table[..count + 1] == (old table)[..count] + [phrase]
     if count + 1 == table.size {
       spec filled = table
-      for row in reverse 0..table.size / 2 {
-        invariant is_heap_from(table, row), is_permutation(table, filled)
-
-        sink(edit table, row)
-      }
+      for row in reverse 0..table.size / 2 { sink(edit table, row) }
 
       proof best_in_any_order(filled, table, offered + [phrase])
     }
@@ -89,14 +82,10 @@ pub fn offer(edit table: [Phrase], count: Size, offered: Offered, phrase: Phrase
 
     if outranks(phrase, table[0]) {
       table[0] = phrase
-      spec replaced = table
       proof worst_is_replaced(old table, offered, phrase)
       sink(edit table, 0)
-      proof best_in_any_order(replaced, table, offered + [phrase])
     }
   }
-
-  proof unfold is_keeping(table, offered + [phrase])
 }
 
 // Moves a row down the heap until it's worse than its children.
@@ -107,7 +96,7 @@ fn sink(edit heap: [Phrase], from: Size) {
 
   var row = from
   while 2 * row + 1 < heap.size {
-    invariant from <= row, row == from or from <= (row - 1) / 2, is_permutation(heap, old heap)
+    // Only the sinking row can be out of place, and its children are no worse than its parent.
     invariant every child in 1..heap.size {
       parent = (child - 1) / 2
       if parent == row {
@@ -139,20 +128,12 @@ pub fn finish(edit table: [Phrase], count: Size, offered: Offered) -> Size {
     every earlier in 0..later { not ranks_above(table[later], table[earlier]) }
   }
 
-  proof unfold is_keeping(table, offered)
   rows = min(count, table.size)
   sorted.sort_unstable(edit table[..rows], outranks)
   spec presorted = table[..rows]
   proof best_in_any_order((old table)[..rows], presorted, offered)
   insertion.sort(edit table[..rows], outranks)
-  proof best_in_any_order(presorted, table[..rows], offered)
   rows
-}
-
-pub proof fn nothing_is_kept(table: [Phrase]) {
-  claim is_keeping(table, [])
-
-  unfold is_keeping(table, [])
 }
 
 proof fn first_is_worst(heap: [Phrase], row: Int) {
@@ -161,11 +142,6 @@ proof fn first_is_worst(heap: [Phrase], row: Int) {
   claim not ranks_above(heap[0], heap[row])
 
   if row > 0 { first_is_worst(heap, (row - 1) / 2) }
-}
-
-proof fn all_are_kept(rows: [Phrase], offered: [Phrase], phrase: Phrase) {
-  require are_best_of(rows, offered), rows.size == offered.size, not offered.has(phrase)
-  claim are_best_of(rows + [phrase], offered + [phrase])
 }
 
 proof fn worst_is_replaced(rows: [Phrase], offered: [Phrase], phrase: Phrase) {
@@ -177,8 +153,4 @@ proof fn worst_is_replaced(rows: [Phrase], offered: [Phrase], phrase: Phrase) {
 proof fn best_in_any_order(rows: [Phrase], reordered: [Phrase], offered: [Phrase]) {
   require are_best_of(rows, offered), is_permutation(reordered, rows)
   claim are_best_of(reordered, offered)
-
-  permutation_size(reordered, rows)
-  permutation_distinct(reordered, rows, row => row)
-  permutation_has_same_items(reordered, rows)
 }

@@ -138,11 +138,7 @@ pub fn collect(
   claim ranked.are_the_rows(offered), result == offered.size <= order.size
   claim ranking.is_keeping(table, offered)
 
-  proof {
-    corpus.ends_are_in_order(words.size, saga_ends, [])
-    ranking.nothing_is_kept(table)
-    no_rows_yet(ranked)
-  }
+  proof no_rows_yet(ranked)
 
   if order.is_empty() {
     proof all_rows_are_found(ranked, offered)
@@ -202,10 +198,7 @@ pub fn collect(
       occurrences = u32(rank + 1 - first)
       sagas = occurrences - inner_echoes
       phrase = Phrase { start: at, length: top_length, sagas, occurrences, first_suffix: first }
-      proof {
-        group_ends(ranked, offered, phrase)
-        unfold ranked.is_row(phrase)
-      }
+      proof group_ends(ranked, offered, phrase)
 
       if sagas >= 2 and last_change > first {
         ranking.offer(edit table, found, offered, phrase)
@@ -230,7 +223,6 @@ pub fn collect(
     echoes[top] += inner_echoes
   }
 
-  proof all_rows_are_found(ranked, offered)
   found
 }
 

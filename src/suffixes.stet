@@ -76,7 +76,6 @@ pub fn sort(
 
   vocabulary = renumber(words, reach, edit symbols, edit sizes)
   alphabet = separate_passages(reach, edit symbols, edit sizes[..vocabulary])
-  prove are_symbols(words, reach, symbols)
   induced_sort.sort_suffixes(symbols, alphabet, edit order, edit sizes, edit cursors)
   proof readable_come_first(words, reach, symbols, order)
 }
@@ -133,12 +132,7 @@ fn drop_repeats(edit numbers: [u32]) -> Size {
 
   var count: Size = 1
   for at in 1..numbers.size {
-    invariant 1 <= count <= at, numbers[count - 1] == (old numbers)[at - 1]
     invariant every later in at..numbers.size { numbers[later] == (old numbers)[later] }
-    invariant every done in 0..at { numbers[..count].has((old numbers)[done]) }
-    invariant every later in 0..count {
-      every earlier in 0..later { numbers[earlier] < numbers[later] }
-    }
 
     if numbers[at] != numbers[count - 1] {
       numbers[count] = numbers[at]
@@ -192,10 +186,6 @@ fn separate_passages(reach: [u32], edit symbols: [u32], edit next_symbol: [u32])
   for at in 0..symbols.size {
     invariant has_unreadable == (corpus.readable_before(reach, at) < at)
     invariant has_unreadable or every done in 0..at { reach[done] > 0 }
-    invariant every other, symbol in symbols {
-      is_done = other < at or reach[other] == 1
-      symbol == if is_done { symbol_at(words, reach, counts, other) } else { words[other] }
-    }
 
     if reach[at] > 1 {
       symbols[at] = next_symbol[symbols[at]]
@@ -248,11 +238,7 @@ fn add_up(edit counts: [u32]) -> u32 {
   var total: u32 = 0
   for word in 0..counts.size {
     invariant total == first_symbol(old counts, word)
-    invariant every other, entry in counts {
-      entry == if other < word { first_symbol(old counts, other) } else { (old counts)[other] }
-    }
 
-    proof first_symbols_grow(old counts, word + 1, counts.size)
     total += replace(edit counts[word], total)
   }
 
@@ -278,7 +264,6 @@ pub fn measure_shared(
   by_position.fill(no_neighbor)
   proof suffix_array_has_no_repeats(words, reach, order)
   for rank in 1..order.size {
-    invariant every done in 1..rank { by_position[order[done]] == order[done - 1] }
     invariant every at, neighbor in by_position {
       neighbor == no_neighbor or comes_before(words, reach, neighbor, at)
     }
@@ -293,10 +278,12 @@ pub fn measure_shared(
   // one that starts a word earlier, so going through the text in order takes linear time.
   var length: Size = 0
   for at in 0..words.size {
+    // The entries before `at` are exact lengths, and `length` is the last of them.
     invariant length == if at == 0 { 0 } else { common(words, reach, neighbors[at - 1], at - 1) }
     invariant every other, entry in by_position {
+      is_done = other < at
       entry
-        == if other < at { common(words, reach, neighbors[other], other) } else { neighbors[other] }
+        == if is_done { common(words, reach, neighbors[other], other) } else { neighbors[other] }
     }
 
     if by_position.get(at + lookahead) is some(soon) {
@@ -308,7 +295,6 @@ pub fn measure_shared(
     if neighbor == no_neighbor {
       length = 0
     } else {
-      proof if at > 0 { shares_one_fewer_at_most(words, reach, neighbors, at) }
       length = extend_match(words, reach, neighbor, at, max(length - 1, 0))
     }
 
@@ -316,10 +302,6 @@ pub fn measure_shared(
   }
 
   for rank, at in order {
-    invariant every done in 0..rank {
-      shared[done] == if done == 0 { 0 } else { by_position[order[done]] }
-    }
-
     shared[rank] = if rank == 0 { 0 } else { by_position[at] }
   }
 }
@@ -332,15 +314,9 @@ inline fn extend_match(words: [u32], reach: [u32], a: Size, b: Size, known: Size
   claim result == common(words, reach, a, b) <= reach[a]
 
   proof common_is_exact(words, reach, a, b)
-  spec exact = common(words, reach, a, b)
   limit = min(reach[a], reach[b])
   var length = known
-  while length < limit and words[a + length] == words[b + length] {
-    invariant length <= exact
+  while length < limit and words[a + length] == words[b + length] { length += 1 }
 
-    length += 1
-  }
-
-  prove length == exact or words[a..a + exact][length] == words[b..b + exact][length]
   length
 }

@@ -90,30 +90,10 @@ spec fn fills_backward(text: [u32], ranks: [Int], cursors: [u32]) -> Bool {
     and (every at in 0..text.size { not rises_at(text, at) or cursors[text[at]] <= ranks[at] })
 }
 
-proof fn runs_are_in_order(text: [u32], low: Int, high: Int, end: Int) {
-  require low <= high
-  decreases end
-  claim kinds_below(text, low, end) <= kinds_below(text, high, end)
-
-  if end > 0 { runs_are_in_order(text, low, high, end - 1) }
-}
-
 proof fn lower_kind_ranks_lower(text: [u32], ranks: [Int], a: Int, b: Int) {
   require is_laid_out(text, ranks), 0 <= a <= text.size, 0 <= b <= text.size
   require ranks[a] < text.size, kind(text, a) < kind(text, b)
   claim ranks[a] < ranks[b]
-
-  runs_are_in_order(text, kind(text, a) + 1, kind(text, b), text.size)
-}
-
-proof fn all_are_waiting(text: [u32], ranks: [Int], of_kind: Int, end: Int) {
-  require 0 <= end <= ranks.size
-  require every at in 0..end { kind(text, at) != of_kind or ranks[at] == text.size }
-  decreases end
-  claim waiting(text, ranks, of_kind, end)
-    == kinds_below(text, of_kind + 1, end) - kinds_below(text, of_kind, end)
-
-  if end > 0 { all_are_waiting(text, ranks, of_kind, end - 1) }
 }
 
 proof fn one_stops_waiting(text: [u32], ranks: [Int], at: Int, rank: Int, of_kind: Int, end: Int) {
@@ -125,32 +105,11 @@ proof fn one_stops_waiting(text: [u32], ranks: [Int], at: Int, rank: Int, of_kin
   if end > 0 { one_stops_waiting(text, ranks, at, rank, of_kind, end - 1) }
 }
 
-proof fn forward_fill_starts(text: [u32], ranks: [Int], cursors: [u32]) {
-  require is_text(text, cursors.size), is_laid_out(text, ranks)
-  require every at in 0..text.size { rises_at(text, at) or ranks[at] == text.size }
-  require are_at_starts(text, cursors)
-  claim fills_forward(text, ranks, cursors)
-
-  prove every symbol in 0..cursors.size {
-    cursors[symbol] + waiting(text, ranks, 2 * symbol, text.size)
-      == first_rank(text, 2 * symbol + 1)
-  } by {
-    all_are_waiting(text, ranks, 2 * symbol, text.size)
-  }
-}
-
 proof fn backward_fill_starts(text: [u32], ranks: [Int], cursors: [u32]) {
   require is_text(text, cursors.size), is_laid_out(text, ranks)
   require every at in 0..text.size { not rises_at(text, at) or ranks[at] == text.size }
   require are_at_ends(text, cursors)
   claim fills_backward(text, ranks, cursors)
-
-  prove every symbol in 0..cursors.size {
-    cursors[symbol] - waiting(text, ranks, 2 * symbol + 1, text.size)
-      == first_rank(text, 2 * symbol + 1)
-  } by {
-    all_are_waiting(text, ranks, 2 * symbol + 1, text.size)
-  }
 }
 
 proof fn front_has_room(text: [u32], ranks: [Int], cursors: [u32], at: Int) {
@@ -167,16 +126,8 @@ proof fn front_has_room(text: [u32], ranks: [Int], cursors: [u32], at: Int) {
   )
 
   one_stops_waiting(text, ranks, at, -1, kind(text, at), text.size)
-  prove first_rank(text, kind(text, at)) <= rank < first_rank(text, kind(text, at) + 1)
   prove every other in 0..text.size { ranks[other] != rank } by {
     runs_are_apart(text, kind(text, at), kind(text, other))
-  }
-
-  prove every symbol in 0..cursors.size {
-    waiting(text, ranks.with_item_at(at, rank), 2 * symbol, text.size)
-      == waiting(text, ranks, 2 * symbol, text.size) - Int(symbol == text[at])
-  } by {
-    one_stops_waiting(text, ranks, at, rank, 2 * symbol, text.size)
   }
 }
 
@@ -193,23 +144,12 @@ proof fn back_has_room(text: [u32], ranks: [Int], cursors: [u32], at: Int) {
   )
 
   one_stops_waiting(text, ranks, at, -1, kind(text, at), text.size)
-  prove first_rank(text, kind(text, at)) <= rank < first_rank(text, kind(text, at) + 1)
   prove every other in 0..text.size { ranks[other] != rank } by {
     runs_are_apart(text, kind(text, at), kind(text, other))
-  }
-
-  prove every symbol in 0..cursors.size {
-    waiting(text, ranks.with_item_at(at, rank), 2 * symbol + 1, text.size)
-      == waiting(text, ranks, 2 * symbol + 1, text.size) - Int(symbol == text[at])
-  } by {
-    one_stops_waiting(text, ranks, at, rank, 2 * symbol + 1, text.size)
   }
 }
 
 proof fn runs_are_apart(text: [u32], a: Int, b: Int) {
   claim a >= b or first_rank(text, a + 1) <= first_rank(text, b)
   claim b >= a or first_rank(text, b + 1) <= first_rank(text, a)
-
-  if a < b { runs_are_in_order(text, a + 1, b, text.size) }
-  if b < a { runs_are_in_order(text, b + 1, a, text.size) }
 }

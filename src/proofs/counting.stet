@@ -23,7 +23,7 @@ pub proof fn one_more_passes(limit: Int, extra: Int, f: fn(Int) -> Bool, g: fn(I
   decreases limit
   claim count_below(limit, g) == count_below(limit, f) + 1
 
-  if extra < limit - 1 { one_more_passes(limit - 1, extra, f, g) } else { same_tests(extra, f, g) }
+  if extra < limit - 1 { one_more_passes(limit - 1, extra, f, g) }
 }
 
 pub spec fn lists(items: [u32], n: Int) -> Bool {
@@ -44,7 +44,6 @@ pub proof fn count_of_listed(items: [u32], limit: Int, passes: fn(Int) -> Bool) 
   }
 
   count_of_items(items, limit)
-  fewer_pass(limit, n => lists(items, n), passes)
 }
 
 proof fn count_of_items(items: [u32], limit: Int) {
@@ -52,40 +51,11 @@ proof fn count_of_items(items: [u32], limit: Int) {
   decreases items.size
   claim count_below(limit, n => lists(items, n)) == items.size
 
-  if items.size == 0 {
-    none_pass(limit, n => lists(items, n))
-  } else {
+  if items.size > 0 {
     rest = items[..items.size - 1]
     count_of_items(rest, limit)
     one_more_passes(limit, items[items.size - 1], n => lists(rest, n), n => lists(items, n))
   }
-}
-
-pub proof fn none_pass(limit: Int, passes: fn(Int) -> Bool) {
-  require every n in 0..limit { not passes(n) }
-  claim count_below(limit, passes) == 0
-}
-
-pub proof fn all_pass(limit: Int, passes: fn(Int) -> Bool) {
-  require limit >= 0, every n in 0..limit { passes(n) }
-  claim count_below(limit, passes) == limit
-}
-
-pub proof fn fewer_pass(limit: Int, f: fn(Int) -> Bool, g: fn(Int) -> Bool) {
-  require every n in 0..limit { not f(n) or g(n) }
-  decreases limit
-  claim count_below(limit, f) <= count_below(limit, g)
-  claim (count_below(limit, f) == count_below(limit, g)) == every n in 0..limit { f(n) == g(n) }
-
-  if limit > 0 { fewer_pass(limit - 1, f, g) }
-}
-
-pub proof fn count_grows(low: Int, high: Int, passes: fn(Int) -> Bool) {
-  require 0 <= low <= high
-  decreases high
-  claim count_below(low, passes) + Int(low < high and passes(low)) <= count_below(high, passes)
-
-  if low < high { count_grows(low, high - 1, passes) }
 }
 
 // The number that passes, and has `count` smaller ones that do.

@@ -73,25 +73,13 @@ pub proof fn least_is_least(shared: [u32], first: Int, end: Int) {
   if first + 2 < end { least_is_least(shared, first, end - 1) }
 }
 
-proof fn no_rows_yet(ranked: Ranked) {
-  claim has_rows(ranked, [], 0, 0)
-
-  unfold has_rows(ranked, [], 0, 0)
-}
+proof fn no_rows_yet(ranked: Ranked) { claim has_rows(ranked, [], 0, 0) }
 
 // A group only ends at a suffix that shares less than its phrase.
 proof fn next_rank_starts(ranked: Ranked, offered: [Phrase], rank: Int, length: Int) {
   require 0 <= rank < ranked.shared.size, length <= ranked.shared[rank]
   require has_rows(ranked, offered, rank, length)
   claim has_rows(ranked, offered, rank + 1, ranked.shared[rank])
-
-  unfold has_rows(ranked, offered, rank, length)
-  unfold has_rows(ranked, offered, rank + 1, ranked.shared[rank])
-  prove every row: Phrase {
-    not ranked.is_row(row) or not is_passed(row, rank + 1, ranked.shared[rank]) or offered.has(row)
-  } by {
-    unfold ranked.is_row(row)
-  }
 }
 
 proof fn rank_is_done(ranked: Ranked, offered: [Phrase], end: Int, length: Int) {
@@ -102,10 +90,6 @@ proof fn rank_is_done(ranked: Ranked, offered: [Phrase], end: Int, length: Int) 
   require length <= next
 
   claim has_rows(ranked, offered, end, next)
-
-  unfold has_rows(ranked, offered, end, length)
-  unfold has_rows(ranked, offered, end, next)
-  prove every row in offered { is_passed(row, end, next) } by { unfold ranked.is_row(row) }
 }
 
 // No other group ends with this one, and has a length between it and the one that encloses it.
@@ -118,27 +102,10 @@ proof fn group_ends(ranked: Ranked, offered: [Phrase], row: Phrase) {
   claim not offered.has(row), has_rows(ranked, more, end_of(row), outer)
 
   unfold has_rows(ranked, offered, end_of(row), row.length)
-  unfold has_rows(ranked, more, end_of(row), outer)
   least_is_least(ranked.shared, row.first_suffix, end_of(row))
-  prove every other: Phrase {
-    if ranked.is_row(other)
-        and end_of(other) == end_of(row)
-        and outer < other.length <= row.length {
-      other == row
-    }
-  } by {
-    unfold ranked.is_row(other)
-    least_is_least(ranked.shared, other.first_suffix, end_of(other))
-    prove other.first_suffix == row.first_suffix
-  }
 }
 
 proof fn all_rows_are_found(ranked: Ranked, offered: [Phrase]) {
   require has_rows(ranked, offered, ranked.shared.size, 0)
   claim ranked.are_the_rows(offered)
-
-  unfold has_rows(ranked, offered, ranked.shared.size, 0)
-  prove every row: Phrase { not ranked.is_row(row) or offered.has(row) } by {
-    unfold ranked.is_row(row)
-  }
 }

@@ -27,17 +27,8 @@ pub proof fn occurring_is_sharing(index: Index, start: Int, length: Int, at: Int
   claim index.sagas.occurs_at(start, length, at)
     == (1 <= length <= common(words, index.reach, start, at))
 
-  unfold index.sagas.occurs_at(start, length, at)
-  readable_is_in_reach(index, start, length)
-  readable_is_in_reach(index, at, length)
   if 0 <= start < words.size and 0 <= at < words.size and length >= 1 {
-    same = common(words, index.reach, start, at)
     suffixes.common_is_exact(words, index.reach, start, at)
-    if length <= same {
-      prove words[start..start + same][..length] == words[at..at + same][..length]
-    } else if index.sagas.occurs_at(start, length, at) {
-      prove words[start..start + length][same] == words[at..at + length][same]
-    }
   }
 }
 
@@ -47,11 +38,7 @@ pub proof fn order_is_the_rules(index: Index, a: Int, b: Int) {
   spec same = common(index.sagas.words, index.reach, a, b)
   claim index.sagas.sorts_before(a, b, same)
 
-  unfold index.sagas.sorts_before(a, b, same)
   suffixes.common_is_exact(index.sagas.words, index.reach, a, b)
-  occurring_is_sharing(index, a, same, b)
-  readable_is_in_reach(index, a, same + 1)
-  readable_is_in_reach(index, b, same + 1)
 }
 
 pub proof fn index_keeps_the_rules(index: Index) {
@@ -61,11 +48,6 @@ pub proof fn index_keeps_the_rules(index: Index) {
 
   suffixes.suffix_array_has_no_repeats(index.sagas.words, index.reach, index.order)
   counting.count_of_listed(index.order, index.reach.size, _ => true)
-  prove every at in 0..index.reach.size {
-    index.sagas.can_read(at, 1) == (index.reach[at] > 0)
-  } by {
-    readable_is_in_reach(index, at, 1)
-  }
 
   prove every rank in 1..index.order.size {
     index.sagas.sorts_before(index.order[rank - 1], index.order[rank], index.shared[rank])

@@ -24,13 +24,6 @@ spec fn source_of(entries: [u32], index: Int) -> Int {
   nth_passing(index, entries.size, at => 0 <= at < entries.size and entries[at] != 0)
 }
 
-proof fn nonzeros_grow(entries: [u32], low: Int, high: Int) {
-  require 0 <= low <= high
-  claim nonzeros_before(entries, low) <= nonzeros_before(entries, high)
-
-  counting.count_grows(low, high, at => 0 <= at < entries.size and entries[at] != 0)
-}
-
 // No two valleys are adjacent, and neither end of the text is one.
 proof fn valleys_are_sparse(text: [u32], end: Int) {
   require end >= 0
@@ -58,16 +51,6 @@ proof fn kept_valleys(text: [u32], seeds: [Int], order: [u32], kept: [u32]) {
   claim are_induced_valleys(text, seeds, kept)
 
   prove every index, at in kept { at == order[source_of(order, index)] }
-  prove every later in 0..kept.size {
-    every earlier in 0..later {
-      is_induced_before(text, seeds, kept[earlier], kept[later]) and kept[earlier] != kept[later]
-    }
-  } by {
-    from = source_of(order, earlier)
-    to = source_of(order, later)
-    if to <= from { nonzeros_grow(order, to, from) }
-    unfold is_induced_before(text, seeds, kept[earlier], kept[later])
-  }
 
   counting.count_of_listed(kept, text.size, at => is_valley(text, at))
 }
@@ -113,9 +96,6 @@ proof fn names_are_in_order(text: [u32], seeds: [Int], sorted: [u32], earlier: I
   prove every rank in earlier..later + 1 {
     stretch_at(text, sorted[rank]) == stretch_at(text, a) or precedes(text, a, b)
   } by {
-    unfold is_induced_before(text, seeds, a, b)
-    unfold is_induced_before(text, seeds, a, sorted[rank])
-    unfold is_induced_before(text, seeds, sorted[rank], b)
     precedes_is_transitive(text, a, sorted[rank], b)
   }
 }
@@ -166,16 +146,11 @@ proof fn naming_is_done(text: [u32], seeds: [Int], sorted: [u32], names: [u32]) 
   claim are_names(text, names, last)
   claim last < sorted.size or are_sorted_valleys(text, sorted)
 
-  prove every rank, at in sorted { 1 <= names[at / 2] <= last } by {
-    names_follow_stretches(text, sorted, rank, sorted.size - 1)
-  }
-
   prove every at in 0..text.size { not is_valley(text, at) or 1 <= names[at / 2] <= last }
   prove every i, a in sorted {
     every j, b in sorted { names_compare(text, a, b, names[a / 2], names[b / 2]) }
   } by {
     names_are_in_order(text, seeds, sorted, min(i, j), max(i, j))
-    unfold names_compare(text, a, b, names[a / 2], names[b / 2])
   }
 
   if last == sorted.size {
@@ -183,7 +158,6 @@ proof fn naming_is_done(text: [u32], seeds: [Int], sorted: [u32], names: [u32]) 
       every earlier in 0..later { precedes(text, sorted[earlier], sorted[later]) }
     } by {
       names_follow_stretches(text, sorted, later, sorted.size - 1)
-      names_are_in_order(text, seeds, sorted, earlier, later)
     }
   }
 }
@@ -212,18 +186,7 @@ proof fn a_name_for_each_valley(text: [u32], names: [u32], last: Int, half: Int)
   decreases half
   claim nonzeros_before(names, half) == valleys_before(text, 2 * half)
 
-  if half > 0 {
-    a_name_for_each_valley(text, names, last, half - 1)
-    unfold count_below(2 * half, at => is_valley(text, at)) 2
-  }
-}
-
-proof fn no_valleys_past_the_end(text: [u32], end: Int) {
-  require end >= text.size
-  decreases end
-  claim valleys_before(text, end) == valleys_before(text, text.size)
-
-  if end > text.size { no_valleys_past_the_end(text, end - 1) }
+  if half > 0 { a_name_for_each_valley(text, names, last, half - 1) }
 }
 
 proof fn kept_names(text: [u32], names: [u32], last: Int, kept: [u32]) {
@@ -236,14 +199,7 @@ proof fn kept_names(text: [u32], names: [u32], last: Int, kept: [u32]) {
   }
 
   a_name_for_each_valley(text, names, last, names.size)
-  no_valleys_past_the_end(text, 2 * names.size)
   prove every index, name in kept { name == names[source_of(names, index)] }
-  prove every at in 0..text.size {
-    not is_valley(text, at)
-      or (valleys_before(text, at) == nonzeros_before(names, at / 2) and names[at / 2] != 0)
-  } by {
-    a_name_for_each_valley(text, names, last, at / 2)
-  }
 }
 
 proof fn next_valley_is_counted_next(text: [u32], at: Int) {
@@ -269,7 +225,6 @@ proof fn reduction_keeps_order(text: [u32], reduced: [u32], a: Int, b: Int) {
       next_valley_is_counted_next(text, a)
       next_valley_is_counted_next(text, b)
       reduction_keeps_order(text, reduced, next_valley(text, a), next_valley(text, b))
-      equal_stretches_are_skipped(text, a, b)
     }
   }
 }

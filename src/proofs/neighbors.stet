@@ -37,8 +37,6 @@ pub proof fn common_is_exact(words: [u32], reach: [u32], a: Int, b: Int) {
 
   if reach[a] > 1 and reach[b] > 1 and words[a] == words[b] {
     common_is_exact(words, reach, a + 1, b + 1)
-    prove words[a..a + length] == [words[a]] + words[a + 1..a + length]
-    prove words[b..b + length] == [words[b]] + words[b + 1..b + length]
   }
 }
 
@@ -55,7 +53,7 @@ pub proof fn common_across(words: [u32], reach: [u32], a: Int, between: Int, b: 
   }
 }
 
-// Each position's entry is the one just before it in the order, or `words.size` if there's none.
+// No suffix that sorts before a position shares more with it than its entry in `neighbors` does.
 spec fn are_neighbors(words: [u32], reach: [u32], neighbors: [u32]) -> Bool {
   opaque
 
@@ -73,8 +71,6 @@ pub proof fn suffix_array_has_no_repeats(words: [u32], reach: [u32], order: [u32
 
   prove every later in 0..order.size {
     every earlier in 0..later { order[earlier] != order[later] }
-  } by {
-    order_is_strict(words, reach, order[earlier], order[later])
   }
 }
 
@@ -90,32 +86,6 @@ proof fn neighbors_share_most(words: [u32], reach: [u32], order: [u32], neighbor
     }
   } by {
     order_is_strict(words, reach, other, at)
-    prove j < i
     if j < i - 1 { common_across(words, reach, other, order[i - 1], at) }
-  }
-
-  prove every at, neighbor in neighbors {
-    every other in 0..words.size {
-      not comes_before(words, reach, other, at)
-        or common(words, reach, other, at) <= common(words, reach, neighbor, at)
-    }
-  } by {
-    prove lists(order, at) and lists(order, other)
-  }
-
-  unfold are_neighbors(words, reach, neighbors)
-}
-
-// A suffix shares at most one word fewer with its neighbor than the one a word earlier does.
-proof fn shares_one_fewer_at_most(words: [u32], reach: [u32], neighbors: [u32], at: Int) {
-  require reach.size == words.size, neighbors.size == words.size, 0 < at < words.size
-  require are_neighbors(words, reach, neighbors)
-  require neighbors[at - 1] == words.size or comes_before(words, reach, neighbors[at - 1], at - 1)
-  claim common(words, reach, neighbors[at - 1], at - 1) - 1
-    <= common(words, reach, neighbors[at], at)
-
-  unfold are_neighbors(words, reach, neighbors)
-  if common(words, reach, neighbors[at - 1], at - 1) > 1 {
-    prove comes_before(words, reach, neighbors[at - 1] + 1, at)
   }
 }

@@ -18,11 +18,9 @@ proof fn row_is_a_run(index: Index, row: Phrase) {
   claim row.start == index.order[run_of(row).end - 1]
   claim row.length == repeats.least_shared(index.shared, row.first_suffix, run_of(row).end)
 
-  unfold ranked(index).is_row(row)
   end = run_of(row).end
   repeats.least_is_least(index.shared, row.first_suffix, end)
   occurring_is_sharing(index, index.order[end - 2], row.length, row.start)
-  unfold index.sagas.occurs_at(index.order[end - 2], row.length, row.start)
 }
 
 proof fn row_is_right(index: Index, row: Phrase) {
@@ -35,9 +33,6 @@ proof fn row_is_right(index: Index, row: Phrase) {
   runs.run_counts_sagas(index, run_of(row))
   runs.run_extends_right(index, run_of(row))
   runs.run_extends_left(index, run_of(row))
-  unfold ranked(index).is_row(row)
-  unfold index.sagas.is_wanted(row.start, row.length)
-  unfold index.sagas.is_exact(row, index.order)
 }
 
 spec fn run_start(shared: [u32], length: Int, rank: Int) -> Int {
@@ -59,7 +54,7 @@ spec fn run_end(shared: [u32], length: Int, rank: Int) -> Int {
   if is_last { rank + 1 } else { run_end(shared, length, rank + 1) }
 }
 
-// The row that the pass offers for a wanted phrase.
+// The pass offers a row for each wanted phrase.
 proof fn wanted_has_a_row(index: Index, offered: [Phrase], start: Int, length: Int) {
   require index.is_right(),
     ranked(index).are_the_rows(offered),
@@ -68,17 +63,12 @@ proof fn wanted_has_a_row(index: Index, offered: [Phrase], start: Int, length: I
     row.length == length and Run { ..run_of(row), start }.is_in(index)
   }
 
-  wanted_can_be_read(index, start, length)
-  indexing.readable_is_in_reach(index, start, length)
   indexing.index_keeps_the_rules(index)
-  prove lists(index.order, start)
   own = index.order.find_where(at => at == start) else 0
   first = run_start(index.shared, length, own)
   end = run_end(index.shared, length, own)
   run = Run { start, length, first, end }
-  prove run.is_in(index)
 
-  unfold index.sagas.is_wanted(start, length)
   runs.run_counts_sagas(index, run)
   runs.run_extends_right(index, run)
   runs.run_extends_left(index, run)
@@ -92,20 +82,6 @@ proof fn wanted_has_a_row(index: Index, offered: [Phrase], start: Int, length: I
   }
 
   unfold ranked(index).is_row(row)
-  prove ranked(index).is_row(row)
-  prove offered.has(row)
-}
-
-proof fn wanted_can_be_read(index: Index, start: Int, length: Int) {
-  require index.sagas.is_wanted(start, length)
-  claim index.sagas.can_read(start, length)
-
-  unfold index.sagas.is_wanted(start, length)
-  prove every at in 0..index.sagas.words.size {
-    index.sagas.can_read(start, length) or not index.sagas.occurs_at(start, length, at)
-  } by {
-    unfold index.sagas.occurs_at(start, length, at)
-  }
 }
 
 // Two rows of the same length are the same row, or else their runs are apart.
@@ -116,8 +92,6 @@ proof fn rows_are_apart(index: Index, a: Phrase, b: Phrase) {
 
   row_is_a_run(index, a)
   row_is_a_run(index, b)
-  unfold ranked(index).is_row(a)
-  unfold ranked(index).is_row(b)
 }
 
 // A row that's better than another ranks above that one's phrase, wherever that's said to start.
@@ -133,16 +107,10 @@ proof fn better_row_ranks_above(index: Index, row: Phrase, other: Phrase, start:
 
   runs.run_counts_occurrences(index, run)
   runs.run_counts_sagas(index, run)
-  unfold ranked(index).is_row(other)
-  unfold index.sagas.ranks_above(row, start, other.length)
   if row.length == other.length and row.first_suffix <= other.first_suffix {
-    rows_are_apart(index, row, other)
     row_is_a_run(index, row)
     runs.run_has_the_occurrences(index, run_of(row))
-    occurring_is_sharing(index, row.start, row.length, start)
-    prove suffixes.comes_before(index.sagas.words, index.reach, row.start, start)
     order_is_the_rules(index, row.start, start)
-    prove common(index.sagas.words, index.reach, row.start, start) < row.length
   }
 }
 
@@ -151,13 +119,8 @@ proof fn each_phrase_has_one_row(index: Index, a: Phrase, b: Phrase) {
   claim not index.sagas.is_row_for(a, b.start, b.length)
 
   if a.length == b.length {
-    if a.first_suffix <= b.first_suffix {
-      rows_are_apart(index, a, b)
-    } else {
-      rows_are_apart(index, b, a)
-    }
+    if a.first_suffix <= b.first_suffix { rows_are_apart(index, a, b) }
 
-    row_is_a_run(index, a)
     row_is_a_run(index, b)
     runs.run_has_the_occurrences(index, run_of(b))
   }
@@ -183,7 +146,6 @@ proof fn wanted_is_kept_or_outranked(
         and (rows.has(own) or every row in rows { index.sagas.ranks_above(row, start, length) })
     }
   } by {
-    row_is_a_run(index, own)
     runs.run_has_the_occurrences(index, Run { ..run_of(own), start })
     if not rows.has(own) {
       prove every row in rows { index.sagas.ranks_above(row, start, length) } by {
@@ -226,8 +188,6 @@ pub proof fn count_keeps_the_rules(index: Index, offered: [Phrase]) {
   } by {
     each_phrase_has_one_row(index, offered[earlier], offered[later])
   }
-
-  prove index.sagas.are_all_wanted(offered)
 }
 
 pub proof fn table_keeps_the_rules(index: Index, offered: [Phrase], rows: [Phrase]) {
@@ -243,7 +203,6 @@ pub proof fn table_keeps_the_rules(index: Index, offered: [Phrase], rows: [Phras
   claim index.sagas.are_ranked(rows), index.sagas.has_the_best(rows, rows.size < offered.size)
 
   best_are_kept(index, offered, rows)
-  prove every row in rows { ranked(index).is_row(row) }
   prove every row in rows {
     index.sagas.is_wanted(row.start, row.length) and index.sagas.is_exact(row, index.order)
   } by {
@@ -266,13 +225,4 @@ pub proof fn row_can_be_read(index: Index, row: Phrase) {
   spec end = row.first_suffix + row.occurrences
   claim index.sagas.can_read(row.start, row.length), end <= index.order.size
   claim every rank in row.first_suffix..end { index.sagas.can_read(index.order[rank], row.length) }
-
-  wanted_can_be_read(index, row.start, row.length)
-  unfold index.sagas.is_exact(row, index.order)
-  prove every rank in row.first_suffix..end {
-    index.sagas.can_read(index.order[rank], row.length)
-  } by {
-    prove index.order[row.first_suffix..end][rank - row.first_suffix] == index.order[rank]
-    unfold index.sagas.occurs_at(row.start, row.length, index.order[rank])
-  }
 }

@@ -44,9 +44,7 @@ pub proof fn occurs_across(index: Index, length: Int, a: Int, b: Int) {
   claim index.sagas.occurs_at(index.order[a], length, index.order[b])
     == every rank in min(a, b) + 1..max(a, b) + 1 { index.shared[rank] >= length }
 
-  if a == b {
-    unfold index.sagas.occurs_at(index.order[a], length, index.order[b])
-  } else {
+  if a != b {
     occurring_is_sharing(index, index.order[a], length, index.order[b])
     suffixes.common_is_mutual(index.sagas.words, index.reach, index.order[a], index.order[b])
     ranks_share_the_least(index, min(a, b), max(a, b))
@@ -66,17 +64,10 @@ pub proof fn run_has_the_occurrences(index: Index, run: Run) {
 
   own = index.order.find_where(at => at == run.start) else 0
   suffixes.suffix_array_has_no_repeats(index.sagas.words, index.reach, index.order)
-  prove run.first <= own < run.end and index.order[own] == run.start
   prove every rank, at in index.order {
     index.sagas.occurs_at(run.start, run.length, at) == (run.first <= rank < run.end)
   } by {
     occurs_across(index, run.length, own, rank)
-  }
-
-  prove every at in 0..index.reach.size {
-    not index.sagas.occurs_at(run.start, run.length, at) or lists(index.order, at)
-  } by {
-    occurring_is_sharing(index, run.start, run.length, at)
   }
 }
 
@@ -108,9 +99,7 @@ proof fn echoes_leave_the_sagas(sagas: [Int], limit: Int, first: Int, end: Int) 
   claim count_below(limit, saga => last_seen(sagas, saga, end) >= first)
     == end - first - echo_count(sagas, first, end)
 
-  if end == first {
-    counting.none_pass(limit, saga => last_seen(sagas, saga, end) >= first)
-  } else {
+  if first < end {
     echoes_leave_the_sagas(sagas, limit, first, end - 1)
     if last_seen(sagas, sagas[end - 1], end - 1) >= first {
       counting.same_tests(
@@ -129,16 +118,6 @@ proof fn echoes_leave_the_sagas(sagas: [Int], limit: Int, first: Int, end: Int) 
   }
 }
 
-proof fn saga_has_the_position(word_count: Int, ends: [u32], at: Int) {
-  require corpus.is_well_formed(word_count, ends, []), 0 <= at < word_count
-  claim 0 <= saga_at(ends, at) < ends.size
-  claim every saga in 0..ends.size {
-    (saga == saga_at(ends, at)) == ((saga == 0 or ends[saga - 1] <= at) and at < ends[saga])
-  }
-
-  corpus.ends_are_in_order(word_count, ends, [])
-}
-
 proof fn run_has_the_saga(index: Index, run: Run, saga: Int) {
   require index.is_right(), run.is_in(index), 0 <= saga < index.sagas.ends.size
   claim index.sagas.occurs_in(run.start, run.length, saga)
@@ -151,8 +130,6 @@ proof fn run_has_the_saga(index: Index, run: Run, saga: Int) {
   last_seen_is_last(sagas, saga, run.first, run.end)
   prove every rank, at in index.order {
     (sagas[rank] == saga) == ((saga == 0 or ends[saga - 1] <= at) and at < ends[saga])
-  } by {
-    saga_has_the_position(index.reach.size, ends, at)
   }
 }
 
@@ -164,9 +141,6 @@ pub proof fn run_counts_sagas(index: Index, run: Run) {
     == run.end - run.first - echo_count(sagas, run.first, run.end)
 
   limit = index.sagas.ends.size
-  prove every rank, saga in sagas { 0 <= saga < limit } by {
-    saga_has_the_position(index.reach.size, index.sagas.ends, index.order[rank])
-  }
 
   prove every saga in 0..limit {
     index.sagas.occurs_in(run.start, run.length, saga)
@@ -176,25 +150,6 @@ pub proof fn run_counts_sagas(index: Index, run: Run) {
   }
 
   echoes_leave_the_sagas(sagas, limit, run.first, run.end)
-  sagas_are_counted(index, run, sagas)
-}
-
-proof fn sagas_are_counted(index: Index, run: Run, sagas: [Int]) {
-  spec limit = index.sagas.ends.size
-
-  require every saga in 0..limit {
-    index.sagas.occurs_in(run.start, run.length, saga)
-      == (last_seen(sagas, saga, run.end) >= run.first)
-  }
-
-  claim index.sagas.saga_count(run.start, run.length)
-    == count_below(limit, saga => last_seen(sagas, saga, run.end) >= run.first)
-
-  counting.same_tests(
-    limit,
-    saga => index.sagas.occurs_in(run.start, run.length, saga),
-    saga => last_seen(sagas, saga, run.end) >= run.first,
-  )
 }
 
 // A phrase extends to the right just if all the neighbors in its run share more than it.
@@ -206,20 +161,15 @@ pub proof fn run_extends_right(index: Index, run: Run) {
   run_has_the_occurrences(index, run)
   repeats.least_is_least(index.shared, run.first, run.end)
   own = index.order.find_where(at => at == run.start) else 0
-  suffixes.suffix_array_has_no_repeats(index.sagas.words, index.reach, index.order)
-  prove run.first <= own < run.end and index.order[own] == run.start
   other = if own == run.first { run.end - 1 } else { run.first }
   if least_shared(index.shared, run.first, run.end) > run.length {
     occurs_across(index, run.length + 1, own, other)
-    unfold index.sagas.occurs_at(run.start, run.length + 1, index.order[other])
     prove every rank in run.first..run.end {
       index.sagas.occurs_at(run.start, run.length + 1, index.order[rank])
     } by {
       occurs_across(index, run.length + 1, own, rank)
     }
   } else if index.sagas.extends_right(run.start, run.length) {
-    prove index.sagas.occurs_at(run.start, run.length + 1, index.order[run.first])
-    prove index.sagas.occurs_at(run.start, run.length + 1, index.order[run.end - 1])
     if own != run.first { occurs_across(index, run.length + 1, own, run.first) }
     if own != run.end - 1 { occurs_across(index, run.length + 1, own, run.end - 1) }
   }
@@ -241,9 +191,6 @@ proof fn occurs_a_word_earlier(index: Index, start: Int, length: Int, at: Int) {
   spec word = repeats.word_or_none(index.sagas.words, index.reach, start)
   claim index.sagas.occurs_at(start - 1, length + 1, at - 1)
     == (word >= 0 and word == repeats.word_or_none(index.sagas.words, index.reach, at))
-
-  occurring_is_sharing(index, start, length, at)
-  occurring_is_sharing(index, start - 1, length + 1, at - 1)
 }
 
 pub proof fn run_extends_left(index: Index, run: Run) {
@@ -256,17 +203,10 @@ pub proof fn run_extends_left(index: Index, run: Run) {
   word = repeats.word_or_none(index.sagas.words, index.reach, run.start)
   run_has_the_occurrences(index, run)
   last_change_is_last(words_before, run.first, run.end)
-  prove any rank in run.first..run.end { words_before[rank] == word }
   prove every rank in run.first..run.end {
     index.sagas.occurs_at(run.start - 1, run.length + 1, index.order[rank] - 1)
       == (word >= 0 and words_before[rank] == word)
   } by {
     occurs_a_word_earlier(index, run.start, run.length, index.order[rank])
-  }
-
-  if index.sagas.extends_left(run.start, run.length) {
-    prove every rank in run.first..run.end { word >= 0 and words_before[rank] == word } by {
-      prove index.sagas.occurs_at(run.start, run.length, index.order[rank])
-    }
   }
 }

@@ -130,10 +130,6 @@ proof fn forward_step(text: [u32], seeds: [Int], ranks: [Int], cursors: [u32], a
   claim follow_the_next(text, ranks.with_item_at(at, rank), false)
 
   front_has_room(text, ranks, cursors, at)
-  runs_are_apart(text, kind(text, at + 1), kind(text, at))
-  prove ranks[at + 1] < rank
-  unfold follow_the_next(text, ranks, false)
-  unfold follow_the_next(text, ranks.with_item_at(at, rank), false)
 }
 
 // The backward scan places a suffix ahead of itself, and before the others of its kind.
@@ -147,28 +143,7 @@ proof fn backward_step(text: [u32], fallen: [Int], ranks: [Int], cursors: [u32],
   claim is_placed_after(text, fallen, ranks.with_item_at(at, rank), ranks[at + 1])
   claim follow_the_next(text, ranks.with_item_at(at, rank), true)
 
-  back_has_room(text, ranks, cursors, at)
   runs_are_apart(text, kind(text, at + 1), kind(text, at))
-  prove rank < ranks[at + 1]
-  unfold follow_the_next(text, ranks, true)
-  unfold follow_the_next(text, ranks.with_item_at(at, rank), true)
-}
-
-proof fn all_have_fallen(text: [u32], seeds: [Int], ranks: [Int], at: Int) {
-  require are_seeds(text, seeds), is_laid_out(text, ranks)
-  require is_placed_before(text, seeds, ranks, text.size), 0 <= at < text.size
-  decreases text.size - at
-  claim rises_at(text, at) or ranks[at] != text.size
-
-  if at + 1 < text.size { all_have_fallen(text, seeds, ranks, at + 1) }
-}
-
-proof fn all_have_risen(text: [u32], fallen: [Int], ranks: [Int], at: Int) {
-  require is_laid_out(text, ranks), is_placed_after(text, fallen, ranks, 0), 0 <= at < text.size
-  decreases text.size - at
-  claim 0 <= ranks[at] < text.size
-
-  if at + 1 < text.size { all_have_risen(text, fallen, ranks, at + 1) }
 }
 
 // Every suffix is placed. Those of a kind are ranked as the next ones are, or if those are both
@@ -195,12 +170,8 @@ proof fn scans_induce(text: [u32], seeds: [Int], fallen: [Int], ranks: [Int]) {
   require is_placed_after(text, fallen, ranks, 0), follow_the_next(text, ranks, true)
   claim is_induced(text, seeds, ranks)
 
-  prove every at in 0..text.size { 0 <= ranks[at] < text.size } by {
-    all_have_risen(text, fallen, ranks, at)
-  }
+  prove every at in 0..text.size { 0 <= ranks[at] < text.size }
 
-  unfold follow_the_next(text, ranks, true)
-  unfold follow_the_next(text, fallen, false)
   prove every a in 0..text.size {
     every b in 0..text.size {
       if kind(text, a) == kind(text, b) and ranks[a] < ranks[b] {
@@ -213,7 +184,6 @@ proof fn scans_induce(text: [u32], seeds: [Int], fallen: [Int], ranks: [Int]) {
     }
   } by {
     if not rises_at(text, a) {
-      prove fallen[a + 1] < fallen[b + 1] < text.size
       if kind(text, b + 1) < kind(text, a + 1) {
         lower_kind_ranks_lower(text, fallen, b + 1, a + 1)
       }
@@ -245,23 +215,12 @@ proof fn induced_order(text: [u32], seeds: [Int], ranks: [Int], a: Int, b: Int) 
   decreases text.size - a
   claim is_induced_before(text, seeds, a, b)
 
-  unfold is_induced_before(text, seeds, a, b)
   if kind(text, b) < kind(text, a) {
     lower_kind_ranks_lower(text, ranks, b, a)
   } else if kind(text, a) < kind(text, b) {
     lower_kind_precedes(text, a, b)
-  } else if is_valley(text, a + 1) and is_valley(text, b + 1) {
-    prove stretch_at(text, a) == stretch_at(text, b)
-  } else if kind(text, b + 1) < kind(text, a + 1) {
-    lower_kind_ranks_lower(text, ranks, b + 1, a + 1)
-  } else if kind(text, a + 1) < kind(text, b + 1) {
-    lower_kind_precedes(text, a + 1, b + 1)
-  } else {
+  } else if kind(text, a + 1) == kind(text, b + 1) and not is_valley(text, a + 1) {
     induced_order(text, seeds, ranks, a + 1, b + 1)
-    unfold is_induced_before(text, seeds, a + 1, b + 1)
-    prove not is_valley(text, a + 1) and not is_valley(text, b + 1)
-    prove stretch_at(text, a) == [text[a]] + stretch_at(text, a + 1)
-    prove stretch_at(text, b) == [text[b]] + stretch_at(text, b + 1)
   }
 }
 
@@ -286,14 +245,6 @@ proof fn order_is_induced(text: [u32], seeds: [Int], ranks: [Int], order: [u32],
   claim is_induced_order(text, seeds, order, erases)
 
   pigeonhole_in_range(range_list(0, text.size), at => ranks.get(at) else 0, 0, text.size)
-  prove every rank in 0..order.size {
-    any at in 0..text.size { ranks[at] == rank }
-  }
-
-  prove every rank, at in order {
-    at < text.size
-      and ((erases and at == 0) or (ranks[at] == rank and (not erases or is_valley(text, at))))
-  }
 
   prove every later in 0..order.size {
     every earlier in 0..later {

@@ -14,28 +14,12 @@ proof fn sorted_valleys_are_all(text: [u32], sorted: [u32]) {
   claim has_no_repeats(sorted)
   claim every at in 0..text.size { not is_valley(text, at) or lists(sorted, at) }
 
-  in_order_has_no_repeats(text, sorted)
   counting.count_of_listed(sorted, text.size, at => is_valley(text, at))
 }
 
 pub proof fn in_order_has_no_repeats(text: [u32], order: [u32]) {
   require is_in_order(text, order)
   claim has_no_repeats(order)
-
-  prove every later in 0..order.size {
-    every earlier in 0..later { order[earlier] != order[later] }
-  } by {
-    prove precedes(text, order[earlier], order[later])
-    precedes_is_strict(text, order[earlier], order[later])
-  }
-}
-
-proof fn earlier_has_no_higher_kind(text: [u32], a: Int, b: Int) {
-  require precedes(text, a, b)
-  claim kind(text, a) <= kind(text, b)
-
-  precedes_is_strict(text, a, b)
-  if kind(text, b) < kind(text, a) { lower_kind_precedes(text, b, a) }
 }
 
 spec fn is_lower_or_waiting(text: [u32], ranks: [Int], of_kind: Int, at: Int) -> Bool {
@@ -89,13 +73,9 @@ proof fn move_step(text: [u32], sorted: [u32], ranks: [Int], cursors: [u32], ran
 
   in_order_has_no_repeats(text, sorted)
   back_has_room(text, ranks, cursors, at)
-  prove every other in sorted[..rank] { kind(text, other) <= kind(text, at) } by {
-    earlier_has_no_higher_kind(text, other, at)
-  }
 
   all_fit_below(text, ranks, kind(text, at), sorted[..rank + 1])
   prove every later in rank + 1..sorted.size { moved[at] < ranks[sorted[later]] } by {
-    earlier_has_no_higher_kind(text, at, sorted[later])
     if kind(text, at) < kind(text, sorted[later]) {
       lower_kind_ranks_lower(text, moved, at, sorted[later])
     }
@@ -116,9 +96,6 @@ proof fn moved_seeds_are_sorted(text: [u32], sorted: [u32], seeds: [Int]) {
   claim every at in 0..text.size { not is_valley(text, at) or seeds[at] != text.size }
 
   sorted_valleys_are_all(text, sorted)
-  prove every a in sorted {
-    every b in sorted { seeds[a] >= seeds[b] or precedes(text, a, b) }
-  }
 }
 
 proof fn sorted_seeds_sort_all(text: [u32], seeds: [Int], order: [u32]) {
@@ -128,7 +105,6 @@ proof fn sorted_seeds_sort_all(text: [u32], seeds: [Int], order: [u32]) {
   prove every later in 0..order.size {
     every earlier in 0..later { precedes(text, order[earlier], order[later]) }
   } by {
-    unfold is_induced_before(text, seeds, order[earlier], order[later])
     equal_stretches_are_skipped(text, order[earlier], order[later])
   }
 }

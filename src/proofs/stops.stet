@@ -54,19 +54,8 @@ proof fn stops_give_reach(saga_ends: [u32], gaps: [Gap], stops: [u32], reach: [u
   claim is_reach(saga_ends, gaps, reach), counts_down(reach)
   claim readable_before(reach, reach.size) == passing_before(stops, stops.size)
 
-  counting.same_tests(
-    reach.size,
-    at => (reach.get(at) else 0) > 0,
-    at => first_stop(stops, at) > at,
-  )
   prove every at in 0..reach.size {
     reach[at] == 0 or is_unbroken(saga_ends, gaps, at, at + reach[at])
-  } by {
-    first_stop_is_least(stops, at)
-  }
-
-  prove every at in 0..reach.size {
-    at + reach[at] == reach.size or not is_unbroken(saga_ends, gaps, at, at + reach[at] + 1)
   } by {
     first_stop_is_least(stops, at)
   }

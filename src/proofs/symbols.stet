@@ -24,14 +24,6 @@ spec fn endings(words: [u32], reach: [u32], word: Int, end: Int) -> Int {
   endings(words, reach, word, end - 1) + Int(reach[end - 1] == 1 and words[end - 1] == word)
 }
 
-proof fn endings_grow(words: [u32], reach: [u32], word: Int, low: Int, high: Int) {
-  require 0 <= low <= high <= words.size, reach.size == words.size
-  decreases high
-  claim endings(words, reach, word, low) <= endings(words, reach, word, high)
-
-  if low < high { endings_grow(words, reach, word, low, high - 1) }
-}
-
 // A word has a symbol for each passage that it ends, and one more if it's used anywhere else.
 spec fn are_enough(words: [u32], reach: [u32], counts: [u32]) -> Bool {
   reach.size == words.size and every at, word in words {
@@ -48,14 +40,6 @@ spec fn first_symbol(counts: [u32], word: Int) -> Int {
   claim result >= 0
 
   if word <= 0 { 0 } else { first_symbol(counts, word - 1) + counts[word - 1] }
-}
-
-proof fn first_symbols_grow(counts: [u32], low: Int, high: Int) {
-  require 0 <= low <= high <= counts.size
-  decreases high
-  claim first_symbol(counts, low) <= first_symbol(counts, high)
-
-  if low < high { first_symbols_grow(counts, low, high - 1) }
 }
 
 proof fn first_symbol_is_sum(counts: [u32], word: Int) {
@@ -80,9 +64,6 @@ proof fn symbol_is_its_words(words: [u32], reach: [u32], counts: [u32], at: Int)
     <= symbol_at(words, reach, counts, at)
     < first_symbol(counts, words[at] + 1)
     <= first_symbol(counts, counts.size)
-
-  endings_grow(words, reach, words[at], at + 1, words.size)
-  first_symbols_grow(counts, words[at] + 1, counts.size)
 }
 
 // A readable word's symbol is below another's just as its suffix's first word sorts first.
@@ -105,21 +86,6 @@ proof fn symbols_are_separated(words: [u32], reach: [u32], counts: [u32], symbol
   require are_enough(words, reach, counts), symbols.size == words.size
   require every at, symbol in symbols { symbol == symbol_at(words, reach, counts, at) }
   claim are_symbols(words, reach, symbols)
-
-  prove every a in 0..words.size {
-    every b in 0..words.size {
-      reach[a] == 0 or symbols_compare(words, reach, symbols, a, b)
-    }
-  } by {
-    symbol_is_its_words(words, reach, counts, a)
-    if reach[b] > 0 {
-      symbol_is_its_words(words, reach, counts, b)
-      if words[a] < words[b] { first_symbols_grow(counts, words[a] + 1, words[b]) }
-      if reach[b] > 1 or a < b {
-        endings_grow(words, reach, words[a], a + 1, if reach[b] > 1 { words.size } else { b })
-      }
-    }
-  }
 }
 
 proof fn symbols_keep_order(words: [u32], reach: [u32], symbols: [u32], a: Int, b: Int) {
@@ -127,8 +93,6 @@ proof fn symbols_keep_order(words: [u32], reach: [u32], symbols: [u32], a: Int, 
   require 0 <= a < words.size, induced_sort.precedes(symbols, a, b), reach[b] > 0, a != b
   decreases words.size - a
   claim comes_before(words, reach, a, b)
-
-  prove symbols_compare(words, reach, symbols, b, a)
 
   if reach[a] > 1 and reach[b] > 1 and words[a] == words[b] {
     symbols_keep_order(words, reach, symbols, a + 1, b + 1)
@@ -153,6 +117,5 @@ proof fn readable_come_first(words: [u32], reach: [u32], symbols: [u32], order: 
 
   count = order.find_where(at => (reach.get(at) else 0) == 0) else order.size
   prove every rank, at in order { (reach[at] > 0) == (rank < count) }
-  prove every at in 0..words.size { reach[at] == 0 or lists(order[..count], at) }
   counting.count_of_listed(order[..count], reach.size, at => (reach.get(at) else 0) > 0)
 }

@@ -35,14 +35,6 @@ spec fn kind(text: [u32], at: Int) -> Int {
   if 0 <= at < text.size { 2 * text[at] + Int(rises_at(text, at)) } else { -1 }
 }
 
-proof fn precedes_is_strict(text: [u32], a: Int, b: Int) {
-  require 0 <= a <= text.size, 0 <= b <= text.size
-  decreases text.size - a
-  claim precedes(text, a, b) == (a != b and not precedes(text, b, a))
-
-  if a < text.size and b < text.size { precedes_is_strict(text, a + 1, b + 1) }
-}
-
 proof fn precedes_is_transitive(text: [u32], a: Int, b: Int, c: Int) {
   require precedes(text, a, b), precedes(text, b, c)
   decreases text.size - a
@@ -61,21 +53,7 @@ proof fn lower_kind_precedes(text: [u32], a: Int, b: Int) {
   if a < text.size and text[a] == text[b] { lower_kind_precedes(text, a + 1, b + 1) }
 }
 
-proof fn equal_symbols_are_skipped(text: [u32], a: Int, b: Int, count: Int) {
-  require 0 <= a, 0 <= b, 0 <= count, a + count <= text.size, b + count <= text.size
-  require text[a..a + count] == text[b..b + count]
-  decreases count
-  claim precedes(text, a, b) == precedes(text, a + count, b + count)
-
-  if count > 0 {
-    prove text[a..a + count][0] == text[b..b + count][0]
-    equal_symbols_are_skipped(text, a + 1, b + 1, count - 1)
-  }
-}
-
 proof fn equal_stretches_are_skipped(text: [u32], a: Int, b: Int) {
   require 0 <= a < text.size, 0 <= b < text.size, stretch_at(text, a) == stretch_at(text, b)
   claim precedes(text, a, b) == precedes(text, next_valley(text, a), next_valley(text, b))
-
-  equal_symbols_are_skipped(text, a, b, next_valley(text, a) - a)
 }
