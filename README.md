@@ -63,13 +63,26 @@ fn main() -> Result<(), Box<dyn std::error::Error>> {
 The buffers take 20 bytes for each word, 4 for each saga and 20 for each row. On one core, made-up prose in 40 sagas takes about 0.14 s for a million words, 2 s for ten million, and 75 s for 250 million. Text that repeats itself heavily is no slower, but millions of tiny sagas take up to four times as long. To time it yourself, run `cargo run --release --example time 1000000` in hosts/rust.
 
 ## What's proved
-These hold for every call of `find_phrases` that returns.
-- The words that a row names, by its `start` and `length`, are all in one saga, with no gap among them. That its other occurrences are too is only tested.
-- A call is refused exactly when there are too many words, a boundary or a gap is out of place, or a buffer is short. A refused call writes to no buffer.
-- The search allocates no memory. The bridge from Rust may, on a thread's first call.
-- The word array is never altered. That follows from its type, in both Stet and Rust.
+These hold for every call of `find_phrases`, on a corpus of any size. The claims are at the top of that function, and src/rules.stet defines their terms from just your words, saga ends and gaps.
+- **The counts are exact.** A row's `occurrences` is how often its phrase occurs, and `sagas` is how many sagas it occurs in. Its part of `suffixes` has each of those occurrences once, and nothing else.
+- **No phrase crosses a saga boundary or a gap,** at its `start` or at any occurrence that it counts.
+- **Just the right phrases are found:** those that are in two or more sagas, and whose occurrences don't all extend to the same longer phrase, to the left or to the right. None has two rows. `phrase_count` is how many there are, which is at most the number of words.
+- **The table has the best of them, in order:** by length, then sagas, then occurrences, then word numbers. A phrase is left out only if the table is full, and every row ranks above it.
+- **`suffixes` has each readable position once, in order,** and each length in `shared` is exact.
+- **A call is refused exactly when** there are more than 2^31 - 1 words, a boundary or a gap is out of place, or a buffer is short. A refused call writes to no buffer.
+- **Every other call finishes with its answer,** if it has enough stack. No check on an index, a sum or a size can stop it.
+- **The search allocates no memory.** The bridge from Rust may, on a thread's first call.
+- **The word array is never altered.** That follows from its type, in both Stet and Rust.
+
+The proofs stop at the library's Stet source. They don't cover the bridge from Rust, the stack, or how long a call takes.
 
 ## What's only tested
-The order of the suffixes, the shared lengths, the exact counts, the ranking, and that just the right phrases are found. Those are compared with a slow model on every tiny corpus (two different words, and up to six words, gaps and boundaries in all), on random corpora, and with a second plain search, in Rust, on corpora of a million words. The Rust caller is only tested too.
+- **The stack.** The sorts recurse, and a call that runs out of stack ends with an error. Searches of a million words are tested on a thread with 256 KiB, including a text that makes the suffix sort go deep.
+- **Which reason a refusal gives,** and its message.
+- **The bridge from Rust, and the small caller** in hosts/rust. The largest corpus that the tests pass it has 34 million words.
+- **That src/rules.stet says what SPEC.md means.** The answers are also compared with two searches that share nothing with it. One is a slow model, on random corpora and on every tiny one (two different words, and up to six words, gaps and boundaries in all). The other is in Rust, on corpora of a million words.
 
-Most indexes and sums are checked at run time, so a bug there would end the call with an error.
+The times above are measured by hand.
+
+## What's checked at run time
+`scratch_size` returns an error for more than 2^31 - 1 words, or for more sagas than any buffer could hold. Some checks on indexes and sums also stay in the built library, though they're proved never to fail.
