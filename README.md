@@ -70,6 +70,7 @@ These hold for every call of `find_phrases`, on a corpus of any size. The claims
 - **The table has the best of them, in order:** by length, then sagas, then occurrences, then word numbers. A phrase is left out only if the table is full, and every row ranks above it.
 - **`suffixes` has each readable position once, in order,** and each length in `shared` is exact.
 - **A call is refused exactly when** there are more than 2^31 - 1 words, a boundary or a gap is out of place, or a buffer is short. A refused call writes to no buffer.
+- **A refusal's reason is true.** The saga or gap that it names is out of place in just that way, or the buffer that it names is short, and `needed` is the least size that will do. If several things are wrong, it gives one of them.
 - **Every other call finishes with its answer,** if it has enough stack. No check on an index, a sum or a size can stop it.
 - **The search allocates no memory.** The bridge from Rust may, on a thread's first call.
 - **The word array is never altered.** That follows from its type, in both Stet and Rust.
@@ -78,7 +79,7 @@ The proofs stop at the library's Stet source. They don't cover the bridge from R
 
 ## What's only tested
 - **The stack.** The sorts recurse, and a call that runs out of stack ends with an error. Searches of a million words are tested on a thread with 256 KiB, including a text that makes the suffix sort go deep.
-- **Which reason a refusal gives,** and its message.
+- **The wording of a refusal's message.**
 - **The bridge from Rust, and the small caller** in hosts/rust. The largest corpus that the tests pass it has 34 million words.
 - **That src/rules.stet says what SPEC.md means.** The answers are also compared with two searches that share nothing with it. One is a slow model, on random corpora and on every tiny one (two different words, and up to six words, gaps and boundaries in all). The other is in Rust, on corpora of a million words.
 

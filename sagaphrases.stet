@@ -113,6 +113,16 @@ export fn find_phrases(
       and table == old table
   }
 
+  // A refusal's reason is true, and a buffer that's given the room that it asks for is big enough.
+  claim if fails :bad_corpus(problem) { corpus.has_problem(words.size, saga_ends, gaps, problem) }
+  claim if fails :too_small(buffer, room) {
+    match buffer {
+      :suffixes => suffixes.size < room == words.size
+      :shared => shared.size < room == words.size
+      :scratch => scratch.size < room == 3 * words.size + saga_ends.size
+    }
+  }
+
   size = words.size
   corpus.check(size, saga_ends, gaps) catch problem { fail :bad_corpus(problem) }
   if suffixes.size < size { fail :too_small(:suffixes, size) }

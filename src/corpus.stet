@@ -42,8 +42,27 @@ pub spec fn is_well_formed(word_count: Int, saga_ends: [u32], gaps: [Gap]) -> Bo
     and (every gap in gaps { gap.start <= gap.end <= word_count })
 }
 
+// The corpus really has this problem, at the saga or the gap that it names.
+pub spec fn has_problem(
+  word_count: Int,
+  saga_ends: [u32],
+  gaps: [Gap],
+  problem: BadCorpus,
+) -> Bool {
+  match problem {
+    :too_many_words => word_count >= 1 << 31
+    :saga_ends_before_it_starts(saga) =>
+      0 < saga < saga_ends.size and saga_ends[saga] < saga_ends[saga - 1]
+    :sagas_miss_the_end(last_end, words_end) =>
+      last_end == (saga_ends.last() else 0) and words_end == word_count and last_end != words_end
+    :gap_ends_before_it_starts(gap) => gap < gaps.size and gaps[gap].end < gaps[gap].start
+    :gap_past_the_end(gap) => gap < gaps.size and gaps[gap].end > word_count
+  }
+}
+
 pub fn check(word_count: Size, saga_ends: [u32], gaps: [Gap]) fails BadCorpus {
   claim succeeds == is_well_formed(word_count, saga_ends, gaps)
+  claim if fails problem { has_problem(word_count, saga_ends, gaps, problem) }
 
   if word_count > max_words { fail :too_many_words }
 
