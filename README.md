@@ -78,7 +78,7 @@ These hold for every call of `find_phrases`, on a corpus of any size. The claims
 The proofs stop at the library's Stet source. They don't cover the bridge from Rust, the stack, or how long a call takes.
 
 ## What's only tested
-- **The stack.** The sorts recurse, and a call that runs out of stack ends with an error. Searches of a million words are tested on a thread with 256 KiB, including a text that makes the suffix sort go deep.
+- **The stack.** A call needs 88 KiB to begin, and on a thread with much less it ends with the error `TooDeep`. The sorts recurse, so searches of a million words are tested on a thread with 256 KiB, including a text that makes the suffix sort go deep.
 - **The wording of a refusal's message.**
 - **The bridge from Rust, and the small caller** in hosts/rust. The largest corpus that the tests pass it has 34 million words.
 - **That src/rules.stet says what SPEC.md means.** The answers are also compared with two searches that share nothing with it. One is a slow model, on random corpora and on every tiny one (two different words, and up to six words, gaps and boundaries in all). The other is in Rust, on corpora of a million words.

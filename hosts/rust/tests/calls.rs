@@ -59,6 +59,13 @@ fn a_short_buffer_is_refused_before_anything_is_written() {
 }
 
 #[test]
+fn a_thread_with_too_little_stack_gets_an_error() {
+    let tiny = std::thread::Builder::new().stack_size(32 << 10);
+    let result = tiny.spawn(|| three_sagas().search(10)).unwrap().join().unwrap();
+    assert!(matches!(result, Err(stet::Error::Call(error)) if error.kind == stet::ErrorKind::TooDeep));
+}
+
+#[test]
 fn impossible_counts_have_no_scratch_size() {
     assert_eq!(scratch_size(MAX_WORDS, 40).unwrap(), 3 * MAX_WORDS + 40);
     let message = |words, sagas| scratch_size(words, sagas).unwrap_err().to_string();
