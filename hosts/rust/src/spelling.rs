@@ -96,6 +96,19 @@ mod tests {
     }
 
     #[test]
+    fn a_phrase_is_found_however_each_saga_punctuates_it() {
+        let mut reader = Reader::default();
+        for text in ["hann var mikill", "hann var—mikill", "‚hann var mikill‘", "hann var mikill,[...]"]
+        {
+            reader.add_saga(text).unwrap();
+        }
+
+        let table = reader.corpus.search(10).unwrap().table;
+        let rows: Vec<_> = table.iter().map(|p| (reader.spell(reader.corpus.words_of(p)), p.sagas)).collect();
+        assert_eq!(rows, [("hann var mikill".into(), 4)]);
+    }
+
+    #[test]
     fn what_touches_brackets_is_a_gap() {
         for text in ["a [...] b", "a [x y z], b", "a ma[ðr] b", "a [x [y] z] b"] {
             let mut reader = Reader::default();
