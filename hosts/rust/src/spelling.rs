@@ -108,6 +108,44 @@ mod tests {
         assert_eq!(rows, [("hann var mikill".into(), 4)]);
     }
 
+    /// Returns the words that are read from a saga, with a `|` wherever there's a gap.
+    fn reading(text: &str) -> String {
+        let mut reader = Reader::default();
+        reader.add_saga(text).unwrap();
+        let Corpus { words, gaps, .. } = &reader.corpus;
+        let mut parts = vec![];
+        for at in 0..=words.len() {
+            parts.extend(gaps.iter().any(|gap| gap.start as usize == at).then(|| "|".into()));
+            parts.extend(words.get(at).map(|&word| reader.spell(&[word])));
+        }
+        parts.join(" ")
+    }
+
+    #[test]
+    fn no_way_of_punctuating_changes_the_words_or_the_gaps() {
+        let whole = ["Þá", "Skalla-Grímr", "hann's", "k(onun)gr"].map(|word| (word, word.to_lowercase()));
+        let damaged = ["[...]", "[ok, er]", "ma[ðr]", "[…]ðr", "ma[.]ðr"].map(|word| (word, "|".to_string()));
+        let pieces = [&whole[..], &damaged[..]].concat();
+
+        let marks = [" ", "\n", ".", ",", ":", ";", "!", "?", "...", "…", "–", "—", "--", " - "];
+        let between: Vec<_> =
+            marks.iter().flat_map(|m| [m.to_string(), format!("{m} "), format!(" {m}")]).collect();
+        let quotes = ["", "()", "\"\"", "''", "„“", "“”", "‚‘", "‘’", "«»", "»«", "‹›", "›‹"];
+
+        for (first, first_reading) in &pieces {
+            for (second, second_reading) in &pieces {
+                let expected = format!("{first_reading} {second_reading}").replace("| |", "|");
+                for pair in quotes {
+                    let (open, close) = pair.split_at(pair.len() / 2);
+                    for mark in &between {
+                        let text = format!("{open}{first}{close}{mark}{open}{second}{close}");
+                        assert_eq!(reading(&text), expected, "in {text:?}");
+                    }
+                }
+            }
+        }
+    }
+
     #[test]
     fn what_touches_brackets_is_a_gap() {
         for text in ["a [...] b", "a [x y z], b", "a ma[ðr] b", "a [x [y] z] b"] {
