@@ -17,3 +17,6 @@
 ## Other rules
 - Phrases with the same length and the same number of sagas are ranked by their occurrences, most first, and then by their word numbers, lowest first.
 - A saga may be empty, and a gap may run from one saga into the next.
+- The small caller ignores case. A space, a dash (`–`, `—` or `--`) or any of `. , : ; ! ? …` parts two words. Quotes, parentheses and hyphens are dropped from a word's ends, but kept inside it.
+- It takes any other character as part of a word, so the files have to write each accent the same way.
+- Only square brackets mark damage, and a word that's partly in them is unreadable. A bare `...` isn't a gap.

@@ -4,7 +4,11 @@ use crate::Corpus;
 use std::collections::HashMap;
 use stet_sagaphrases::Gap;
 
-const PUNCTUATION: &str = ".,:;!?()\"'„“”‘’«»-–—…";
+/// These part two words, as a space does.
+const SEPARATORS: &str = ".,:;!?–—…";
+
+/// These are dropped from a word's ends, but may be inside one, as in "Skalla-Grímr" or "k(onun)gr".
+const EDGE_MARKS: &str = "()\"'„“”‚‘’«»‹›-";
 
 #[derive(Default)]
 pub struct Reader {
@@ -55,8 +59,9 @@ enum Token {
 fn tokens(text: &str) -> Result<Vec<Token>, &'static str> {
     let mut tokens = vec![];
     let mut open_brackets = 0usize;
-    for piece in text.trim_start_matches('\u{feff}').split_whitespace() {
-        let word = piece.trim_matches(|c| PUNCTUATION.contains(c));
+    let text = text.trim_start_matches('\u{feff}').replace("--", "—");
+    for piece in text.split(|c: char| c.is_whitespace() || SEPARATORS.contains(c)) {
+        let word = piece.trim_matches(|c| EDGE_MARKS.contains(c));
         if open_brackets > 0 || word.contains(['[', ']']) {
             tokens.push(Token::Damage);
         } else if !word.is_empty() {
