@@ -1,6 +1,7 @@
 # Notes
 
 ## Open questions about the spec
+- **Is a phrase omitted if it only occurs inside one longer phrase, but at several places in it?** It isn't. If two sagas both read "ok er nú kyrrt ok lýkr", "ok" gets a row too, since its four occurrences don't all have the same neighbor. That's the usual meaning of a maximal repeat. The spec's "extend to the same longer phrase" could also mean to omit it, and then two copies of an undamaged saga would always give just one row.
 - **Which comes first in the ranking, length or sagas?** The spec names length first, so it's length, and the number of sagas breaks a tie. A long phrase in two sagas outranks a short one in forty.
 - **Is one word a phrase?** The spec gives no least length, so it is. Such rows come last, and are the first to be left out of a full table.
 - **Do occurrences that overlap each count?** They do: "já já" occurs twice in "já já já".
@@ -19,4 +20,5 @@
 - A saga may be empty, and a gap may run from one saga into the next.
 - The small caller ignores case. A space, a dash (`–`, `—` or `--`) or any of `. , : ; ! ? …` parts two words. Quotes, parentheses and hyphens are dropped from a word's ends, but kept inside it.
 - It takes any other character as part of a word, so the files have to write each accent the same way.
+- Each file that it's given is a saga, even if it's the same file twice.
 - Only square brackets mark damage, and a word that's partly in them is unreadable. A bare `...` isn't a gap.

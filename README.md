@@ -66,7 +66,7 @@ The buffers take 20 bytes for each word, 4 for each saga and 20 for each row. On
 These hold for every call of `find_phrases`, on a corpus of any size. The claims are at the top of that function, and src/rules.stet defines their terms from just your words, saga ends and gaps.
 - **The counts are exact.** A row's `occurrences` is how often its phrase occurs, and `sagas` is how many sagas it occurs in. Its part of `suffixes` has each of those occurrences once, and nothing else.
 - **No phrase crosses a saga boundary or a gap,** at its `start` or at any occurrence that it counts.
-- **Just the right phrases are found:** those that are in two or more sagas, and whose occurrences don't all extend to the same longer phrase, to the left or to the right. None has two rows. `phrase_count` is how many there are, which is at most the number of words.
+- **Just the right phrases are found:** those that are in two or more sagas, unless the same word comes before all their occurrences, or the same word after them all, with no saga end or gap between. None has two rows. `phrase_count` is how many there are, which is at most the number of words.
 - **The table has the best of them, in order:** by length, then sagas, then occurrences, then word numbers. A phrase is left out only if the table is full, and every row ranks above it.
 - **`suffixes` has each readable position once, in order,** and each length in `shared` is exact.
 - **A call is refused exactly when** there are more than 2^31 - 1 words, a boundary or a gap is out of place, or a buffer is short. A refused call writes to no buffer.
