@@ -54,7 +54,7 @@ test phrases {
   "abc|abcxbc"             => "abc 2 2, bc 2 3"
   "abcabc|ab"              => "ab 2 3"
 
-  // It's also listed if the longer phrase has it twice, which is an open question in NOTES.md.
+  // It's also listed if the longer phrase has it twice.
   "abac|abac"              => "abac 2 2, a 2 4"
 
   // Nothing is read across a saga's end or a gap, or from inside a gap.
