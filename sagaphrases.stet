@@ -1,5 +1,6 @@
 // Finds the phrases that recur across sagas, in buffers that the caller provides.
 
+import ./src/choices { BadChoices, Choices }
 import ./src/corpus { BadCorpus, Gap, max_words }
 import ./src/proofs/indexing
 import ./src/proofs/rows as row_proofs
@@ -18,6 +19,19 @@ Refusal is Shown {
     match self {
       :bad_corpus(problem) => "{problem}"
       :too_small(buffer, needed) => "the {buffer.name} buffer needs room for {needed} numbers"
+    }
+  }
+}
+
+// Why a search with choices was refused. It hasn't written to any buffer. These aren't cases of
+// `Refusal`, since a program that matches on all of those has to keep compiling.
+pub type SearchRefusal = bad_choices(BadChoices) | bad_input(Refusal)
+
+SearchRefusal is Shown {
+  fn text(self) -> Text {
+    match self {
+      :bad_choices(problem) => "{problem}"
+      :bad_input(refusal) => "{refusal}"
     }
   }
 }
@@ -61,7 +75,7 @@ export fn find_phrases(
   edit scratch: [u32],
   edit table: [Phrase],
 ) -> Summary fails Refusal {
-  spec sagas = Sagas { words, ends: saga_ends, gaps }
+  spec sagas = Sagas { words, ends: saga_ends, gaps, choices: Choices {} }
 
   claim never allocates
 
@@ -123,6 +137,130 @@ export fn find_phrases(
     }
   }
 
+  check_and_search(
+    words,
+    saga_ends,
+    gaps,
+    Choices {},
+    edit suffixes,
+    edit shared,
+    edit scratch,
+    edit table,
+  )
+}
+
+// Searches as `find_phrases` does, in buffers of the same sizes, for just the phrases that meet the
+// limits in `choices`. A table that's too small gets the best of those, and `phrase_count` counts
+// only those.
+//
+// Whether a phrase extends is judged on all its occurrences, whatever the limits. So a phrase
+// that's too long doesn't bring back the parts that were left out in its favor. `suffixes` and
+// `shared` don't depend on the choices.
+export fn find_phrases_with(
+  words: [u32],
+  manuscript_ends: [u32],
+  gaps: [Gap],
+  choices: Choices,
+  edit suffixes: [u32],
+  edit shared: [u32],
+  edit scratch: [u32],
+  edit table: [Phrase],
+) -> Summary fails SearchRefusal {
+  spec sagas = Sagas { words, ends: manuscript_ends, gaps, choices }
+
+  claim never allocates
+
+  // No run-time check stops a call, and every call ends. That it fits on the stack is only tested.
+  claim never panics except ["deep recursion"]
+  claim terminates
+
+  // The suffixes are in order, and their shared lengths are exact.
+  claim if succeeds {
+    result.suffix_count <= words.size
+      and sagas.is_index(suffixes[..result.suffix_count], shared[..result.suffix_count])
+  }
+
+  // Each row is a phrase that has to be found, with its exact counts and all its occurrences.
+  claim if succeeds {
+    result.row_count == min(result.phrase_count, table.size)
+      and every row in table[..result.row_count] {
+        sagas.is_wanted(row.start, row.length)
+          and sagas.is_exact(row, suffixes[..result.suffix_count])
+      }
+  }
+
+  // The rows are in order, and a phrase is left out only if they fill the table and all beat it.
+  claim if succeeds {
+    sagas.are_ranked(table[..result.row_count])
+      and sagas.has_the_best(table[..result.row_count], result.phrase_count > table.size)
+  }
+
+  // The count of phrases is exact, whether or not they fit.
+  claim if succeeds {
+    sagas.has_phrase_count(result.phrase_count) and result.phrase_count <= words.size
+  }
+
+  // No phrase crosses a saga's end or a gap, at its `start` or at any other occurrence.
+  claim if succeeds {
+    are_unbroken(table, result.row_count, suffixes, words.size, manuscript_ends, gaps)
+  }
+
+  // A call is refused just when its choices or boundaries are wrong, or a buffer is short.
+  claim succeeds
+    == (choices.are_valid()
+      and corpus.is_well_formed(words.size, manuscript_ends, gaps)
+      and suffixes.size >= words.size
+      and shared.size >= words.size
+      and scratch.size >= 3 * words.size + manuscript_ends.size)
+  claim if fails {
+    suffixes == old suffixes
+      and shared == old shared
+      and scratch == old scratch
+      and table == old table
+  }
+
+  // A refusal's reason is true, and a buffer that's given the room that it asks for is big enough.
+  claim if fails :bad_choices(problem) { choices.have_problem(problem) }
+  claim if fails :bad_input(:bad_corpus(problem)) {
+    corpus.has_problem(words.size, manuscript_ends, gaps, problem)
+  }
+
+  claim if fails :bad_input(:too_small(buffer, room)) {
+    match buffer {
+      :suffixes => suffixes.size < room == words.size
+      :shared => shared.size < room == words.size
+      :scratch => scratch.size < room == 3 * words.size + manuscript_ends.size
+    }
+  }
+
+  choices.check() catch problem { fail :bad_choices(problem) }
+  check_and_search(
+    words,
+    manuscript_ends,
+    gaps,
+    choices,
+    edit suffixes,
+    edit shared,
+    edit scratch,
+    edit table,
+  ) catch refusal {
+    fail :bad_input(refusal)
+  }
+}
+
+// Refuses wrong boundaries and short buffers, or else divides up the scratch buffer and searches.
+fn check_and_search(
+  words: [u32],
+  saga_ends: [u32],
+  gaps: [Gap],
+  choices: Choices,
+  edit suffixes: [u32],
+  edit shared: [u32],
+  edit scratch: [u32],
+  edit table: [Phrase],
+) -> Summary fails Refusal {
+  proved require choices.are_valid()
+
   size = words.size
   corpus.check(size, saga_ends, gaps) catch problem { fail :bad_corpus(problem) }
   if suffixes.size < size { fail :too_small(:suffixes, size) }
@@ -134,6 +272,7 @@ export fn find_phrases(
     words,
     saga_ends,
     gaps,
+    choices,
     edit suffixes[..size],
     edit shared[..size],
     edit table,
@@ -171,6 +310,7 @@ fn search(
   words: [u32],
   saga_ends: [u32],
   gaps: [Gap],
+  choices: Choices,
   edit suffixes: [u32],
   edit shared: [u32],
   edit table: [Phrase],
@@ -179,8 +319,8 @@ fn search(
   edit spare_b: [u32],
   edit per_saga: [u32],
 ) -> Summary {
-  spec sagas = Sagas { words, ends: saga_ends, gaps }
-  proved require corpus.is_well_formed(words.size, saga_ends, gaps)
+  spec sagas = Sagas { words, ends: saga_ends, gaps, choices }
+  proved require corpus.is_well_formed(words.size, saga_ends, gaps), choices.are_valid()
   proved require suffixes.size == words.size, shared.size == words.size, reach.size == words.size
   proved require spare_a.size == words.size, spare_b.size == words.size
   proved require per_saga.size == saga_ends.size
@@ -208,6 +348,7 @@ fn search(
   phrase_count = repeats.collect(
     words,
     saga_ends,
+    choices,
     reach,
     order,
     shared[..count],

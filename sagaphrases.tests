@@ -1,23 +1,31 @@
+import random
 import ./src/model { Index, Row }
 import ./src/samples { Sample, junk }
 
 data Answer { index: Index, rows: List<Row>, phrase_count: Size }
 
 // Calls the library with junk in its buffers, each of which has `slack` more entries than it needs.
-fn run(sample: Sample, capacity: Size, slack: Size = 0) -> Answer {
+// With no choices, it calls `find_phrases`.
+fn run(sample: Sample, capacity: Size, slack: Size = 0, choices: Choices? = none) -> Answer {
   size = sample.words.size
   var suffixes = junk(size + slack), shared = junk(size + slack)
   var scratch = junk(scratch_size(size, sample.saga_ends.size) + slack)
   var table = List.filled(capacity, Phrase { length: 999 })
-  summary = find_phrases(
-    sample.words,
-    sample.saga_ends,
-    sample.gaps,
-    edit suffixes,
-    edit shared,
-    edit scratch,
-    edit table,
-  )
+  Sample { words, saga_ends, gaps } = sample
+  summary = if choices is some(chosen) {
+    find_phrases_with(
+      words,
+      saga_ends,
+      gaps,
+      chosen,
+      edit suffixes,
+      edit shared,
+      edit scratch,
+      edit table,
+    )
+  } else {
+    find_phrases(words, saga_ends, gaps, edit suffixes, edit shared, edit scratch, edit table)
+  }
 
   rows = table[..summary.row_count].map(phrase => Row {
     words: sample.words[phrase.start..phrase.start + phrase.length].list(),
@@ -31,13 +39,15 @@ fn run(sample: Sample, capacity: Size, slack: Size = 0) -> Answer {
 }
 
 // Shows each row as its words, its sagas and its occurrences.
-fn phrases(text: Str) -> Text {
-  run(samples.parse(text), text.size).rows
+fn show(rows: [Row]) -> Text {
+  rows
     .map(row => {
       "{row.words.map(word => u8(word + 'a')).utf8_lossy()} {row.sagas} {row.starts.size}"
     })
     .join(", ")
 }
+
+fn phrases(text: Str) -> Text { show(run(samples.parse(text), text.size).rows) }
 
 test phrases {
   // A phrase has to be in two sagas, but each of its occurrences counts.
@@ -72,8 +82,8 @@ test phrases {
   "abc|abc|de|de|de|fg|fg" => "abc 2 2, de 3 3, fg 2 2"
 }
 
-fn expected(sample: Sample, capacity: Size) -> Answer {
-  rows = model.rows(sample)
+fn expected(sample: Sample, capacity: Size, choices: Choices = Choices {}) -> Answer {
+  rows = model.rows(sample, choices)
   Answer {
     index: model.index(sample),
     rows: rows.first_items(capacity).list(),
@@ -131,4 +141,93 @@ test refusal {
   4, 3, 4, 14 => "the suffixes buffer needs room for 4 numbers"
   4, 4, 3, 14 => "the shared buffer needs room for 4 numbers"
   4, 4, 4, 13 => "the scratch buffer needs room for 14 numbers"
+}
+
+// Shows the rows of a search with choices, and how many phrases met them.
+fn chosen(text: Str, choices: Choices, capacity: Size = 99) -> Text {
+  answer = run(samples.parse(text), capacity, choices: choices)
+  "[{show(answer.rows)}] of {answer.phrase_count}"
+}
+
+const one_stock_phrase = "abcde|abcdf|gcdh"
+
+test "a small table gets the best phrases that are in enough sagas" {
+  expect chosen(one_stock_phrase, Choices {}) == "[abcd 2 2, cd 3 3] of 2"
+  expect chosen(one_stock_phrase, Choices { least_sagas: 3 }, 1) == "[cd 3 3] of 1"
+  expect chosen(one_stock_phrase, Choices { least_sagas: 4 }) == "[] of 0"
+}
+
+test "a phrase that's too long isn't cut, and doesn't bring back its parts" {
+  expect chosen(one_stock_phrase, Choices { most_words: 3 }) == "[cd 3 3] of 1"
+  expect chosen(one_stock_phrase, Choices { least_words: 3, most_words: 3 }) == "[] of 0"
+  expect chosen(one_stock_phrase, Choices { least_words: 4, most_words: 4 }) == "[abcd 2 2] of 1"
+}
+
+test "a limit may be beyond any corpus" {
+  huge = each(u64(1 << 32), u64((1 << 32) + 2), u64.max_value())
+  expect chosen(one_stock_phrase, Choices { least_words: huge }) == "[] of 0"
+  expect chosen(one_stock_phrase, Choices { least_sagas: huge }) == "[] of 0"
+  expect chosen(one_stock_phrase, Choices { most_words: huge }) == "[abcd 2 2, cd 3 3] of 2"
+}
+
+test "the default choices give the answer of find_phrases" (seed: u32, capacity: u8) {
+  sample = samples.generate(seed, 90)
+  expect run(sample, capacity % 40, choices: Choices {}) == run(sample, capacity % 40)
+}
+
+test "any choices give the model's answer" (seed: u32, choices_seed: u32) {
+  sample = samples.generate(seed, 60)
+  var rng = random.new(choices_seed)
+  least_words = u64(1 + rng.below(3))
+  choices = Choices {
+    least_sagas: u64(2 + rng.below(2) * rng.below(3)),
+    least_words,
+    most_words: if rng.chance(0.5) { least_words + u64(rng.below(4)) } else { none },
+  }
+
+  for capacity in [rng.below(6), 60] {
+    expect run(sample, capacity, choices: choices) == expected(sample, capacity, choices)
+  }
+}
+
+// Returns why a search with choices is refused, and expects it to write nothing. The corpus has
+// twelve words.
+fn search_refusal(choices: Choices, ends: [u32] = [4, 8, 12], scratch_entries: Size = 39) -> Text {
+  words = samples.parse("abcdxbcyabcd").words
+  var suffixes = junk(12), shared = junk(12), scratch = junk(scratch_entries)
+  var table = [Phrase {}]
+  _ = find_phrases_with(
+    words,
+    ends,
+    [],
+    choices,
+    edit suffixes,
+    edit shared,
+    edit scratch,
+    edit table,
+  ) catch why {
+    expect (suffixes + shared + scratch) == junk(24 + scratch_entries)
+    expect table == [Phrase {}]
+    return "{why}"
+  }
+
+  "accepted"
+}
+
+test "each bad limit is refused for its own reason" {
+  expect search_refusal(Choices { least_words: 3, most_words: 3 }) == "accepted"
+  expect search_refusal(Choices { least_words: 0 }) == "the least number of words can't be 0"
+  expect search_refusal(Choices { least_words: 3, most_words: 2 })
+    == "the most words can't be below the least words"
+  expect search_refusal(Choices { most_words: 0 })
+    == "the most words can't be below the least words"
+  expect search_refusal(Choices { least_sagas: each(0, 1) })
+    == "the least number of sagas can't be below 2"
+}
+
+test "a search with choices refuses wrong boundaries and short buffers too" {
+  expect search_refusal(Choices {}, ends: [4, 8, 11])
+    == "the sagas end at 11, but the words end at 12"
+  expect search_refusal(Choices {}, scratch_entries: 38)
+    == "the scratch buffer needs room for 39 numbers"
 }

@@ -1,6 +1,7 @@
-// What the library should answer, worked out slowly from the words of SPEC.md. It calls none of the
-// library's code.
+// What the library should answer, worked out slowly from the words of SPEC.md and NOTES.md. It
+// calls none of the library's code.
 
+import ./choices { Choices }
 import ./samples { Sample }
 
 // Whether the words from `start` up to `end` are all readable, with no boundary or gap among them.
@@ -39,7 +40,7 @@ pub fn index(sample: Sample) -> Index {
 pub data Row { words: List<u32>, sagas: Int, starts: List<u32> }
 
 // Every phrase that the table should have, in order.
-pub fn rows(sample: Sample) -> List<Row> {
+pub fn rows(sample: Sample, choices: Choices) -> List<Row> {
   var starts_of = Map<List<u32>, List<u32>>()
   for start in 0..sample.words.size {
     readable = suffix(sample, start)
@@ -61,8 +62,11 @@ pub fn rows(sample: Sample) -> List<Row> {
   var found = List<Row>()
   for words, starts in starts_of {
     sagas = Set.of(starts.map(start => sample.saga_ends.count(end => end <= start))).size
-    if sagas >= 2 and not omitted.has(words) { found.push(Row { words, sagas, starts }) }
+    if not omitted.has(words) { found.push(Row { words, sagas, starts }) }
   }
+
+  found.retain(row => row.sagas >= choices.least_sagas and row.words.size >= choices.least_words)
+  if choices.most_words is some(most) { found.retain(row => row.words.size <= most) }
 
   found.sorted_by(row => (-row.words.size, -row.sagas, -row.starts.size, row.words[..]))
 }

@@ -10,6 +10,7 @@
 
 part proofs/groups
 
+import ./choices { Choices }
 import ./corpus
 import ./ranking { Offered, Phrase }
 
@@ -20,7 +21,13 @@ const lookahead = 16
 const never_seen = u32.max_value()
 
 // What the pass reads of the suffix at each rank. One with no word before it has -1 for that.
-pub spec data Ranked { order: [u32], shared: [u32], sagas: [Int], words_before: [Int] }
+pub spec data Ranked {
+  order: [u32],
+  shared: [u32],
+  sagas: [Int],
+  words_before: [Int],
+  choices: Choices,
+}
 
 pub spec fn saga_at(saga_ends: [u32], at: Int) -> Int {
   saga_ends.find_where(end => at < end) else saga_ends.size
@@ -33,12 +40,19 @@ pub spec fn word_or_none(words: [u32], reach: [u32], at: Int) -> Int {
 pub spec fn Ranked.of(
   words: [u32],
   saga_ends: [u32],
+  choices: Choices,
   reach: [u32],
   order: [u32],
   shared: [u32],
 ) -> Ranked {
   sagas = order.map(at => saga_at(saga_ends, at))
-  Ranked { order, shared, sagas, words_before: order.map(at => word_or_none(words, reach, at)) }
+  Ranked {
+    order,
+    shared,
+    sagas,
+    words_before: order.map(at => word_or_none(words, reach, at)),
+    choices,
+  }
 }
 
 // The fewest words that two neighbors share, among the ranks from `first` up to `end`.
@@ -97,14 +111,14 @@ pub spec fn Ranked.describes(self, row: Phrase) -> Bool {
     and row.sagas == row.occurrences - echo_count(@sagas, row.first_suffix, end)
 }
 
-// The row is for a group that's in two or more sagas, and doesn't always come after the same word.
+// The row is for a group that meets the limits, and doesn't always come after the same word.
 pub spec fn Ranked.is_row(self, row: Phrase) -> Bool {
   opaque
 
   end = row.first_suffix + row.occurrences
   @is_group(row.first_suffix, end, row.length)
     and @describes(row)
-    and row.sagas >= 2
+    and @choices.allow(row.length, row.sagas)
     and last_change_before(@words_before, end) > row.first_suffix
 }
 
@@ -114,11 +128,12 @@ pub spec fn Ranked.are_the_rows(self, rows: [Phrase]) -> Bool {
     and every row: Phrase { not @is_row(row) or rows.has(row) }
 }
 
-// Offers `table` each phrase that's in two or more sagas and can't be extended in all its
-// occurrences, and returns how many there are. `firsts`, `echoes` and `latest` are scratch space.
+// Offers `table` each phrase that meets the limits and can't be extended in all its occurrences,
+// and returns how many there are. `firsts`, `echoes` and `latest` are scratch space.
 pub fn collect(
   words: [u32],
   saga_ends: [u32],
+  choices: Choices,
   reach: [u32],
   order: [u32],
   shared: [u32],
@@ -133,7 +148,7 @@ pub fn collect(
   proved require corpus.is_well_formed(words.size, saga_ends, []), offered.size == 0
   proved require order.size <= words.size, every at in order { at < words.size }
   proved require shared.is_empty() or shared[0] == 0
-  spec ranked = Ranked.of(words, saga_ends, reach, order, shared)
+  spec ranked = Ranked.of(words, saga_ends, choices, reach, order, shared)
   claim never panics
   claim ranked.are_the_rows(offered), result == offered.size <= order.size
   claim ranking.is_keeping(table, offered)
@@ -200,7 +215,7 @@ pub fn collect(
       phrase = Phrase { start: at, length: top_length, sagas, occurrences, first_suffix: first }
       proof group_ends(ranked, offered, phrase)
 
-      if sagas >= 2 and last_change > first {
+      if choices.allow(top_length, sagas) and last_change > first {
         ranking.offer(edit table, found, offered, phrase)
         offered = proof_only(offered + [phrase])
         found += 1

@@ -1,13 +1,14 @@
-// What the answer has to be, in terms of just the caller's words, saga ends and gaps. The claims on
-// `find_phrases` are written with these. None of it runs, and none of it calls the library's code.
+// What the answer has to be, in terms of just the caller's words, ends, gaps and choices. The
+// searches' claims are written with these. None of it runs, and none calls the library's code.
 //
 // A phrase is named by where one of its occurrences starts, and by its length.
 
+import ./choices { Choices }
 import ./corpus { Gap }
 import ./proofs/counting { count_below, has_no_repeats, lists }
 import ./ranking { Phrase }
 
-pub spec data Sagas { words: [u32], ends: [u32], gaps: [Gap] }
+pub spec data Sagas { words: [u32], ends: [u32], gaps: [Gap], choices: Choices }
 
 // These are one or more words of the corpus, with no saga's end or gap among them.
 pub spec fn Sagas.can_read(self, start: Int, length: Int) -> Bool {
@@ -55,7 +56,9 @@ pub spec fn Sagas.extends_left(self, start: Int, length: Int) -> Bool {
 pub spec fn Sagas.is_wanted(self, start: Int, length: Int) -> Bool {
   opaque
 
-  @saga_count(start, length) >= 2
+  @saga_count(start, length) >= @choices.least_sagas
+    and length >= @choices.least_words
+    and (if @choices.most_words is some(most) { length <= most } else { true })
     and not @extends_right(start, length)
     and not @extends_left(start, length)
 }

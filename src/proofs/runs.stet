@@ -7,7 +7,10 @@ import ./counting { count_below, lists }
 import ./indexing { Index, occurring_is_sharing, readable_is_in_reach }
 
 pub spec fn ranked(index: Index) -> Ranked {
-  Ranked.of(index.sagas.words, index.sagas.ends, index.reach, index.order, index.shared)
+  Ranked.of(
+    index.sagas.words, index.sagas.ends, index.sagas.choices, index.reach, index.order,
+    index.shared,
+  )
 }
 
 // The ranks from `first` up to `end` have the suffixes that begin with the phrase at `start`.

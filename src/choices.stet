@@ -1,0 +1,51 @@
+// What a caller may choose about a search, and which choices are refused.
+
+// The defaults give the answer of `find_phrases`.
+pub data Choices {
+  // The fewest sagas that a phrase has to be in. It has to be 2 or more.
+  least_sagas: u64 = 2,
+  // The fewest words that a phrase may have. It has to be 1 or more.
+  least_words: u64 = 1,
+  // The most words that a phrase may have, if there's a limit. A longer one is left out, not cut.
+  most_words: u64? = none,
+}
+
+// What's wrong with the choices.
+pub type BadChoices = least_words_is_zero | most_words_below_least | least_sagas_below_two
+
+BadChoices is Shown {
+  fn text(self) -> Text {
+    match self {
+      :least_words_is_zero => "the least number of words can't be 0"
+      :most_words_below_least => "the most words can't be below the least words"
+      :least_sagas_below_two => "the least number of sagas can't be below 2"
+    }
+  }
+}
+
+pub spec fn Choices.are_valid(self) -> Bool {
+  @least_words >= 1 and (@most_words else @least_words) >= @least_words and @least_sagas >= 2
+}
+
+// The choices really have this problem.
+pub spec fn Choices.have_problem(self, problem: BadChoices) -> Bool {
+  match problem {
+    :least_words_is_zero => @least_words == 0
+    :most_words_below_least => @most_words is some(most) and most < @least_words
+    :least_sagas_below_two => @least_sagas < 2
+  }
+}
+
+pub fn Choices.check(self) fails BadChoices {
+  claim succeeds == @are_valid()
+  claim if fails problem { @have_problem(problem) }
+
+  if @least_words == 0 { fail :least_words_is_zero }
+  if @most_words is some(most) and most < @least_words { fail :most_words_below_least }
+  if @least_sagas < 2 { fail :least_sagas_below_two }
+}
+
+// Whether a phrase of this many words, in this many sagas, meets the limits.
+pub inline fn Choices.allow(self, length: u32, sagas: u32) -> Bool {
+  sagas >= @least_sagas and @least_words <= length <= (@most_words else u64.max_value())
+}
