@@ -150,8 +150,8 @@ export fn find_phrases(
 }
 
 // Searches as `find_phrases` does, in buffers of the same sizes, for just the phrases that meet the
-// limits in `choices`. A table that's too small gets the best of those, and `phrase_count` counts
-// only those.
+// limits in `choices`. A table that's too small gets the best of those in the chosen order, and
+// `phrase_count` counts only those.
 //
 // Whether a phrase extends is judged on all its occurrences, whatever the limits. So a phrase
 // that's too long doesn't bring back the parts that were left out in its favor. `suffixes` and
@@ -359,7 +359,7 @@ fn search(
     edit per_saga,
   )
 
-  row_count = ranking.finish(edit table, phrase_count, found)
+  row_count = ranking.finish(choices.order, edit table, phrase_count, found)
   proof {
     row_proofs.count_keeps_the_rules(index, found)
     row_proofs.table_keeps_the_rules(index, found, table[..row_count])

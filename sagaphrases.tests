@@ -163,6 +163,16 @@ test "a phrase that's too long isn't cut, and doesn't bring back its parts" {
   expect chosen(one_stock_phrase, Choices { least_words: 4, most_words: 4 }) == "[abcd 2 2] of 1"
 }
 
+test "by sagas, a stock phrase comes before a copied passage" {
+  expect chosen(one_stock_phrase, Choices { order: :by_sagas }) == "[cd 3 3, abcd 2 2] of 2"
+  expect chosen(one_stock_phrase, Choices { order: :by_sagas }, 1) == "[cd 3 3] of 2"
+}
+
+test "by sagas, a tie goes to length, then occurrences, then word numbers" {
+  expect chosen("ef,cd,ab,ghi,k|ef,ef,cd,ab,ghi,k|k", Choices { order: :by_sagas })
+    == "[k 3 3, ghi 2 2, ef 2 3, ab 2 2, cd 2 2] of 5"
+}
+
 test "a limit may be beyond any corpus" {
   huge = each(u64(1 << 32), u64((1 << 32) + 2), u64.max_value())
   expect chosen(one_stock_phrase, Choices { least_words: huge }) == "[] of 0"
@@ -183,6 +193,7 @@ test "any choices give the model's answer" (seed: u32, choices_seed: u32) {
     least_sagas: u64(2 + rng.below(2) * rng.below(3)),
     least_words,
     most_words: if rng.chance(0.5) { least_words + u64(rng.below(4)) } else { none },
+    order: if rng.chance(0.5) { :by_length } else { :by_sagas },
   }
 
   for capacity in [rng.below(6), 60] {

@@ -1,5 +1,13 @@
 // What a caller may choose about a search, and which choices are refused.
 
+// How the table is ranked. Phrases that tie on both length and sagas are ranked by their
+// occurrences, most first, and then by their word numbers, lowest first.
+pub type Order =
+  // The longest first, and among those the ones in most sagas.
+  | by_length
+  // The ones in most sagas first, and among those the longest.
+  | by_sagas
+
 // The defaults give the answer of `find_phrases`.
 pub data Choices {
   // The fewest sagas that a phrase has to be in. It has to be 2 or more.
@@ -8,6 +16,8 @@ pub data Choices {
   least_words: u64 = 1,
   // The most words that a phrase may have, if there's a limit. A longer one is left out, not cut.
   most_words: u64? = none,
+  // Which phrases come first, and so which ones a small table keeps.
+  order: Order = :by_length,
 }
 
 // What's wrong with the choices.

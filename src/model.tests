@@ -68,5 +68,10 @@ pub fn rows(sample: Sample, choices: Choices) -> List<Row> {
   found.retain(row => row.sagas >= choices.least_sagas and row.words.size >= choices.least_words)
   if choices.most_words is some(most) { found.retain(row => row.words.size <= most) }
 
-  found.sorted_by(row => (-row.words.size, -row.sagas, -row.starts.size, row.words[..]))
+  match choices.order {
+    :by_length =>
+      found.sorted_by(row => (-row.words.size, -row.sagas, -row.starts.size, row.words[..]))
+    :by_sagas =>
+      found.sorted_by(row => (-row.sagas, -row.words.size, -row.starts.size, row.words[..]))
+  }
 }

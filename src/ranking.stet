@@ -1,6 +1,7 @@
 // Keeps the best phrases in a table of a fixed size.
 
 import sorted
+import ./choices { Order }
 import ./insertion
 
 // A phrase that two or more sagas use.
@@ -21,14 +22,19 @@ pub data Phrase {
 pub type Offered = ProofOnly<List<Phrase>>
 
 // The order of the table. It's written apart from `outranks`, so that a slip in one is caught.
-pub spec fn ranks_above(a: Phrase, b: Phrase) -> Bool {
-  (a.length, a.sagas, a.occurrences, b.first_suffix)
-    > (b.length, b.sagas, b.occurrences, a.first_suffix)
+pub spec fn ranks_above(order: Order, a: Phrase, b: Phrase) -> Bool {
+  match order {
+    :by_length => (a.length, a.sagas, a.occurrences, b.first_suffix)
+      > (b.length, b.sagas, b.occurrences, a.first_suffix)
+    :by_sagas => (a.sagas, a.length, a.occurrences, b.first_suffix)
+      > (b.sagas, b.length, b.occurrences, a.first_suffix)
+  }
 }
 
 // Two phrases of the same length have different suffixes, so no two rows tie. With a claim of its
 // own here, the library's proof of `sort_unstable` fails, so the callers' claims check it instead.
-fn outranks(a: Phrase, b: Phrase) -> Bool {
+fn outranks(order: Order, a: Phrase, b: Phrase) -> Bool {
+  if order is :by_sagas and a.sagas != b.sagas { return a.sagas > b.sagas }
   if a.length != b.length { return a.length > b.length }
   if a.sagas != b.sagas { return a.sagas > b.sagas }
   if a.occurrences != b.occurrences { return a.occurrences > b.occurrences }
@@ -36,63 +42,63 @@ fn outranks(a: Phrase, b: Phrase) -> Bool {
 }
 
 // `rows` has some of the phrases, with none twice, and no phrase that's left out ranks above a row.
-pub spec fn are_best_of(rows: [Phrase], phrases: [Phrase]) -> Bool {
+pub spec fn are_best_of(order: Order, rows: [Phrase], phrases: [Phrase]) -> Bool {
   rows.all_distinct(row => row)
     and (every row in rows { phrases.has(row) })
     and every phrase in phrases {
       rows.has(phrase)
-        or (rows.size < phrases.size and rows.all(row => not ranks_above(phrase, row)))
+        or (rows.size < phrases.size and rows.all(row => not ranks_above(order, phrase, row)))
     }
 }
 
 // The table has as many of the best phrases as fit. Once it's full, it's a heap.
-pub spec fn is_keeping(table: [Phrase], offered: [Phrase]) -> Bool {
+pub spec fn is_keeping(order: Order, table: [Phrase], offered: [Phrase]) -> Bool {
   opaque
 
-  are_best_of(table[..min(offered.size, table.size)], offered)
-    and (offered.size < table.size or is_heap_from(table, 0))
+  are_best_of(order, table[..min(offered.size, table.size)], offered)
+    and (offered.size < table.size or is_heap_from(order, table, 0))
 }
 
 // No row from `first` on ranks above its children.
-spec fn is_heap_from(heap: [Phrase], first: Int) -> Bool {
+spec fn is_heap_from(order: Order, heap: [Phrase], first: Int) -> Bool {
   every child in 1..heap.size {
-    (child - 1) / 2 < first or not ranks_above(heap[(child - 1) / 2], heap[child])
+    (child - 1) / 2 < first or not ranks_above(order, heap[(child - 1) / 2], heap[child])
   }
 }
 
 // Adds a phrase to a table that has been offered `count` others. Once the table is full, it's a
 // heap with its worst row first, and a better phrase takes that row's place.
-pub fn offer(edit table: [Phrase], count: Size, offered: Offered, phrase: Phrase) {
-  proved require offered.size == count, is_keeping(table, offered), not offered.has(phrase)
+pub fn offer(order: Order, edit table: [Phrase], count: Size, offered: Offered, phrase: Phrase) {
+  proved require offered.size == count, is_keeping(order, table, offered), not offered.has(phrase)
   claim never panics
-  claim is_keeping(table, offered + [phrase])
+  claim is_keeping(order, table, offered + [phrase])
 
   if count < table.size {
     table[count] = phrase
     if count + 1 == table.size {
       spec filled = table
-      for row in reverse 0..table.size / 2 { sink(edit table, row) }
+      for row in reverse 0..table.size / 2 { sink(order, edit table, row) }
 
-      proof best_in_any_order(filled, table, offered + [phrase])
+      proof best_in_any_order(order, filled, table, offered + [phrase])
     }
   } else if table.size > 0 {
-    prove every row in 0..table.size { not ranks_above(table[0], table[row]) } by {
-      first_is_worst(table, row)
+    prove every row in 0..table.size { not ranks_above(order, table[0], table[row]) } by {
+      first_is_worst(order, table, row)
     }
 
-    if outranks(phrase, table[0]) {
+    if outranks(order, phrase, table[0]) {
       table[0] = phrase
-      proof worst_is_replaced(old table, offered, phrase)
-      sink(edit table, 0)
+      proof worst_is_replaced(order, old table, offered, phrase)
+      sink(order, edit table, 0)
     }
   }
 }
 
 // Moves a row down the heap until it's worse than its children.
-fn sink(edit heap: [Phrase], from: Size) {
-  proved require is_heap_from(heap, from + 1)
+fn sink(order: Order, edit heap: [Phrase], from: Size) {
+  proved require is_heap_from(order, heap, from + 1)
   claim never panics
-  claim is_permutation(heap, old heap), is_heap_from(heap, from)
+  claim is_permutation(heap, old heap), is_heap_from(order, heap, from)
 
   var row = from
   while 2 * row + 1 < heap.size {
@@ -100,57 +106,58 @@ fn sink(edit heap: [Phrase], from: Size) {
     invariant every child in 1..heap.size {
       parent = (child - 1) / 2
       if parent == row {
-        row == from or not ranks_above(heap[(row - 1) / 2], heap[child])
+        row == from or not ranks_above(order, heap[(row - 1) / 2], heap[child])
       } else {
-        parent < from or not ranks_above(heap[parent], heap[child])
+        parent < from or not ranks_above(order, heap[parent], heap[child])
       }
     }
 
     left = 2 * row + 1
-    worse = if left + 1 < heap.size and outranks(heap[left], heap[left + 1]) {
+    worse = if left + 1 < heap.size and outranks(order, heap[left], heap[left + 1]) {
       left + 1
     } else {
       left
     }
 
-    if not outranks(heap[row], heap[worse]) { return }
+    if not outranks(order, heap[row], heap[worse]) { return }
     heap.swap(row, worse)
     row = worse
   }
 }
 
 // Puts the rows that were kept in order, with the best first, and returns how many there are.
-pub fn finish(edit table: [Phrase], count: Size, offered: Offered) -> Size {
-  proved require offered.size == count, is_keeping(table, offered)
+pub fn finish(order: Order, edit table: [Phrase], count: Size, offered: Offered) -> Size {
+  proved require offered.size == count, is_keeping(order, table, offered)
   claim never panics
-  claim result == min(count, table.size), are_best_of(table[..result], offered)
+  claim result == min(count, table.size), are_best_of(order, table[..result], offered)
   claim every later in 0..result {
-    every earlier in 0..later { not ranks_above(table[later], table[earlier]) }
+    every earlier in 0..later { not ranks_above(order, table[later], table[earlier]) }
   }
 
   rows = min(count, table.size)
-  sorted.sort_unstable(edit table[..rows], outranks)
+  sorted.sort_unstable(edit table[..rows], (a, b) => outranks(order, a, b))
   spec presorted = table[..rows]
-  proof best_in_any_order((old table)[..rows], presorted, offered)
-  insertion.sort(edit table[..rows], outranks)
+  proof best_in_any_order(order, (old table)[..rows], presorted, offered)
+  insertion.sort(edit table[..rows], (a, b) => outranks(order, a, b))
   rows
 }
 
-proof fn first_is_worst(heap: [Phrase], row: Int) {
-  require is_heap_from(heap, 0), 0 <= row < heap.size
+proof fn first_is_worst(order: Order, heap: [Phrase], row: Int) {
+  require is_heap_from(order, heap, 0), 0 <= row < heap.size
   decreases row
-  claim not ranks_above(heap[0], heap[row])
+  claim not ranks_above(order, heap[0], heap[row])
 
-  if row > 0 { first_is_worst(heap, (row - 1) / 2) }
+  if row > 0 { first_is_worst(order, heap, (row - 1) / 2) }
 }
 
-proof fn worst_is_replaced(rows: [Phrase], offered: [Phrase], phrase: Phrase) {
-  require are_best_of(rows, offered), 0 < rows.size <= offered.size, not offered.has(phrase)
-  require ranks_above(phrase, rows[0]), every row in rows { not ranks_above(rows[0], row) }
-  claim are_best_of(rows.with_item_at(0, phrase), offered + [phrase])
+proof fn worst_is_replaced(order: Order, rows: [Phrase], offered: [Phrase], phrase: Phrase) {
+  require are_best_of(order, rows, offered), 0 < rows.size <= offered.size, not offered.has(phrase)
+  require ranks_above(order, phrase, rows[0]),
+    every row in rows { not ranks_above(order, rows[0], row) }
+  claim are_best_of(order, rows.with_item_at(0, phrase), offered + [phrase])
 }
 
-proof fn best_in_any_order(rows: [Phrase], reordered: [Phrase], offered: [Phrase]) {
-  require are_best_of(rows, offered), is_permutation(reordered, rows)
-  claim are_best_of(reordered, offered)
+proof fn best_in_any_order(order: Order, rows: [Phrase], reordered: [Phrase], offered: [Phrase]) {
+  require are_best_of(order, rows, offered), is_permutation(reordered, rows)
+  claim are_best_of(order, reordered, offered)
 }

@@ -1,12 +1,12 @@
 import random
 
-fn ranked(phrases: [Phrase], capacity: Size) -> List<Phrase> {
+fn ranked(phrases: [Phrase], capacity: Size, order: Order = :by_length) -> List<Phrase> {
   var table = List.filled(capacity, Phrase { length: 999 })
   for count, phrase in phrases {
-    offer(edit table, count, proof_only(phrases[..count]), phrase)
+    offer(order, edit table, count, proof_only(phrases[..count]), phrase)
   }
 
-  table.truncate(finish(edit table, phrases.size, proof_only(phrases)))
+  table.truncate(finish(order, edit table, phrases.size, proof_only(phrases)))
   table
 }
 
@@ -33,7 +33,9 @@ test "a table of any size keeps the best of what it's offered" (seed: u32) {
   })
 
   best_first = phrases.sorted_by(p => (-Int(p.length), -Int(p.sagas), -Int(p.occurrences)))
+  most_sagas_first = best_first.sorted_by(p => -Int(p.sagas))
   for capacity in 0..phrases.size + 2 {
     expect ranked(phrases, capacity) == best_first.first_items(capacity)
+    expect ranked(phrases, capacity, :by_sagas) == most_sagas_first.first_items(capacity)
   }
 }

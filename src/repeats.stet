@@ -151,7 +151,7 @@ pub fn collect(
   spec ranked = Ranked.of(words, saga_ends, choices, reach, order, shared)
   claim never panics
   claim ranked.are_the_rows(offered), result == offered.size <= order.size
-  claim ranking.is_keeping(table, offered)
+  claim ranking.is_keeping(choices.order, table, offered)
 
   proof no_rows_yet(ranked)
 
@@ -179,7 +179,9 @@ pub fn collect(
     invariant are_latest(ranked.sagas, latest, rank)
     invariant last_change == last_change_before(ranked.words_before, rank)
     invariant rank == 0 or is_word(previous_word, ranked.words_before[rank - 1])
-    invariant found == offered.size, found + top <= rank, ranking.is_keeping(table, offered)
+    invariant found == offered.size,
+      found + top <= rank,
+      ranking.is_keeping(choices.order, table, offered)
     invariant has_rows(ranked, offered, rank, top_length)
 
     if order.get(rank + lookahead) is some(soon) {
@@ -205,7 +207,9 @@ pub fn collect(
       invariant first == rank or least_shared(shared, first, rank + 1) > next_length
       invariant inner_echoes == echo_count(ranked.sagas, first, rank + 1)
       invariant are_echoes(ranked.sagas, firsts, echoes, top, rank + 1, inner_echoes)
-      invariant found == offered.size, found + top <= rank, ranking.is_keeping(table, offered)
+      invariant found == offered.size,
+        found + top <= rank,
+        ranking.is_keeping(choices.order, table, offered)
       invariant has_rows(ranked, offered, rank + 1, top_length)
 
       first = firsts[top]
@@ -216,7 +220,7 @@ pub fn collect(
       proof group_ends(ranked, offered, phrase)
 
       if choices.allow(top_length, sagas) and last_change > first {
-        ranking.offer(edit table, found, offered, phrase)
+        ranking.offer(choices.order, edit table, found, offered, phrase)
         offered = proof_only(offered + [phrase])
         found += 1
       }

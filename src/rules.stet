@@ -107,14 +107,19 @@ pub spec fn Sagas.is_row_for(self, row: Phrase, start: Int, length: Int) -> Bool
 }
 
 // The row's phrase is longer than the other. Or else it's in more sagas, or else it occurs more
-// often, or else it has the lower word where they first differ.
+// often, or else it has the lower word where they first differ. By sagas, the first two swap.
 pub spec fn Sagas.ranks_above(self, row: Phrase, start: Int, length: Int) -> Bool {
   opaque
 
   sagas = @saga_count(start, length)
   occurrences = @occurrence_count(start, length)
-  if row.length != length { return row.length > length }
-  if row.sagas != sagas { return row.sagas > sagas }
+  if row.length != length or row.sagas != sagas {
+    return match @choices.order {
+      :by_length => (row.length, row.sagas) > (length, sagas)
+      :by_sagas => (row.sagas, row.length) > (sagas, length)
+    }
+  }
+
   if row.occurrences != occurrences { return row.occurrences > occurrences }
   any same in 0..length { @sorts_before(row.start, start, same) }
 }

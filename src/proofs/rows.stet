@@ -97,7 +97,7 @@ proof fn rows_are_apart(index: Index, a: Phrase, b: Phrase) {
 // A row that's better than another ranks above that one's phrase, wherever that's said to start.
 proof fn better_row_ranks_above(index: Index, row: Phrase, other: Phrase, start: Int) {
   require index.is_right(), ranked(index).is_row(row), ranked(index).is_row(other)
-  require row != other, not ranking.ranks_above(other, row)
+  require row != other, not ranking.ranks_above(index.sagas.choices.order, other, row)
 
   spec run = Run { ..run_of(other), start }
 
@@ -133,7 +133,9 @@ proof fn wanted_is_kept_or_outranked(
   start: Int,
   length: Int,
 ) {
-  require index.is_right(), ranked(index).are_the_rows(offered), ranking.are_best_of(rows, offered)
+  require index.is_right(),
+    ranked(index).are_the_rows(offered),
+    ranking.are_best_of(index.sagas.choices.order, rows, offered)
   require index.sagas.is_wanted(start, length)
   claim (any row in rows { index.sagas.is_row_for(row, start, length) })
     or (rows.size < offered.size
@@ -156,7 +158,9 @@ proof fn wanted_is_kept_or_outranked(
 }
 
 proof fn best_are_kept(index: Index, offered: [Phrase], rows: [Phrase]) {
-  require index.is_right(), ranked(index).are_the_rows(offered), ranking.are_best_of(rows, offered)
+  require index.is_right(),
+    ranked(index).are_the_rows(offered),
+    ranking.are_best_of(index.sagas.choices.order, rows, offered)
   claim index.sagas.has_the_best(rows, rows.size < offered.size)
 
   prove every start in 0..index.reach.size {
@@ -191,9 +195,13 @@ pub proof fn count_keeps_the_rules(index: Index, offered: [Phrase]) {
 }
 
 pub proof fn table_keeps_the_rules(index: Index, offered: [Phrase], rows: [Phrase]) {
-  require index.is_right(), ranked(index).are_the_rows(offered), ranking.are_best_of(rows, offered)
+  require index.is_right(),
+    ranked(index).are_the_rows(offered),
+    ranking.are_best_of(index.sagas.choices.order, rows, offered)
   require every later in 0..rows.size {
-    every earlier in 0..later { not ranking.ranks_above(rows[later], rows[earlier]) }
+    every earlier in 0..later {
+      not ranking.ranks_above(index.sagas.choices.order, rows[later], rows[earlier])
+    }
   }
 
   claim every row in rows {
