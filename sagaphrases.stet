@@ -31,6 +31,11 @@ SearchRefusal is Shown {
   fn text(self) -> Text {
     match self {
       :bad_choices(problem) => "{problem}"
+      // These two speak of sagas, which would now read as saga numbers.
+      :bad_input(:bad_corpus(:saga_ends_before_it_starts(manuscript))) =>
+        "manuscript {manuscript} ends before it starts"
+      :bad_input(:bad_corpus(:sagas_miss_the_end(last_end, word_count))) =>
+        "the manuscripts end at {last_end}, but the words end at {word_count}"
       :bad_input(refusal) => "{refusal}"
     }
   }
@@ -153,6 +158,10 @@ export fn find_phrases(
 // limits in `choices`. A table that's too small gets the best of those in the chosen order, and
 // `phrase_count` counts only those.
 //
+// Each stretch that `find_phrases` takes for a saga is a manuscript here, and `scratch_size` needs
+// the number of those. A row counts each saga once, and has its occurrences in every manuscript. A
+// manuscript's end stops a phrase, even if the next is of the same saga.
+//
 // Whether a phrase extends is judged on all its occurrences, whatever the limits. So a phrase
 // that's too long doesn't bring back the parts that were left out in its favor. `suffixes` and
 // `shared` don't depend on the choices.
@@ -200,14 +209,14 @@ export fn find_phrases_with(
     sagas.has_phrase_count(result.phrase_count) and result.phrase_count <= words.size
   }
 
-  // No phrase crosses a saga's end or a gap, at its `start` or at any other occurrence.
+  // No phrase crosses a manuscript's end or a gap, at its `start` or at any other occurrence.
   claim if succeeds {
     are_unbroken(table, result.row_count, suffixes, words.size, manuscript_ends, gaps)
   }
 
   // A call is refused just when its choices or boundaries are wrong, or a buffer is short.
   claim succeeds
-    == (choices.are_valid()
+    == (choices.are_valid(manuscript_ends.size)
       and corpus.is_well_formed(words.size, manuscript_ends, gaps)
       and suffixes.size >= words.size
       and shared.size >= words.size
@@ -220,7 +229,7 @@ export fn find_phrases_with(
   }
 
   // A refusal's reason is true, and a buffer that's given the room that it asks for is big enough.
-  claim if fails :bad_choices(problem) { choices.have_problem(problem) }
+  claim if fails :bad_choices(problem) { choices.have_problem(manuscript_ends.size, problem) }
   claim if fails :bad_input(:bad_corpus(problem)) {
     corpus.has_problem(words.size, manuscript_ends, gaps, problem)
   }
@@ -233,7 +242,7 @@ export fn find_phrases_with(
     }
   }
 
-  choices.check() catch problem { fail :bad_choices(problem) }
+  choices.check(manuscript_ends.size) catch problem { fail :bad_choices(problem) }
   check_and_search(
     words,
     manuscript_ends,
@@ -251,7 +260,7 @@ export fn find_phrases_with(
 // Refuses wrong boundaries and short buffers, or else divides up the scratch buffer and searches.
 fn check_and_search(
   words: [u32],
-  saga_ends: [u32],
+  manuscript_ends: [u32],
   gaps: [Gap],
   choices: Choices,
   edit suffixes: [u32],
@@ -259,18 +268,18 @@ fn check_and_search(
   edit scratch: [u32],
   edit table: [Phrase],
 ) -> Summary fails Refusal {
-  proved require choices.are_valid()
+  proved require choices.are_valid(manuscript_ends.size)
 
   size = words.size
-  corpus.check(size, saga_ends, gaps) catch problem { fail :bad_corpus(problem) }
+  corpus.check(size, manuscript_ends, gaps) catch problem { fail :bad_corpus(problem) }
   if suffixes.size < size { fail :too_small(:suffixes, size) }
   if shared.size < size { fail :too_small(:shared, size) }
-  needed = scratch_size(size, saga_ends.size)
+  needed = scratch_size(size, manuscript_ends.size)
   if scratch.size < needed { fail :too_small(:scratch, needed) }
 
   search(
     words,
-    saga_ends,
+    manuscript_ends,
     gaps,
     choices,
     edit suffixes[..size],
@@ -290,16 +299,16 @@ spec fn are_unbroken(
   rows: Int,
   suffixes: [u32],
   word_count: Int,
-  saga_ends: [u32],
+  manuscript_ends: [u32],
   gaps: [Gap],
 ) -> Bool {
   0 <= rows <= table.size and every row in table[..rows] {
     row.start < row.start + row.length <= word_count
-      and corpus.is_unbroken(saga_ends, gaps, row.start, row.start + row.length)
+      and corpus.is_unbroken(manuscript_ends, gaps, row.start, row.start + row.length)
       and row.first_suffix + row.occurrences <= suffixes.size
       and every rank in row.first_suffix..row.first_suffix + row.occurrences {
         suffixes[rank] + row.length <= word_count
-          and corpus.is_unbroken(saga_ends, gaps, suffixes[rank], suffixes[rank] + row.length)
+          and corpus.is_unbroken(manuscript_ends, gaps, suffixes[rank], suffixes[rank] + row.length)
       }
   }
 }
@@ -308,7 +317,7 @@ spec fn are_unbroken(
 // borrows `shared` as a third.
 fn search(
   words: [u32],
-  saga_ends: [u32],
+  manuscript_ends: [u32],
   gaps: [Gap],
   choices: Choices,
   edit suffixes: [u32],
@@ -319,11 +328,12 @@ fn search(
   edit spare_b: [u32],
   edit per_saga: [u32],
 ) -> Summary {
-  spec sagas = Sagas { words, ends: saga_ends, gaps, choices }
-  proved require corpus.is_well_formed(words.size, saga_ends, gaps), choices.are_valid()
+  spec sagas = Sagas { words, ends: manuscript_ends, gaps, choices }
+  proved require corpus.is_well_formed(words.size, manuscript_ends, gaps),
+    choices.are_valid(manuscript_ends.size)
   proved require suffixes.size == words.size, shared.size == words.size, reach.size == words.size
   proved require spare_a.size == words.size, spare_b.size == words.size
-  proved require per_saga.size == saga_ends.size
+  proved require per_saga.size == manuscript_ends.size
   claim never panics except ["deep recursion"]
   claim result.phrase_count <= result.suffix_count <= words.size
   claim result.row_count == min(result.phrase_count, table.size)
@@ -335,9 +345,9 @@ fn search(
   claim sagas.are_ranked(table[..result.row_count])
   claim sagas.has_the_best(table[..result.row_count], result.phrase_count > table.size)
   claim sagas.has_phrase_count(result.phrase_count)
-  claim are_unbroken(table, result.row_count, suffixes, words.size, saga_ends, gaps)
+  claim are_unbroken(table, result.row_count, suffixes, words.size, manuscript_ends, gaps)
 
-  count = corpus.measure_reach(saga_ends, gaps, edit reach)
+  count = corpus.measure_reach(manuscript_ends, gaps, edit reach)
   suffix_array.sort(words, reach, edit suffixes, edit spare_a, edit spare_b, edit shared)
   order = suffixes[..count]
   suffix_array.measure_shared(words, reach, order, edit shared[..count], edit spare_a)
@@ -347,7 +357,7 @@ fn search(
   var found: Offered = proof_only([])
   phrase_count = repeats.collect(
     words,
-    saga_ends,
+    manuscript_ends,
     choices,
     reach,
     order,

@@ -180,6 +180,36 @@ test "a limit may be beyond any corpus" {
   expect chosen(one_stock_phrase, Choices { most_words: huge }) == "[abcd 2 2, cd 3 3] of 2"
 }
 
+test "the manuscripts of a saga count as one saga, with all their occurrences" {
+  text = "abcd|xbcy|abcd"
+  answer = run(samples.parse(text), 12, choices: Choices { saga_numbers: [2, 0, 2] })
+  expect answer.rows == [Row { words: [1, 2], sagas: 2, starts: [1, 5, 9] }]
+  expect chosen(text, Choices { saga_numbers: [2, 0, 2], least_sagas: 3 }) == "[] of 0"
+  expect chosen(text, Choices { saga_numbers: [1, 1, 1] }) == "[] of 0"
+}
+
+test "a phrase stops between two manuscripts of a saga, and has to extend in them all" {
+  expect chosen("ab|cd|abcd", Choices { saga_numbers: [0, 0, 1] }) == "[ab 2 2, cd 2 2] of 2"
+  expect chosen("abc|ab,c|abc", Choices { saga_numbers: [0, 0, 1] })
+    == "[abc 2 2, ab 2 3, c 2 3] of 3"
+}
+
+test "every way of numbering a tiny corpus's manuscripts gives the model's answer" {
+  size = each(0..=5)
+  for number in 0..5.pow(size) {
+    sample = samples.numbered(size, number)
+    count = sample.saga_ends.size
+
+    // With more manuscripts than this, there's at most one word.
+    if count > 4 { continue }
+    for numbering in 0..count.pow(count) {
+      numbers = List.filled_by(count, at => u32(numbering / count.pow(at) % count))
+      choices = Choices { saga_numbers: numbers[..], order: :by_sagas }
+      expect run(sample, size, choices: choices) == expected(sample, size, choices)
+    }
+  }
+}
+
 test "the default choices give the answer of find_phrases" (seed: u32, capacity: u8) {
   sample = samples.generate(seed, 90)
   expect run(sample, capacity % 40, choices: Choices {}) == run(sample, capacity % 40)
@@ -189,7 +219,9 @@ test "any choices give the model's answer" (seed: u32, choices_seed: u32) {
   sample = samples.generate(seed, 60)
   var rng = random.new(choices_seed)
   least_words = u64(1 + rng.below(3))
+  numbers = sample.saga_ends.map(_ => u32(rng.below(sample.saga_ends.size)))
   choices = Choices {
+    saga_numbers: if rng.chance(0.7) { numbers[..] } else { none },
     least_sagas: u64(2 + rng.below(2) * rng.below(3)),
     least_words,
     most_words: if rng.chance(0.5) { least_words + u64(rng.below(4)) } else { none },
@@ -236,9 +268,21 @@ test "each bad limit is refused for its own reason" {
     == "the least number of sagas can't be below 2"
 }
 
+test "saga numbers are refused unless there's one in range for each manuscript" {
+  expect search_refusal(Choices { saga_numbers: [2, 2, 2] }) == "accepted"
+  expect search_refusal(Choices { saga_numbers: [0, 3, 1] })
+    == "the saga number of manuscript 1 isn't below the number of manuscripts"
+
+  count = each(0, 2, 4)
+  numbers = List.filled_by(count, at => u32(at % 2))
+  expect search_refusal(Choices { saga_numbers: numbers[..] })
+    == "each manuscript needs one saga number, but there are {count} for 3"
+}
+
 test "a search with choices refuses wrong boundaries and short buffers too" {
   expect search_refusal(Choices {}, ends: [4, 8, 11])
-    == "the sagas end at 11, but the words end at 12"
+    == "the manuscripts end at 11, but the words end at 12"
+  expect search_refusal(Choices {}, ends: [8, 4, 12]) == "manuscript 1 ends before it starts"
   expect search_refusal(Choices {}, scratch_entries: 38)
     == "the scratch buffer needs room for 39 numbers"
 }

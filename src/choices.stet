@@ -10,6 +10,9 @@ pub type Order =
 
 // The defaults give the answer of `find_phrases`.
 pub data Choices {
+  // For each manuscript, the number of its saga, which has to be below the number of manuscripts.
+  // Those with the same number are one saga. With none, each manuscript is a saga of its own.
+  saga_numbers: [u32]? = none,
   // The fewest sagas that a phrase has to be in. It has to be 2 or more.
   least_sagas: u64 = 2,
   // The fewest words that a phrase may have. It has to be 1 or more.
@@ -20,8 +23,13 @@ pub data Choices {
   order: Order = :by_length,
 }
 
-// What's wrong with the choices.
-pub type BadChoices = least_words_is_zero | most_words_below_least | least_sagas_below_two
+// What's wrong with the choices. Manuscripts are counted from 0.
+pub type BadChoices =
+  | least_words_is_zero
+  | most_words_below_least
+  | least_sagas_below_two
+  | not_one_saga_number_each(number_count: Size, manuscript_count: Size)
+  | saga_number_too_large(manuscript: Size)
 
 BadChoices is Shown {
   fn text(self) -> Text {
@@ -29,30 +37,57 @@ BadChoices is Shown {
       :least_words_is_zero => "the least number of words can't be 0"
       :most_words_below_least => "the most words can't be below the least words"
       :least_sagas_below_two => "the least number of sagas can't be below 2"
+      :not_one_saga_number_each(number_count, manuscript_count) =>
+        "each manuscript needs one saga number, but there are {number_count} for {manuscript_count}"
+      :saga_number_too_large(manuscript) =>
+        "the saga number of manuscript {manuscript} isn't below the number of manuscripts"
     }
   }
 }
 
-pub spec fn Choices.are_valid(self) -> Bool {
-  @least_words >= 1 and (@most_words else @least_words) >= @least_words and @least_sagas >= 2
+pub spec fn Choices.are_valid(self, manuscript_count: Int) -> Bool {
+  @least_words >= 1
+    and (@most_words else @least_words) >= @least_words
+    and @least_sagas >= 2
+    and if @saga_numbers is some(numbers) {
+      numbers.size == manuscript_count and every number in numbers { number < manuscript_count }
+    } else {
+      true
+    }
 }
 
 // The choices really have this problem.
-pub spec fn Choices.have_problem(self, problem: BadChoices) -> Bool {
+pub spec fn Choices.have_problem(self, manuscript_count: Int, problem: BadChoices) -> Bool {
   match problem {
     :least_words_is_zero => @least_words == 0
     :most_words_below_least => @most_words is some(most) and most < @least_words
     :least_sagas_below_two => @least_sagas < 2
+    :not_one_saga_number_each(given, needed) => @saga_numbers is some(numbers)
+      and given == numbers.size
+      and needed == manuscript_count
+      and given != needed
+    :saga_number_too_large(manuscript) => @saga_numbers is some(numbers)
+      and manuscript < min(numbers.size, manuscript_count)
+      and numbers[manuscript] >= manuscript_count
   }
 }
 
-pub fn Choices.check(self) fails BadChoices {
-  claim succeeds == @are_valid()
-  claim if fails problem { @have_problem(problem) }
+pub fn Choices.check(self, manuscript_count: Size) fails BadChoices {
+  claim succeeds == @are_valid(manuscript_count)
+  claim if fails problem { @have_problem(manuscript_count, problem) }
 
   if @least_words == 0 { fail :least_words_is_zero }
   if @most_words is some(most) and most < @least_words { fail :most_words_below_least }
   if @least_sagas < 2 { fail :least_sagas_below_two }
+
+  numbers = @saga_numbers else return
+  if numbers.size != manuscript_count {
+    fail :not_one_saga_number_each(numbers.size, manuscript_count)
+  }
+
+  for manuscript, number in numbers {
+    if number >= manuscript_count { fail :saga_number_too_large(manuscript) }
+  }
 }
 
 // Whether a phrase of this many words, in this many sagas, meets the limits.

@@ -1,5 +1,8 @@
 // Checks where the caller says that the sagas and gaps are, and works out how far a phrase can run
 // from each position. A *passage* is a run of readable words with no saga boundary or gap in it.
+//
+// This module doesn't know the saga numbers, so in a search that has them, its sagas are
+// manuscripts.
 
 part proofs/stops
 

@@ -61,7 +61,13 @@ pub fn rows(sample: Sample, choices: Choices) -> List<Row> {
 
   var found = List<Row>()
   for words, starts in starts_of {
-    sagas = Set.of(starts.map(start => sample.saga_ends.count(end => end <= start))).size
+    manuscripts = starts.map(start => sample.saga_ends.count(end => end <= start))
+    sagas = if choices.saga_numbers is some(numbers) {
+      Set.of(manuscripts.map(manuscript => numbers[manuscript])).size
+    } else {
+      Set.of(manuscripts).size
+    }
+
     if not omitted.has(words) { found.push(Row { words, sagas, starts }) }
   }
 

@@ -29,8 +29,14 @@ pub spec data Ranked {
   choices: Choices,
 }
 
-pub spec fn saga_at(saga_ends: [u32], at: Int) -> Int {
-  saga_ends.find_where(end => at < end) else saga_ends.size
+pub spec fn manuscript_at(manuscript_ends: [u32], at: Int) -> Int {
+  manuscript_ends.find_where(end => at < end) else manuscript_ends.size
+}
+
+pub spec fn saga_at(manuscript_ends: [u32], choices: Choices, at: Int) -> Int {
+  manuscript = manuscript_at(manuscript_ends, at)
+  numbers = choices.saga_numbers else return manuscript
+  if manuscript < numbers.size { numbers[manuscript] } else { -1 }
 }
 
 pub spec fn word_or_none(words: [u32], reach: [u32], at: Int) -> Int {
@@ -39,13 +45,13 @@ pub spec fn word_or_none(words: [u32], reach: [u32], at: Int) -> Int {
 
 pub spec fn Ranked.of(
   words: [u32],
-  saga_ends: [u32],
+  manuscript_ends: [u32],
   choices: Choices,
   reach: [u32],
   order: [u32],
   shared: [u32],
 ) -> Ranked {
-  sagas = order.map(at => saga_at(saga_ends, at))
+  sagas = order.map(at => saga_at(manuscript_ends, choices, at))
   Ranked {
     order,
     shared,
@@ -132,7 +138,7 @@ pub spec fn Ranked.are_the_rows(self, rows: [Phrase]) -> Bool {
 // and returns how many there are. `firsts`, `echoes` and `latest` are scratch space.
 pub fn collect(
   words: [u32],
-  saga_ends: [u32],
+  manuscript_ends: [u32],
   choices: Choices,
   reach: [u32],
   order: [u32],
@@ -143,12 +149,13 @@ pub fn collect(
   edit echoes: [u32],
   edit latest: [u32],
 ) -> Size {
-  require reach.size == words.size, shared.size == order.size, latest.size == saga_ends.size
+  require reach.size == words.size, shared.size == order.size, latest.size == manuscript_ends.size
   require firsts.size >= order.size, echoes.size >= order.size
-  proved require corpus.is_well_formed(words.size, saga_ends, []), offered.size == 0
+  proved require corpus.is_well_formed(words.size, manuscript_ends, []), offered.size == 0
+  proved require choices.are_valid(manuscript_ends.size)
   proved require order.size <= words.size, every at in order { at < words.size }
   proved require shared.is_empty() or shared[0] == 0
-  spec ranked = Ranked.of(words, saga_ends, choices, reach, order, shared)
+  spec ranked = Ranked.of(words, manuscript_ends, choices, reach, order, shared)
   claim never panics
   claim ranked.are_the_rows(offered), result == offered.size <= order.size
   claim ranking.is_keeping(choices.order, table, offered)
@@ -194,7 +201,7 @@ pub fn collect(
     previous_word = word
     prove last_change == last_change_before(ranked.words_before, rank + 1)
 
-    saga = find_saga(saga_ends, at)
+    saga = find_saga(manuscript_ends, choices, at)
     note_echo(proof_only(ranked.sagas), rank, saga, firsts[..top + 1], edit echoes, edit latest)
 
     // End the groups that the next suffix isn't in.
@@ -250,15 +257,17 @@ inline fn word_before(words: [u32], reach: [u32], at: u32) -> u32? {
   if at > 0 and reach[at - 1] > 1 { words[at - 1] } else { none }
 }
 
-inline fn find_saga(saga_ends: [u32], at: u32) -> Size {
-  proved require any end in saga_ends { at < end }
-  proved require every later in 0..saga_ends.size {
-    every earlier in 0..later { saga_ends[earlier] <= saga_ends[later] }
+inline fn find_saga(manuscript_ends: [u32], choices: Choices, at: u32) -> Size {
+  proved require choices.are_valid(manuscript_ends.size)
+  proved require any end in manuscript_ends { at < end }
+  proved require every later in 0..manuscript_ends.size {
+    every earlier in 0..later { manuscript_ends[earlier] <= manuscript_ends[later] }
   }
 
-  claim result == saga_at(saga_ends, at) < saga_ends.size
+  claim result == saga_at(manuscript_ends, choices, at) < manuscript_ends.size
 
-  saga_ends.partition_point(end => end <= at)
+  manuscript = manuscript_ends.partition_point(end => end <= at)
+  if choices.saga_numbers is some(numbers) { numbers[manuscript] } else { manuscript }
 }
 
 // If the suffix's saga has been seen before, notes an echo in the innermost group that has both.

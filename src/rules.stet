@@ -1,7 +1,8 @@
 // What the answer has to be, in terms of just the caller's words, ends, gaps and choices. The
 // searches' claims are written with these. None of it runs, and none calls the library's code.
 //
-// A phrase is named by where one of its occurrences starts, and by its length.
+// A phrase is named by where one of its occurrences starts, and by its length. `ends` has the
+// ends of the manuscripts, each of which is a saga of its own unless `choices` has saga numbers.
 
 import ./choices { Choices }
 import ./corpus { Gap }
@@ -10,7 +11,7 @@ import ./ranking { Phrase }
 
 pub spec data Sagas { words: [u32], ends: [u32], gaps: [Gap], choices: Choices }
 
-// These are one or more words of the corpus, with no saga's end or gap among them.
+// These are one or more words of the corpus, with no manuscript's end or gap among them.
 pub spec fn Sagas.can_read(self, start: Int, length: Int) -> Bool {
   0 <= start < start + length <= @words.size
     and corpus.is_unbroken(@ends, @gaps, start, start + length)
@@ -24,9 +25,21 @@ pub spec fn Sagas.occurs_at(self, start: Int, length: Int, at: Int) -> Bool {
     and @words[start..start + length] == @words[at..at + length]
 }
 
+pub spec fn Sagas.occurs_in_manuscript(self, start: Int, length: Int, manuscript: Int) -> Bool {
+  0 <= manuscript < @ends.size
+    and any at in (if manuscript == 0 { 0 } else { @ends[manuscript - 1] })..@ends[manuscript] {
+      @occurs_at(start, length, at)
+    }
+}
+
+pub spec fn Sagas.saga_of(self, manuscript: Int) -> Int {
+  numbers = @choices.saga_numbers else return manuscript
+  if 0 <= manuscript < numbers.size { numbers[manuscript] } else { -1 }
+}
+
 pub spec fn Sagas.occurs_in(self, start: Int, length: Int, saga: Int) -> Bool {
-  0 <= saga < @ends.size and any at in (if saga == 0 { 0 } else { @ends[saga - 1] })..@ends[saga] {
-    @occurs_at(start, length, at)
+  any manuscript in 0..@ends.size {
+    @saga_of(manuscript) == saga and @occurs_in_manuscript(start, length, manuscript)
   }
 }
 
@@ -34,6 +47,7 @@ pub spec fn Sagas.occurrence_count(self, start: Int, length: Int) -> Int {
   count_below(@words.size, at => @occurs_at(start, length, at))
 }
 
+// Each saga counts once, however many of its manuscripts have the phrase.
 pub spec fn Sagas.saga_count(self, start: Int, length: Int) -> Int {
   count_below(@ends.size, saga => @occurs_in(start, length, saga))
 }

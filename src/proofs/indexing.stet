@@ -10,7 +10,7 @@ pub spec data Index { sagas: Sagas, reach: [u32], order: [u32], shared: [u32] }
 
 pub spec fn Index.is_right(self) -> Bool {
   corpus.is_well_formed(@sagas.words.size, @sagas.ends, @sagas.gaps)
-    and @sagas.choices.are_valid()
+    and @sagas.choices.are_valid(@sagas.ends.size)
     and corpus.is_reach(@sagas.ends, @sagas.gaps, @reach)
     and suffixes.is_index(@sagas.words, @reach, @order, @shared)
 }
