@@ -1,4 +1,4 @@
-//! Times a search of each made-up corpus, or just the named one: `time WORDS [NAME]`.
+//! Times a plain search and one with choices, on each made-up corpus or just one: `time WORDS [NAME]`.
 
 #[path = "../tests/made_up/mod.rs"]
 mod made_up;
@@ -27,8 +27,13 @@ fn main() -> Result<(), Box<dyn Error>> {
 
         let corpus = make(size);
         let start = Instant::now();
-        let found = corpus.search(1000)?;
-        println!("{name:12} {:>10.1?} {:>10} phrases", start.elapsed(), found.phrase_count);
+        let count = corpus.search(1000)?.phrase_count;
+        print!("{name:12} {:>10.1?} {count:>10} phrases", start.elapsed());
+
+        let choices = made_up::stock_phrase_choices(&corpus);
+        let start = Instant::now();
+        let count = corpus.search_with(&choices, 1000)?.phrase_count;
+        println!(", with choices {:>10.1?} {count:>10} phrases", start.elapsed());
     }
     Ok(())
 }

@@ -2,12 +2,16 @@
 
 pub mod spelling;
 
-use stet_sagaphrases::{find_phrases, scratch_size, stet, Gap, Phrase, Refusal};
+use stet_sagaphrases::{
+    find_phrases, find_phrases_with, scratch_size, stet, Choices, Gap, Phrase, Refusal, SearchRefusal,
+    Summary,
+};
 
 /// All that the library is told about the sagas.
 #[derive(Clone, Debug, Default, PartialEq)]
 pub struct Corpus {
     pub words: Vec<u32>,
+    /// In a search with saga numbers, these are the ends of the manuscripts.
     pub saga_ends: Vec<u32>,
     pub gaps: Vec<Gap>,
 }
@@ -24,6 +28,41 @@ pub struct Findings {
 impl Corpus {
     /// Finds the best `most_rows` phrases.
     pub fn search(&self, most_rows: usize) -> Result<Findings, stet::Error<Refusal>> {
+        self.search_in_new_buffers(most_rows, |suffixes, shared, scratch, table| {
+            find_phrases(&self.words, &self.saga_ends, &self.gaps, suffixes, shared, scratch, table)
+        })
+    }
+
+    /// Finds the best `most_rows` phrases that meet the choices.
+    pub fn search_with(
+        &self,
+        choices: &Choices,
+        most_rows: usize,
+    ) -> Result<Findings, stet::Error<SearchRefusal>> {
+        self.search_in_new_buffers(most_rows, |suffixes, shared, scratch, table| {
+            find_phrases_with(
+                &self.words,
+                &self.saga_ends,
+                &self.gaps,
+                choices,
+                suffixes,
+                shared,
+                scratch,
+                table,
+            )
+        })
+    }
+
+    fn search_in_new_buffers<Why>(
+        &self,
+        most_rows: usize,
+        search: impl FnOnce(
+            &mut [u32],
+            &mut [u32],
+            &mut [u32],
+            &mut [Phrase],
+        ) -> Result<Summary, stet::Error<Why>>,
+    ) -> Result<Findings, stet::Error<Why>> {
         let size = self.words.len();
         let needed = scratch_size(size, self.saga_ends.len()).map_err(stet::Error::Call)?;
         let (mut suffixes, mut shared, mut scratch) = (vec![0; size], vec![0; size], vec![0; needed]);
@@ -31,15 +70,7 @@ impl Corpus {
         // There are never more phrases than words.
         let mut table = vec![Phrase::default(); most_rows.min(size)];
 
-        let summary = find_phrases(
-            &self.words,
-            &self.saga_ends,
-            &self.gaps,
-            &mut suffixes,
-            &mut shared,
-            &mut scratch,
-            &mut table,
-        )?;
+        let summary = search(&mut suffixes, &mut shared, &mut scratch, &mut table)?;
 
         suffixes.truncate(summary.suffix_count);
         shared.truncate(summary.suffix_count);
@@ -51,7 +82,7 @@ impl Corpus {
         &self.words[phrase.start as usize..][..phrase.length as usize]
     }
 
-    /// Returns the index of the saga that a position is in.
+    /// Returns the index of the saga, or else the manuscript, that a position is in.
     pub fn saga_at(&self, position: u32) -> usize {
         self.saga_ends.partition_point(|&end| end <= position)
     }

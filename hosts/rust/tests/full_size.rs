@@ -5,7 +5,8 @@ mod made_up;
 
 use std::cmp::Reverse;
 use std::collections::{BTreeMap, BTreeSet};
-use stock_phrases::Corpus;
+use stet_sagaphrases::{Choices, Order};
+use stock_phrases::{Corpus, Findings};
 
 const SIZE: usize = 1_000_000;
 
@@ -26,11 +27,14 @@ fn plain_suffixes(corpus: &Corpus) -> Vec<&[u32]> {
 }
 
 /// Finds the phrases without a suffix array, by growing each one a word at a time.
-fn plain_rows<'a>(corpus: &Corpus, suffixes: &[&'a [u32]]) -> Vec<Row<'a>> {
+fn plain_rows<'a>(corpus: &Corpus, suffixes: &[&'a [u32]], choices: &Choices) -> Vec<Row<'a>> {
+    let saga_of = |manuscript: usize| {
+        choices.saga_numbers.as_ref().map_or(manuscript, |numbers| numbers[manuscript] as usize)
+    };
     let mut rows = vec![];
     let mut to_grow = vec![(0, (0..suffixes.len() as u32).collect::<Vec<_>>())];
     while let Some((length, starts)) = to_grow.pop() {
-        let sagas = starts.iter().map(|&at| corpus.saga_at(at)).collect::<BTreeSet<_>>().len();
+        let sagas = starts.iter().map(|&at| saga_of(corpus.saga_at(at))).collect::<BTreeSet<_>>().len();
         if sagas < 2 {
             continue;
         }
@@ -52,7 +56,14 @@ fn plain_rows<'a>(corpus: &Corpus, suffixes: &[&'a [u32]]) -> Vec<Row<'a>> {
         to_grow.extend(by_next_word.into_values().map(|longer| (length + 1, longer)));
     }
 
+    let lengths = choices.least_words..=choices.most_words.unwrap_or(u64::MAX);
+    rows.retain(|(words, sagas, _)| {
+        lengths.contains(&(words.len() as u64)) && *sagas as u64 >= choices.least_sagas
+    });
     rows.sort_by_key(|(words, sagas, starts)| (Reverse((words.len(), *sagas, starts.len())), *words));
+    if choices.order == Order::BySagas {
+        rows.sort_by_key(|(_, sagas, _)| Reverse(*sagas));
+    }
     rows
 }
 
@@ -69,13 +80,28 @@ fn assert_agrees_with_the_plain_search(corpus: &Corpus) {
         .map(|pair| suffixes[pair[0]].iter().zip(suffixes[pair[1]]).take_while(|(a, b)| a == b).count());
     assert!(found.shared.iter().map(|&words| words as usize).eq([0].into_iter().chain(shared)));
 
-    let rows = plain_rows(corpus, &suffixes);
+    assert_has_rows(corpus, &found, plain_rows(corpus, &suffixes, &Choices::default()));
+    assert_eq!(corpus.search(1000).unwrap().table, found.table[..found.table.len().min(1000)]);
+    assert!(corpus.search_with(&Choices::default(), usize::MAX).unwrap() == found);
+
+    let by_sagas = made_up::stock_phrase_choices(corpus);
+    let limited = Choices { least_sagas: 7, least_words: 4, most_words: Some(8), ..by_sagas.clone() };
+    for choices in [by_sagas, limited] {
+        let chosen = corpus.search_with(&choices, usize::MAX).unwrap();
+        assert!(chosen.suffixes == found.suffixes && chosen.shared == found.shared);
+        assert_has_rows(corpus, &chosen, plain_rows(corpus, &suffixes, &choices));
+        assert_eq!(
+            corpus.search_with(&choices, 50).unwrap().table,
+            chosen.table[..chosen.table.len().min(50)]
+        );
+    }
+}
+
+fn assert_has_rows(corpus: &Corpus, found: &Findings, rows: Vec<Row>) {
     assert_eq!((found.phrase_count, found.table.len()), (rows.len(), rows.len()));
     for (phrase, row) in found.table.iter().zip(rows) {
         assert_eq!((corpus.words_of(phrase), phrase.sagas as usize, found.starts_of(phrase)), row);
     }
-
-    assert_eq!(corpus.search(1000).unwrap().table, found.table[..found.table.len().min(1000)]);
 }
 
 #[test]
@@ -120,9 +146,11 @@ fn a_copied_saga_is_one_phrase() {
 #[test]
 fn a_search_fits_on_a_small_stack() {
     for corpus in [made_up::fibonacci(SIZE), made_up::hashed_prose(SIZE)] {
-        let expected = corpus.search(SIZE).unwrap();
+        let choices = made_up::stock_phrase_choices(&corpus);
+        let search = move || (corpus.search(SIZE).unwrap(), corpus.search_with(&choices, SIZE).unwrap());
+        let expected = search();
         let small = std::thread::Builder::new().stack_size(256 << 10);
-        let found = small.spawn(move || corpus.search(SIZE).unwrap()).unwrap().join().unwrap();
+        let found = small.spawn(search).unwrap().join().unwrap();
         assert!(found == expected);
     }
 }

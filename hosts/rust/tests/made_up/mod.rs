@@ -1,6 +1,6 @@
 //! Makes up large corpora, for the tests and for timing.
 
-use stet_sagaphrases::Gap;
+use stet_sagaphrases::{Choices, Gap, Order};
 use stock_phrases::Corpus;
 
 struct Rng(u64);
@@ -23,6 +23,15 @@ impl Rng {
 fn in_equal_sagas(words: Vec<u32>, sagas: usize) -> Corpus {
     let saga_ends = (1..=sagas).map(|saga| (words.len() * saga / sagas) as u32).collect();
     Corpus { words, saga_ends, gaps: vec![] }
+}
+
+/// Ranks by sagas, with saga numbers that are scattered, often shared and often unused.
+pub fn stock_phrase_choices(corpus: &Corpus) -> Choices {
+    let count = corpus.saga_ends.len();
+    let mut rng = Rng(0x5A6A_5A6A_5A6A_5A6A);
+    // The first two are different sagas, so that a corpus of two still has phrases.
+    let numbers = (0..count).map(|at| if at < 2 { at } else { rng.below(count) } as u32);
+    Choices { saga_numbers: Some(numbers.collect()), order: Order::BySagas, ..Choices::default() }
 }
 
 /// Forty sagas with stock phrases, borrowed passages, and a gap in every 2,000 words or so.
