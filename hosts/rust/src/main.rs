@@ -1,19 +1,21 @@
-//! Prints the phrases that some sagas share, given a text file for each.
+//! Prints the phrases that some sagas share, given a text file for each manuscript.
 
+mod arguments;
+
+use arguments::{Request, USAGE};
 use std::io::{self, Write};
-use std::{env, error::Error, fs, path::Path, process::ExitCode};
+use std::{env, error::Error, fs, process::ExitCode};
+use stet_sagaphrases::Choices;
 use stock_phrases::spelling::Reader;
 
 fn main() -> ExitCode {
     let args: Vec<_> = env::args_os().skip(1).collect();
-    let (Some(rows), [_, _, _, ..]) = (args.first().and_then(|rows| rows.to_str()?.parse().ok()), &args[..])
-    else {
-        eprintln!("usage: stock_phrases ROWS SAGA SAGA...");
+    let Some(request) = arguments::parse(&args) else {
+        eprintln!("{USAGE}");
         return ExitCode::from(2);
     };
 
-    let paths: Vec<&Path> = args[1..].iter().map(Path::new).collect();
-    match print_phrases(rows, &paths) {
+    match print_phrases(request) {
         Ok(()) => ExitCode::SUCCESS,
         Err(error) => {
             eprintln!("stock_phrases: {error}");
@@ -22,7 +24,8 @@ fn main() -> ExitCode {
     }
 }
 
-fn print_phrases(rows: usize, paths: &[&Path]) -> Result<(), Box<dyn Error>> {
+fn print_phrases(request: Request) -> Result<(), Box<dyn Error>> {
+    let Request { choices, rows, paths, saga_numbers, saga_names } = request;
     let mut reader = Reader::default();
     for path in paths {
         let text = fs::read_to_string(path).map_err(|error| format!("{}: {error}", path.display()))?;
@@ -30,15 +33,16 @@ fn print_phrases(rows: usize, paths: &[&Path]) -> Result<(), Box<dyn Error>> {
     }
 
     let corpus = &reader.corpus;
-    let found = corpus.search(rows)?;
+    let found = corpus.search_with(&Choices { saga_numbers: Some(saga_numbers.clone()), ..choices }, rows)?;
 
     let mut out = io::stdout().lock();
     writeln!(out, "words sagas times  phrase")?;
     for phrase in &found.table {
-        let mut sagas: Vec<_> = found.starts_of(phrase).into_iter().map(|at| corpus.saga_at(at)).collect();
+        let mut sagas: Vec<_> =
+            found.starts_of(phrase).into_iter().map(|at| saga_numbers[corpus.saga_at(at)]).collect();
+        sagas.sort_unstable();
         sagas.dedup();
-        let names: Vec<_> =
-            sagas.iter().map(|&saga| paths[saga].file_stem().unwrap_or_default().to_string_lossy()).collect();
+        let names: Vec<_> = sagas.iter().map(|&saga| saga_names[saga as usize].to_string_lossy()).collect();
         let text = reader.spell(corpus.words_of(phrase));
         writeln!(
             out,

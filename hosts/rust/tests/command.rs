@@ -2,6 +2,11 @@
 
 use std::process::Command;
 
+const USAGE: &str = "\
+usage: stock_phrases [--min-words N] [--max-words N] [--min-sagas N] [--by-sagas] ROWS SAGA SAGA...
+Each SAGA is a FILE, or --saga NAME FILE for a manuscript of the saga NAME.
+";
+
 /// Returns the exit code, the output and the errors.
 fn run(args: &[&str]) -> (i32, String, String) {
     let output = Command::new(env!("CARGO_BIN_EXE_stock_phrases")).args(args).output().unwrap();
@@ -34,6 +39,105 @@ fn it_names_a_file_that_it_cannot_read() {
 #[test]
 fn it_needs_a_number_of_rows_and_two_sagas() {
     for args in [&[][..], &["5", "samples/bard.txt"], &["many", "samples/bard.txt", "samples/grim.txt"]] {
-        assert_eq!(run(args), (2, "".into(), "usage: stock_phrases ROWS SAGA SAGA...\n".into()));
+        assert_eq!(run(args), (2, "".into(), USAGE.into()));
+    }
+}
+
+/// Runs a command line, in which BARD, GRIM and THORA stand for the samples.
+fn run_line(line: &str) -> (i32, String, String) {
+    let args = line.split(' ').map(|arg| match arg {
+        "BARD" => "samples/bard.txt",
+        "GRIM" => "samples/grim.txt",
+        "THORA" => "samples/thora.txt",
+        other => other,
+    });
+    run(&args.collect::<Vec<_>>())
+}
+
+fn assert_prints(line: &str, rows: &str) {
+    assert_eq!(run_line(line), (0, format!("words sagas times  phrase{rows}\n"), "".into()));
+}
+
+#[test]
+fn it_ranks_by_sagas() {
+    assert_prints(
+        "--by-sagas --min-words 4 4 BARD GRIM THORA",
+        "
+    5     3     3  hann var mikill maðr ok (bard, grim, thora)
+    5     3     3  þat var einn dag um (bard, grim, thora)
+    4     3     3  nú er þar til (bard, grim, thora)
+    8     2     2  ok er nú kyrrt um hríð ok lýkr (bard, grim)
+4 of 9 phrases",
+    );
+}
+
+#[test]
+fn it_counts_the_manuscripts_of_a_saga_as_one() {
+    assert_prints(
+        "--min-words 5 --max-words 7 10 --saga dala BARD GRIM --saga dala THORA",
+        "
+    7     2     2  nú er þar til máls at taka (dala, grim)
+    6     2     2  hann var mikill maðr ok sterkr (dala, grim)
+    5     2     3  hann var mikill maðr ok (dala, grim)
+    5     2     3  þat var einn dag um (dala, grim)
+    5     2     2  þeir skildu með vináttu ok (dala, grim)
+5 of 5 phrases",
+    );
+}
+
+#[test]
+fn a_bare_file_is_its_own_saga_whatever_it_is_called() {
+    for (files, names) in [
+        ("BARD --saga bard GRIM THORA", "bard, bard, thora"),
+        ("--saga grim BARD GRIM THORA", "grim, grim, thora"),
+        ("BARD --saga samples/bard.txt GRIM THORA", "bard, samples/bard.txt, thora"),
+    ] {
+        let rows = format!("\n    5     3     3  hann var mikill maðr ok ({names})\n1 of 2 phrases");
+        assert_prints(&format!("--min-sagas 3 --min-words 5 1 {files}"), &rows);
+    }
+
+    let rows = "\n    5     3     3  hann var mikill maðr ok (bard, bard, thora)\n1 of 2 phrases";
+    assert_prints("--min-sagas 3 --min-words 5 --max-words 5 1 BARD BARD THORA", rows);
+}
+
+#[test]
+fn choices_that_no_phrase_meets_give_no_rows() {
+    assert_prints("5 --saga dala BARD --saga dala GRIM", "\n0 of 0 phrases");
+    assert_prints("--min-sagas 4 5 BARD GRIM THORA", "\n0 of 0 phrases");
+    assert_prints("--min-words 4294967297 5 BARD GRIM", "\n0 of 0 phrases");
+}
+
+#[test]
+fn a_bad_option_gives_the_usage() {
+    for line in [
+        "--by-length 5 BARD GRIM",
+        "--min-words",
+        "--min-words 5 BARD GRIM",
+        "--max-words many 5 BARD GRIM",
+        "--min-sagas -1 5 BARD GRIM",
+        "--min-sagas --by-sagas 5 BARD GRIM",
+        "--saga dala BARD 5 GRIM THORA",
+        "5 BARD GRIM --by-sagas",
+        "5 BARD GRIM --sage dala THORA",
+        "5 BARD GRIM --saga",
+        "5 BARD GRIM --saga dala",
+        "5 BARD --saga dala --saga dala GRIM",
+        "5 BARD --saga --saga dala GRIM",
+        "5 --saga dala BARD",
+    ] {
+        assert_eq!(run_line(line), (2, "".into(), USAGE.into()), "for {line}");
+    }
+}
+
+#[test]
+fn refused_choices_give_the_reason() {
+    for (options, reason) in [
+        ("--min-words 0", "the least number of words can't be 0"),
+        ("--min-words 3 --max-words 2", "the most words can't be below the least words"),
+        ("--max-words 0", "the most words can't be below the least words"),
+        ("--min-sagas 1", "the least number of sagas can't be below 2"),
+    ] {
+        let expected = (1, "".into(), format!("stock_phrases: {reason}\n"));
+        assert_eq!(run_line(&format!("{options} 5 BARD GRIM")), expected);
     }
 }
