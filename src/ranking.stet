@@ -135,11 +135,22 @@ pub fn finish(order: Order, edit table: [Phrase], count: Size, offered: Offered)
   }
 
   rows = min(count, table.size)
-  sorted.sort_unstable(edit table[..rows], (a, b) => outranks(order, a, b))
+  presort(order, edit table[..rows])
   spec presorted = table[..rows]
   proof best_in_any_order(order, (old table)[..rows], presorted, offered)
   insertion.sort(edit table[..rows], (a, b) => outranks(order, a, b))
   rows
+}
+
+// Each order has its own sort, so that no comparison has to ask which it is.
+fn presort(order: Order, edit rows: [Phrase]) {
+  claim never panics
+  claim is_permutation(rows, old rows)
+
+  match order {
+    :by_length => sorted.sort_unstable(edit rows, (a, b) => outranks(:by_length, a, b))
+    :by_sagas => sorted.sort_unstable(edit rows, (a, b) => outranks(:by_sagas, a, b))
+  }
 }
 
 proof fn first_is_worst(order: Order, heap: [Phrase], row: Int) {

@@ -1,7 +1,7 @@
 // Why a run of sorted suffixes has just a phrase's occurrences, and so what it says of the phrase.
 
 import ../corpus
-import ../repeats { Ranked, echo_count, last_change_before, last_seen, least_shared, saga_at }
+import ../repeats { Ranked, echo_count, last_change_before, last_seen, least_shared, manuscript_at }
 import ../suffixes { common }
 import ./counting { count_below, lists }
 import ./indexing { Index, occurring_is_sharing, readable_is_in_reach }
@@ -121,6 +121,30 @@ proof fn echoes_leave_the_sagas(sagas: [Int], limit: Int, first: Int, end: Int) 
   }
 }
 
+proof fn run_has_the_manuscript(index: Index, run: Run, manuscript: Int) {
+  require index.is_right(), run.is_in(index), 0 <= manuscript < index.sagas.ends.size
+
+  spec ends = index.sagas.ends
+  claim index.sagas.occurs_in_manuscript(run.start, run.length, manuscript)
+    == any rank in run.first..run.end { manuscript_at(ends, index.order[rank]) == manuscript }
+
+  run_has_the_occurrences(index, run)
+  corpus.ends_are_in_order(index.reach.size, ends, [])
+  prove every at in index.order {
+    (manuscript_at(ends, at) == manuscript)
+      == ((manuscript == 0 or ends[manuscript - 1] <= at) and at < ends[manuscript])
+  }
+}
+
+proof fn rank_has_a_saga(index: Index, rank: Int) {
+  require index.is_right(), 0 <= rank < index.order.size
+
+  spec manuscript = manuscript_at(index.sagas.ends, index.order[rank])
+  claim 0 <= manuscript < index.sagas.ends.size
+  claim ranked(index).sagas[rank] == index.sagas.saga_of(manuscript)
+  claim 0 <= ranked(index).sagas[rank] < index.sagas.ends.size
+}
+
 proof fn run_has_the_saga(index: Index, run: Run, saga: Int) {
   require index.is_right(), run.is_in(index), 0 <= saga < index.sagas.ends.size
   claim index.sagas.occurs_in(run.start, run.length, saga)
@@ -128,11 +152,20 @@ proof fn run_has_the_saga(index: Index, run: Run, saga: Int) {
 
   ends = index.sagas.ends
   sagas = ranked(index).sagas
-  run_has_the_occurrences(index, run)
-  corpus.ends_are_in_order(index.reach.size, ends, [])
   last_seen_is_last(sagas, saga, run.first, run.end)
-  prove every rank, at in index.order {
-    (sagas[rank] == saga) == ((saga == 0 or ends[saga - 1] <= at) and at < ends[saga])
+  prove every rank in run.first..run.end {
+    sagas[rank] != saga or index.sagas.occurs_in(run.start, run.length, saga)
+  } by {
+    rank_has_a_saga(index, rank)
+    run_has_the_manuscript(index, run, manuscript_at(ends, index.order[rank]))
+  }
+
+  prove every manuscript in 0..ends.size {
+    if index.sagas.occurs_in_manuscript(run.start, run.length, manuscript) {
+      any rank in run.first..run.end { sagas[rank] == index.sagas.saga_of(manuscript) }
+    }
+  } by {
+    run_has_the_manuscript(index, run, manuscript)
   }
 }
 
@@ -151,6 +184,8 @@ pub proof fn run_counts_sagas(index: Index, run: Run) {
   } by {
     run_has_the_saga(index, run, saga)
   }
+
+  prove every rank in 0..sagas.size { 0 <= sagas[rank] < limit } by { rank_has_a_saga(index, rank) }
 
   echoes_leave_the_sagas(sagas, limit, run.first, run.end)
 }
