@@ -80,7 +80,16 @@ export fn find_phrases(
   edit scratch: [u32],
   edit table: [Phrase],
 ) -> Summary fails Refusal {
-  spec sagas = Sagas { words, ends: saga_ends, gaps, choices: Choices {} }
+  // These are spelled out, so that a slip in the defaults can't change the claims too.
+  spec choices = Choices {
+    saga_numbers: none,
+    least_sagas: 2,
+    least_words: 1,
+    most_words: none,
+    order: :by_length,
+  }
+
+  spec sagas = Sagas { words, ends: saga_ends, gaps, choices }
 
   claim never allocates
 
@@ -207,6 +216,11 @@ export fn find_phrases_with(
   // The count of phrases is exact, whether or not they fit.
   claim if succeeds {
     sagas.has_phrase_count(result.phrase_count) and result.phrase_count <= words.size
+  }
+
+  // No row is for a phrase that only one saga has, in however many of its manuscripts.
+  claim if succeeds {
+    every row in table[..result.row_count] { sagas.is_in_different_sagas(row.start, row.length) }
   }
 
   // No phrase crosses a manuscript's end or a gap, at its `start` or at any other occurrence.
@@ -345,6 +359,10 @@ fn search(
   claim sagas.are_ranked(table[..result.row_count])
   claim sagas.has_the_best(table[..result.row_count], result.phrase_count > table.size)
   claim sagas.has_phrase_count(result.phrase_count)
+  claim every row in table[..result.row_count] {
+    sagas.is_in_different_sagas(row.start, row.length)
+  }
+
   claim are_unbroken(table, result.row_count, suffixes, words.size, manuscript_ends, gaps)
 
   count = corpus.measure_reach(manuscript_ends, gaps, edit reach)
@@ -381,6 +399,12 @@ fn search(
         }
     } by {
       row_proofs.row_can_be_read(index, row)
+    }
+
+    prove every row in table[..row_count] {
+      sagas.is_in_different_sagas(row.start, row.length)
+    } by {
+      row_proofs.wanted_is_in_different_sagas(index, row.start, row.length)
     }
   }
 

@@ -52,6 +52,19 @@ pub spec fn Sagas.saga_count(self, start: Int, length: Int) -> Int {
   count_below(@ends.size, saga => @occurs_in(start, length, saga))
 }
 
+// Two manuscripts that aren't of the same saga both have the phrase. It doesn't rest on a count.
+pub spec fn Sagas.is_in_different_sagas(self, start: Int, length: Int) -> Bool {
+  opaque
+
+  any a in 0..@ends.size {
+    any b in 0..@ends.size {
+      @saga_of(a) != @saga_of(b)
+        and @occurs_in_manuscript(start, length, a)
+        and @occurs_in_manuscript(start, length, b)
+    }
+  }
+}
+
 // All the phrase's occurrences are followed by the same word.
 pub spec fn Sagas.extends_right(self, start: Int, length: Int) -> Bool {
   every at in 0..@words.size {

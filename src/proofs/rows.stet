@@ -234,3 +234,13 @@ pub proof fn row_can_be_read(index: Index, row: Phrase) {
   claim index.sagas.can_read(row.start, row.length), end <= index.order.size
   claim every rank in row.first_suffix..end { index.sagas.can_read(index.order[rank], row.length) }
 }
+
+pub proof fn wanted_is_in_different_sagas(index: Index, start: Int, length: Int) {
+  require index.is_right(), index.sagas.is_wanted(start, length)
+  claim index.sagas.is_in_different_sagas(start, length)
+
+  limit = index.sagas.ends.size
+  first = counting.nth_passing(0, limit, saga => index.sagas.occurs_in(start, length, saga))
+  second = counting.nth_passing(1, limit, saga => index.sagas.occurs_in(start, length, saga))
+  prove first != second
+}
