@@ -31,12 +31,28 @@ pub spec fn ranks_above(order: Order, a: Phrase, b: Phrase) -> Bool {
   }
 }
 
-// Two phrases of the same length have different suffixes, so no two rows tie. With a claim of its
-// own here, the library's proof of `sort_unstable` fails, so the callers' claims check it instead.
+// Two phrases of the same length have different suffixes, so no two rows tie.
+//
+// The library's proof of `sort_unstable` is made again for this comparison, and a harmless rewrite
+// can lose it, which only `stet prove --thorough` shows. A claim here loses it too, so the callers'
+// claims check the comparison instead.
 fn outranks(order: Order, a: Phrase, b: Phrase) -> Bool {
-  if order is :by_sagas and a.sagas != b.sagas { return a.sagas > b.sagas }
+  match order {
+    :by_length => outranks_by_length(a, b)
+    :by_sagas => outranks_by_sagas(a, b)
+  }
+}
+
+fn outranks_by_length(a: Phrase, b: Phrase) -> Bool {
   if a.length != b.length { return a.length > b.length }
   if a.sagas != b.sagas { return a.sagas > b.sagas }
+  if a.occurrences != b.occurrences { return a.occurrences > b.occurrences }
+  a.first_suffix < b.first_suffix
+}
+
+fn outranks_by_sagas(a: Phrase, b: Phrase) -> Bool {
+  if a.sagas != b.sagas { return a.sagas > b.sagas }
+  if a.length != b.length { return a.length > b.length }
   if a.occurrences != b.occurrences { return a.occurrences > b.occurrences }
   a.first_suffix < b.first_suffix
 }
@@ -142,15 +158,11 @@ pub fn finish(order: Order, edit table: [Phrase], count: Size, offered: Offered)
   rows
 }
 
-// Each order has its own sort, so that no comparison has to ask which it is.
 fn presort(order: Order, edit rows: [Phrase]) {
   claim never panics
   claim is_permutation(rows, old rows)
 
-  match order {
-    :by_length => sorted.sort_unstable(edit rows, (a, b) => outranks(:by_length, a, b))
-    :by_sagas => sorted.sort_unstable(edit rows, (a, b) => outranks(:by_sagas, a, b))
-  }
+  sorted.sort_unstable(edit rows, (a, b) => outranks(order, a, b))
 }
 
 proof fn first_is_worst(order: Order, heap: [Phrase], row: Int) {
