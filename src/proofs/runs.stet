@@ -129,11 +129,6 @@ proof fn run_has_the_manuscript(index: Index, run: Run, manuscript: Int) {
     == any rank in run.first..run.end { manuscript_at(ends, index.order[rank]) == manuscript }
 
   run_has_the_occurrences(index, run)
-  corpus.ends_are_in_order(index.reach.size, ends, [])
-  prove every at in index.order {
-    (manuscript_at(ends, at) == manuscript)
-      == ((manuscript == 0 or ends[manuscript - 1] <= at) and at < ends[manuscript])
-  }
 }
 
 proof fn rank_has_a_saga(index: Index, rank: Int) {
@@ -157,7 +152,6 @@ proof fn run_has_the_saga(index: Index, run: Run, saga: Int) {
     sagas[rank] != saga or index.sagas.occurs_in(run.start, run.length, saga)
   } by {
     rank_has_a_saga(index, rank)
-    run_has_the_manuscript(index, run, manuscript_at(ends, index.order[rank]))
   }
 
   prove every manuscript in 0..ends.size {
@@ -184,8 +178,6 @@ pub proof fn run_counts_sagas(index: Index, run: Run) {
   } by {
     run_has_the_saga(index, run, saga)
   }
-
-  prove every rank in 0..sagas.size { 0 <= sagas[rank] < limit } by { rank_has_a_saga(index, rank) }
 
   echoes_leave_the_sagas(sagas, limit, run.first, run.end)
 }
