@@ -1,5 +1,5 @@
 # Repeated phrases in the sagas
-A library for Rust programs, which finds the longest phrases that recur across different sagas. You pass one array of word numbers, with the sagas' boundaries and their damaged passages. It builds a suffix array in your buffers, and fills a table of phrases, ranked by length and then by how many sagas use them.
+A library for Rust programs, which finds the longest phrases that recur across different sagas. You pass one array of word numbers, with the sagas' boundaries and their damaged passages. It builds a suffix array in your buffers, and fills a table of phrases, ranked by length and then by how many sagas use them. To look for stock phrases, you can also group manuscripts into sagas, limit the words and sagas, and rank by sagas first.
 
 No phrase crosses a saga boundary or a gap, and a phrase is left out if all its occurrences extend to the same longer one. NOTES.md has the choices that SPEC.md left open.
 
@@ -18,6 +18,32 @@ words sagas times  phrase
     6     2     2  hann var mikill maðr ok sterkr (bard, grim)
     5     3     3  hann var mikill maðr ok (bard, grim, thora)
 5 of 30 phrases
+```
+Stock phrases are short and in many sagas. To find those, put any of `--min-words N`, `--max-words N`, `--min-sagas N` and `--by-sagas` before the number of rows.
+```sh
+cargo run --quiet --release -- --by-sagas --min-words 4 4 samples/*.txt
+```
+```text
+words sagas times  phrase
+    5     3     3  hann var mikill maðr ok (bard, grim, thora)
+    5     3     3  þat var einn dag um (bard, grim, thora)
+    4     3     3  nú er þar til (bard, grim, thora)
+    8     2     2  ok er nú kyrrt um hríð ok lýkr (bard, grim)
+4 of 9 phrases
+```
+Among the files, `--saga NAME FILE` gives a manuscript of the saga NAME. A bare file is a saga of its own.
+```sh
+cargo run --quiet --release -- --min-words 5 --max-words 7 10 \
+  --saga dala samples/bard.txt samples/grim.txt --saga dala samples/thora.txt
+```
+```text
+words sagas times  phrase
+    7     2     2  nú er þar til máls at taka (dala, grim)
+    6     2     2  hann var mikill maðr ok sterkr (dala, grim)
+    5     2     3  hann var mikill maðr ok (dala, grim)
+    5     2     3  þat var einn dag um (dala, grim)
+    5     2     2  þeir skildu með vináttu ok (dala, grim)
+5 of 5 phrases
 ```
 
 ## Call it
@@ -62,15 +88,42 @@ fn main() -> Result<(), Box<dyn std::error::Error>> {
 
 The buffers take 20 bytes for each word, 4 for each saga and 20 for each row. On one core, made-up prose in 40 sagas takes about 0.14 s for a million words, 2 s for ten million, and 75 s for 250 million. Text that repeats itself heavily is no slower, but millions of tiny sagas take up to four times as long. To time it yourself, run `cargo run --release --example time 1000000` in hosts/rust.
 
+## Search with choices
+`find_phrases_with` also takes `Choices`, whose defaults give the answer of `find_phrases`. Each stretch in `saga_ends` is now a manuscript. The buffers are the same, so give `scratch_size` the number of manuscripts. In the program above, import `find_phrases_with`, `Choices` and `Order`, and call this instead:
+```rust
+let choices = Choices {
+    saga_numbers: Some(vec![0, 0, 1]), // The first two are manuscripts of one saga.
+    order: Order::BySagas,
+    ..Choices::default()
+};
+let summary = find_phrases_with(
+    &words, &saga_ends, &gaps, &choices, &mut suffixes, &mut shared, &mut scratch, &mut table,
+)?;
+```
+```text
+[7, 8] is in 2 sagas, at [8, 5, 0]
+```
+
+| Choice | Default | What it does |
+|-|-|-|
+| `saga_numbers` | `None`: each manuscript is its own saga | Gives each manuscript a saga number, below the number of manuscripts. Those with the same number count as one saga, but a phrase still stops at each one's end. They needn't be neighbors, and numbers may go unused. |
+| `least_sagas` | 2 | Leaves out phrases in fewer sagas. It can't be below 2. |
+| `least_words` | 1 | Leaves out shorter phrases. It can't be 0. |
+| `most_words` | `None`: no limit | Leaves out longer phrases. They aren't cut, and don't bring back the parts that were omitted in their favor. It can't be below `least_words`. |
+| `order` | `ByLength` | Ranks by length and then sagas, or with `BySagas` by sagas and then length. Ties go to occurrences, and then word numbers. |
+
+`summary.phrase_count` counts just the phrases that meet the limits. A `SearchRefusal` holds either the choice that's wrong, or a `Refusal` of the kind that `find_phrases` gives. The two searches take about as long, though scattered saga numbers on millions of tiny manuscripts add up to a half.
+
 ## What's proved
-These hold for every call of `find_phrases`, on a corpus of any size. The claims are at the top of that function, and src/rules.stet defines their terms from just your words, saga ends and gaps.
-- **The counts are exact.** A row's `occurrences` is how often its phrase occurs, and `sagas` is how many sagas it occurs in. Its part of `suffixes` has each of those occurrences once, and nothing else.
-- **No phrase crosses a saga boundary or a gap,** at its `start` or at any occurrence that it counts.
-- **Just the right phrases are found:** those that are in two or more sagas, unless the same word comes before all their occurrences, or the same word after them all, with no saga end or gap between. None has two rows. `phrase_count` is how many there are, which is at most the number of words.
-- **The table has the best of them, in order:** by length, then sagas, then occurrences, then word numbers. A phrase is left out only if the table is full, and every row ranks above it.
-- **`suffixes` has each readable position once, in order,** and each length in `shared` is exact.
-- **A call is refused exactly when** there are more than 2^31 - 1 words, a boundary or a gap is out of place, or a buffer is short. A refused call writes to no buffer.
-- **A refusal's reason is true.** The saga or gap that it names is out of place in just that way, or the buffer that it names is short, and `needed` is the least size that will do. If several things are wrong, it gives one of them.
+These hold for every call of `find_phrases` or `find_phrases_with`, on a corpus of any size. The claims are at the top of each function, and src/rules.stet defines their terms from just your words, ends, gaps and choices. For `find_phrases`, the choices are the defaults in the table above, so each manuscript is a saga.
+- **The counts are exact.** A row's `occurrences` is how often its phrase occurs in all the manuscripts, and `sagas` is how many sagas it occurs in. Its part of `suffixes` has each of those occurrences once, and nothing else.
+- **The manuscripts of a saga count as one saga.** A phrase that's in only one saga never gets a row.
+- **No phrase crosses a manuscript's end or a gap,** at its `start` or at any occurrence that it counts.
+- **Just the right phrases are found:** those that meet the limits on sagas and words, unless the same word comes before all their occurrences, or the same word after them all, with no manuscript's end or gap between. None has two rows. `phrase_count` is how many there are, which is at most the number of words.
+- **The table has the best of them, in the chosen order:** by length and then sagas, or by sagas and then length, and after that by occurrences and then word numbers. A phrase is left out only if the table is full, and every row ranks above it.
+- **`suffixes` has each readable position once, in order,** and each length in `shared` is exact. The choices have no part in that order or those lengths.
+- **A call is refused exactly when** there are more than 2^31 - 1 words, a boundary or a gap is out of place, a buffer is short, or a choice breaks its rule in the table above. A refused call writes to no buffer.
+- **A refusal's reason is true.** The choice that it names breaks that rule, the manuscript or gap that it names is wrong in just that way, or the buffer that it names is short, and `needed` is the least size that will do. If several things are wrong, it gives one of them.
 - **Every other call finishes with its answer,** if it has enough stack. No check on an index, a sum or a size can stop it.
 - **The search allocates no memory.** The bridge from Rust may, on a thread's first call.
 - **The word array is never altered.** That follows from its type, in both Stet and Rust.
@@ -80,8 +133,8 @@ The proofs stop at the library's Stet source. They don't cover the bridge from R
 ## What's only tested
 - **The stack.** A call needs 88 KiB to begin, and on a thread with much less it ends with the error `TooDeep`. The sorts recurse, so searches of a million words are tested on a thread with 256 KiB, including a text that makes the suffix sort go deep.
 - **The wording of a refusal's message.**
-- **The bridge from Rust, and the small caller** in hosts/rust. The largest corpus that the tests pass it has 34 million words.
-- **That src/rules.stet says what SPEC.md means.** The answers are also compared with two searches that share nothing with it. One is a slow model, on random corpora and on every tiny one (two different words, and up to six words, gaps and boundaries in all). The other is in Rust, on corpora of a million words.
+- **The bridge from Rust, and the small caller** in hosts/rust, with its options and the names in its rows. One test checks that the bridge allocates nothing to pass the choices. The largest corpus that the tests pass it has 34 million words.
+- **That src/rules.stet says what SPEC.md and NOTES.md mean.** The answers are also compared with two searches that share nothing with it. One is a slow model, on random corpora and on every tiny one (two different words, and up to six words, gaps and boundaries in all). The other is in Rust, on corpora of a million words. The slow model is also tried with random choices, and the one in Rust with saga numbers, limits and both orders.
 
 The times above are measured by hand.
 
