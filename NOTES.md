@@ -7,15 +7,18 @@ There are none.
 1. No phrase runs from one manuscript into the next, even of the same saga, or into, over or out of an unreadable gap.
 2. The counts beside a phrase are exact: how often it occurs in all the manuscripts, and in how many sagas.
 3. However many manuscripts of a saga have a phrase, they count as one saga. A phrase that's in only one saga never gets a row.
-4. Every phrase that meets my limits on words and sagas is found once, unless all its occurrences extend to the same longer phrase. That's judged on all the manuscripts, whatever the limits. Nothing else is found.
+4. Every phrase that sagas share is found, unless all its occurrences extend to the same longer phrase. That's judged on all the manuscripts, whatever my choices. The words that I listed to trim then come off its end, and what's left, if anything, is found once if it meets my limits on words and sagas. Nothing else is found.
 5. The table is in the order that I chose. If it's too small, it keeps the best phrases that meet my limits, and I'm told how many met them.
 6. The sorted positions and their shared lengths don't depend on my choices, and the default choices give the answer of `find_phrases`.
 7. My word array is never altered.
 8. The work is done in my buffers. If my boundaries, buffers or choices are wrong, I'm told so, and nothing is written.
+9. No row's phrase ends in a word that I listed to trim. With an empty list, nothing comes off, and the search is no slower for having the choice.
 
 ## Other rules
 - A phrase extends if the same word comes before all its occurrences, or the same word after them all.
 - A phrase that only occurs inside one longer phrase is kept if that has it at several places, with different neighbors. If two sagas both read "ok er nú kyrrt ok lýkr", "ok" gets a row too.
+- A trimmed phrase's counts are its own, so they include the places where no trimmed word follows it. If several phrases are trimmed to the same one, it has one row.
+- Trimming only shortens what's found, and never splits it. If two sagas both read "maðr ok sterkr", trimming "ok" doesn't give "maðr" a row.
 - One word is a phrase, unless I ask for more.
 - Occurrences that overlap each count: "já já" occurs twice in "já já já".
 - By default, length ranks before sagas, so a long phrase in two sagas outranks a short one in forty.
@@ -27,4 +30,5 @@ There are none.
 - It takes any other character as part of a word, so the files have to write each accent the same way.
 - It needs two files or more, though they may be manuscripts of one saga. Each bare file is a saga of its own, even if it's the same file twice, or is named like another saga.
 - It takes any argument that begins with `--` for an option, so such a file is written `./--name`. If an option is given twice, the last one counts. A number has to be from 0 to 2^64 - 1, or it gives the usage.
+- Only commas part the words after `--trim`, and nothing is dropped from their ends. So in `"ok, um"` the second word begins with a space, and no file has it.
 - Only square brackets mark damage, and a word that's partly in them is unreadable. A bare `...` isn't a gap.
