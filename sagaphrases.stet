@@ -87,6 +87,7 @@ export fn find_phrases(
     least_words: 1,
     most_words: none,
     order: :by_length,
+    trim_words: [],
   }
 
   spec sagas = Sagas { words, ends: saga_ends, gaps, choices }
@@ -174,6 +175,9 @@ export fn find_phrases(
 // Whether a phrase extends is judged on all its occurrences, whatever the limits. So a phrase
 // that's too long doesn't bring back the parts that were left out in its favor. `suffixes` and
 // `shared` don't depend on the choices.
+//
+// Any of `choices.trim_words` that end a phrase come off it. The row is for what's left, with that
+// phrase's own counts, and the limits and the order go by it. If nothing is left, there's no row.
 export fn find_phrases_with(
   words: [u32],
   manuscript_ends: [u32],

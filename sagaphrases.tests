@@ -231,6 +231,75 @@ test "any choices give the model's answer" (seed: u32, choices_seed: u32) {
   for capacity in [rng.below(6), 60] {
     expect run(sample, capacity, choices: choices) == expected(sample, capacity, choices)
   }
+
+  // The list is in any order, and may have repeats and numbers that aren't words.
+  listed = List.filled_by(1 + rng.below(4), _ => {
+    if rng.chance(0.8) { rng.choice(sample.words) else 0 } else { u32(rng.below(1 << 32)) }
+  })
+
+  trimming = Choices { ..choices, trim_words: listed }
+  for capacity in [rng.below(6), 60] {
+    expect run(sample, capacity, choices: trimming) == expected(sample, capacity, trimming)
+  }
+}
+
+// Shows a search that trims the words in `letters`, besides its other choices.
+fn trimmed(text: Str, letters: Str, choices: Choices = Choices {}, capacity: Size = 99) -> Text {
+  listed = samples.parse(letters).words
+  chosen(text, Choices { ..choices, trim_words: listed }, capacity)
+}
+
+test trimmed {
+  // The list may be in any order, repeat a word, or have one that no saga uses.
+  "abcxd|abcxe", ""        => "[abcx 2 2] of 1"
+  "abcxd|abcxe", "x"       => "[abc 2 2] of 1"
+  "abcxd|abcxe", "zxx"     => "[abc 2 2] of 1"
+
+  // Listed words all come off the end, and stay anywhere else.
+  "xaybyxc|xaybyxd", "xy"  => "[xayb 2 2] of 1"
+  "axyb|cxyd", "y"         => "[x 2 2] of 1"
+  "axb|axb", "x"           => "[axb 2 2] of 1"
+
+  // A phrase of nothing but listed words isn't counted.
+  "axyb|cxyd", "xy"        => "[] of 0"
+
+  // Phrases that are trimmed to the same one share a row, which has all its occurrences.
+  "abx|abx|aby|aby", "xy"  => "[ab 4 4] of 1"
+  "abx|abx|abc|ab", "x"    => "[ab 4 4] of 1"
+  "abxy|abxy|abxc", "xy"   => "[ab 3 3] of 1"
+  "abx|abx|abyc|abyc", "x" => "[abyc 2 2, ab 4 4] of 2"
+
+  // A tie goes by the trimmed phrases.
+  "cdx,ab|cdx,ab", "x"     => "[ab 2 2, cd 2 2] of 2"
+}
+
+test "a trimmed row has its occurrences" {
+  listed = samples.parse("x").words
+  answer = run(samples.parse("abcxd|abcxe"), 10, choices: Choices { trim_words: listed })
+  expect answer.rows == [Row { words: [0, 1, 2], sagas: 2, starts: [0, 5] }]
+}
+
+test "the order and the limits on words go by the trimmed phrase" {
+  text = "abxy,cde|abxy,cde"
+  expect trimmed(text, "xy") == "[cde 2 2, ab 2 2] of 2"
+  expect trimmed(text, "xy", capacity: 1) == "[cde 2 2] of 2"
+  expect trimmed(text, "xy", Choices { least_words: 3 }) == "[cde 2 2] of 1"
+  expect trimmed(text, "xy", Choices { most_words: 2 }) == "[ab 2 2] of 1"
+}
+
+test "trimming goes with saga numbers and the order by sagas" {
+  choices = Choices { saga_numbers: [0, 1, 1, 2], order: :by_sagas }
+  expect trimmed("abcx,dx|abcx,dx|dx|dx", "x", choices) == "[d 3 4, abc 2 2] of 2"
+}
+
+test "every way of trimming a tiny corpus gives the model's answer" {
+  size = each(0..=6)
+  listed = samples.parse(each("a", "b", "ab")).words
+  choices = Choices { trim_words: listed }
+  for number in 0..5.pow(size) {
+    sample = samples.numbered(size, number)
+    expect run(sample, size, choices: choices) == expected(sample, size, choices)
+  }
 }
 
 // Returns why a search with choices is refused, and expects it to write nothing. The corpus has

@@ -21,6 +21,9 @@ pub data Choices {
   most_words: u64? = none,
   // Which phrases come first, and so which ones a small table keeps.
   order: Order = :by_length,
+  // The words that come off the end of each phrase, before the limits and the order apply. They may
+  // be any numbers, in any order. The list is searched from the start, so it's meant to be short.
+  trim_words: [u32] = [],
 }
 
 // What's wrong with the choices. Manuscripts are counted from 0.

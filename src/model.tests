@@ -39,6 +39,15 @@ pub fn index(sample: Sample) -> Index {
 
 pub data Row { words: List<u32>, sagas: Int, starts: List<u32> }
 
+fn saga_count(sample: Sample, choices: Choices, starts: [u32]) -> Int {
+  manuscripts = starts.map(start => sample.saga_ends.count(end => end <= start))
+  if choices.saga_numbers is some(numbers) {
+    Set.of(manuscripts.map(manuscript => numbers[manuscript])).size
+  } else {
+    Set.of(manuscripts).size
+  }
+}
+
 // Every phrase that the table should have, in order.
 pub fn rows(sample: Sample, choices: Choices) -> List<Row> {
   var starts_of = Map<List<u32>, List<u32>>()
@@ -59,16 +68,18 @@ pub fn rows(sample: Sample, choices: Choices) -> List<Row> {
     }
   }
 
+  var trimmed = Set<List<u32>>()
+  for words, starts in starts_of {
+    if omitted.has(words) or saga_count(sample, choices, starts) < 2 { continue }
+    last = words.find_last_where(word => not choices.trim_words.has(word)) else continue
+    trimmed.add(words[..last + 1].list())
+  }
+
   var found = List<Row>()
   for words, starts in starts_of {
-    manuscripts = starts.map(start => sample.saga_ends.count(end => end <= start))
-    sagas = if choices.saga_numbers is some(numbers) {
-      Set.of(manuscripts.map(manuscript => numbers[manuscript])).size
-    } else {
-      Set.of(manuscripts).size
+    if trimmed.has(words) {
+      found.push(Row { words, sagas: saga_count(sample, choices, starts), starts })
     }
-
-    if not omitted.has(words) { found.push(Row { words, sagas, starts }) }
   }
 
   found.retain(row => row.sagas >= choices.least_sagas and row.words.size >= choices.least_words)

@@ -7,6 +7,10 @@
 // To count a group's sagas, the pass counts its *echoes*: suffixes whose saga already has an
 // earlier one in the group. Each is noted once, in the innermost group that has both, and handed
 // outward as groups end (Hui, "Color Set Size Problem with Applications to String Matching").
+//
+// Trimming needs no second count. While a group's trimmed phrase is longer than the enclosing
+// group's phrase, it has just the same suffixes. Once it isn't, the enclosing group's phrase trims
+// to the same words, and is found whenever this one is, so the row is left to that group.
 
 part proofs/groups
 
@@ -134,8 +138,9 @@ pub spec fn Ranked.are_the_rows(self, rows: [Phrase]) -> Bool {
     and every row: Phrase { not @is_row(row) or rows.has(row) }
 }
 
-// Offers `table` each phrase that meets the limits and can't be extended in all its occurrences,
-// and returns how many there are. `firsts`, `echoes` and `latest` are scratch space.
+// Trims each phrase that can't be extended in all its occurrences, offers `table` those that then
+// meet the limits, and returns how many there are. `firsts`, `echoes` and `latest` are scratch
+// space.
 pub fn collect(
   words: [u32],
   manuscript_ends: [u32],
@@ -223,13 +228,15 @@ pub fn collect(
       inner_echoes += echoes[top]
       occurrences = u32(rank + 1 - first)
       sagas = occurrences - inner_echoes
-      phrase = Phrase { start: at, length: top_length, sagas, occurrences, first_suffix: first }
-      proof group_ends(ranked, offered, phrase)
-
-      if choices.allow(top_length, sagas) and last_change > first {
-        ranking.offer(choices.order, edit table, found, offered, phrase)
-        offered = proof_only(offered + [phrase])
-        found += 1
+      if sagas >= choices.least_sagas and last_change > first {
+        enclosing = max(shared[first], next_length)
+        length = trim(words, choices.trim_words, at, top_length, enclosing)
+        if length > enclosing and choices.allow(length, sagas) {
+          phrase = Phrase { start: at, length, sagas, occurrences, first_suffix: first }
+          ranking.offer(choices.order, edit table, found, offered, phrase)
+          offered = proof_only(offered + [phrase])
+          found += 1
+        }
       }
 
       spec lengths = lengths[..top]
@@ -250,6 +257,15 @@ pub fn collect(
   }
 
   found
+}
+
+// Returns how many of the `whole` words at `start` are left, once the listed ones come off their
+// end. It stops at `least`, or else groups that nest in a long run of them would each read it all.
+inline fn trim(words: [u32], listed: [u32], start: u32, whole: u32, least: u32) -> u32 {
+  var length = whole
+  while length > least and listed.has(words[start + length - 1]) { length -= 1 }
+
+  length
 }
 
 // Returns none at the start of a passage, where a phrase can't be extended.

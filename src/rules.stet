@@ -79,15 +79,35 @@ pub spec fn Sagas.extends_left(self, start: Int, length: Int) -> Bool {
   }
 }
 
+// The phrase is found before any limits or trimming: sagas share it, and it doesn't extend.
+pub spec fn Sagas.is_whole(self, start: Int, length: Int) -> Bool {
+  opaque
+
+  @saga_count(start, length) >= 2
+    and not @extends_right(start, length)
+    and not @extends_left(start, length)
+}
+
+// Just `length` of the phrase's `whole` words are left, once the listed ones come off its end.
+pub spec fn Sagas.trims_to(self, start: Int, whole: Int, length: Int) -> Bool {
+  0 <= start < start + length <= start + whole <= @words.size
+    and not @choices.trim_words.has(@words[start + length - 1])
+    and every at in start + length..start + whole { @choices.trim_words.has(@words[at]) }
+}
+
+pub spec fn Sagas.meets_the_limits(self, start: Int, length: Int) -> Bool {
+  @saga_count(start, length) >= @choices.least_sagas
+    and length >= @choices.least_words
+    and (if @choices.most_words is some(most) { length <= most } else { true })
+}
+
 // The phrase is one that the search has to find.
 pub spec fn Sagas.is_wanted(self, start: Int, length: Int) -> Bool {
   opaque
 
-  @saga_count(start, length) >= @choices.least_sagas
-    and length >= @choices.least_words
-    and (if @choices.most_words is some(most) { length <= most } else { true })
-    and not @extends_right(start, length)
-    and not @extends_left(start, length)
+  @meets_the_limits(start, length) and any whole in length..@words.size + 1 {
+    @is_whole(start, whole) and @trims_to(start, whole, length)
+  }
 }
 
 // What can be read from `a` and from `b` is the same for just `length` words, and there `a` sorts
