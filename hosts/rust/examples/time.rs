@@ -1,4 +1,5 @@
-//! Times a plain search and one with choices, on each made-up corpus or just one: `time WORDS [NAME]`.
+//! Times a plain search, one with choices and one that also trims, on each made-up corpus or just one:
+//! `time WORDS [NAME]`.
 
 #[path = "../tests/made_up/mod.rs"]
 mod made_up;
@@ -30,10 +31,15 @@ fn main() -> Result<(), Box<dyn Error>> {
         let count = corpus.search(1000)?.phrase_count;
         print!("{name:12} {:>10.1?} {count:>10} phrases", start.elapsed());
 
-        let choices = made_up::stock_phrase_choices(&corpus);
+        let mut choices = made_up::stock_phrase_choices(&corpus);
         let start = Instant::now();
         let count = corpus.search_with(&choices, 1000)?.phrase_count;
-        println!(", with choices {:>10.1?} {count:>10} phrases", start.elapsed());
+        print!(", with choices {:>10.1?} {count:>10} phrases", start.elapsed());
+
+        choices.trim_words = made_up::linking_words(&corpus);
+        let start = Instant::now();
+        let count = corpus.search_with(&choices, 1000)?.phrase_count;
+        println!(", trimmed {:>10.1?} {count:>10} phrases", start.elapsed());
     }
     Ok(())
 }

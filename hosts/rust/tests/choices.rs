@@ -29,6 +29,16 @@ fn a_row_has_its_occurrences_in_every_manuscript() {
 }
 
 #[test]
+fn a_trimmed_row_has_all_the_occurrences_of_what_is_left() {
+    let corpus = three_manuscripts();
+    let choices = Choices { trim_words: vec![u32::MAX, 3, 2, 3], ..Choices::default() };
+    let found = corpus.search_with(&choices, 10).unwrap();
+    let rows: Vec<_> =
+        found.table.iter().map(|p| (corpus.words_of(p), p.sagas, found.starts_of(p))).collect();
+    assert_eq!(rows, [(&[0, 1][..], 2, vec![0, 8]), (&[1][..], 3, vec![1, 5, 9])]);
+}
+
+#[test]
 fn bad_choices_are_refused_before_anything_is_written() {
     let Corpus { words, saga_ends, .. } = three_manuscripts();
     for (choices, reason) in [
@@ -88,14 +98,14 @@ unsafe impl GlobalAlloc for Counting {
 #[global_allocator]
 static ALLOCATOR: Counting = Counting;
 
-/// The proofs leave out the bridge, which could copy the saga numbers in Rust or in the library.
+/// The proofs leave out the bridge, which could copy the lists in Rust or in the library.
 #[test]
 fn passing_the_choices_allocates_nothing() {
     let size = 10_000;
     let words: Vec<u32> = (0..size as u32).map(|at| at % 7).collect();
     let ends: Vec<u32> = (1..=size as u32).collect();
     let numbers: Vec<u32> = ends.iter().map(|end| end % 5).collect();
-    let choices = Choices { order: Order::BySagas, ..numbered(&numbers) };
+    let choices = Choices { order: Order::BySagas, trim_words: (7..55).collect(), ..numbered(&numbers) };
     let (mut suffixes, mut shared) = (vec![0; size], vec![0; size]);
     let mut scratch = vec![0; scratch_size(size, size).unwrap()];
     let mut table = [Phrase::default(); 3];

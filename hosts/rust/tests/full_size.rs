@@ -5,6 +5,7 @@ mod made_up;
 
 use std::cmp::Reverse;
 use std::collections::{BTreeMap, BTreeSet};
+use std::time::{Duration, Instant};
 use stet_sagaphrases::{Choices, Order};
 use stock_phrases::{Corpus, Findings};
 
@@ -31,6 +32,7 @@ fn plain_rows<'a>(corpus: &Corpus, suffixes: &[&'a [u32]], choices: &Choices) ->
     let saga_of = |manuscript: usize| {
         choices.saga_numbers.as_ref().map_or(manuscript, |numbers| numbers[manuscript] as usize)
     };
+    let mut found = BTreeSet::new();
     let mut rows = vec![];
     let mut to_grow = vec![(0, (0..suffixes.len() as u32).collect::<Vec<_>>())];
     while let Some((length, starts)) = to_grow.pop() {
@@ -50,11 +52,23 @@ fn plain_rows<'a>(corpus: &Corpus, suffixes: &[&'a [u32]], choices: &Choices) ->
         let extends_left =
             word_before(starts[0]).is_some_and(|word| starts.iter().all(|&at| word_before(at) == Some(word)));
         let extends_right = by_next_word.values().any(|longer| longer.len() == starts.len());
-        if length > 0 && !extends_left && !extends_right {
-            rows.push((&suffixes[starts[0] as usize][..length], sagas, starts));
+        if length > 0 && !extends_left {
+            let words = &suffixes[starts[0] as usize][..length];
+            if !extends_right {
+                let last = words.iter().rposition(|word| !choices.trim_words.contains(word));
+                found.extend(last.map(|last| &words[..=last]));
+            }
+
+            // A phrase that extends to the right may still be what another is trimmed to.
+            if !extends_right || choices.trim_words.contains(by_next_word.keys().next().unwrap()) {
+                rows.push((words, sagas, starts));
+            }
         }
         to_grow.extend(by_next_word.into_values().map(|longer| (length + 1, longer)));
     }
+
+    rows.retain(|(words, _, _)| found.contains(words));
+    assert_eq!(rows.len(), found.len());
 
     let lengths = choices.least_words..=choices.most_words.unwrap_or(u64::MAX);
     rows.retain(|(words, sagas, _)| {
@@ -86,7 +100,13 @@ fn assert_agrees_with_the_plain_search(corpus: &Corpus) {
 
     let by_sagas = made_up::stock_phrase_choices(corpus);
     let limited = Choices { least_sagas: 7, least_words: 4, most_words: Some(8), ..by_sagas.clone() };
-    for choices in [by_sagas, limited] {
+
+    // The list leaves out the commonest word, so that a corpus of two words still has phrases.
+    let mut trim_words = made_up::linking_words(corpus);
+    trim_words.pop();
+    let trimmed = Choices { trim_words: trim_words.clone(), ..Choices::default() };
+    let trimmed_and_limited = Choices { trim_words, ..limited.clone() };
+    for choices in [by_sagas, limited, trimmed, trimmed_and_limited] {
         let chosen = corpus.search_with(&choices, usize::MAX).unwrap();
         assert!(chosen.suffixes == found.suffixes && chosen.shared == found.shared);
         assert_has_rows(corpus, &chosen, plain_rows(corpus, &suffixes, &choices));
@@ -131,6 +151,19 @@ fn one_word_over_and_over_has_a_phrase_of_every_length() {
     let rows = found.table.iter().map(|phrase| (phrase.length, phrase.sagas, phrase.occurrences));
     let half = SIZE as u32 / 2;
     assert!(rows.eq((1..=half).rev().map(|length| (length, 2, 2 * (half - length + 1)))));
+}
+
+/// Half a million phrases nest here. To read each one back to its start would take many minutes.
+#[test]
+fn a_long_run_of_a_listed_word_is_trimmed_quickly() {
+    let mut corpus = made_up::one_word(SIZE);
+    corpus.words[0] = 1;
+    corpus.words[SIZE / 2] = 1;
+
+    let start = Instant::now();
+    let found = corpus.search_with(&Choices { trim_words: vec![7], ..Choices::default() }, SIZE).unwrap();
+    assert!(start.elapsed() < Duration::from_secs(20));
+    assert_has_rows(&corpus, &found, vec![(&[1], 2, vec![0, SIZE as u32 / 2])]);
 }
 
 #[test]

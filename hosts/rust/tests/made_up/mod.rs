@@ -1,5 +1,6 @@
 //! Makes up large corpora, for the tests and for timing.
 
+use std::collections::BTreeMap;
 use stet_sagaphrases::{Choices, Gap, Order};
 use stock_phrases::Corpus;
 
@@ -32,6 +33,18 @@ pub fn stock_phrase_choices(corpus: &Corpus) -> Choices {
     // The first two are different sagas, so that a corpus of two still has phrases.
     let numbers = (0..count).map(|at| if at < 2 { at } else { rng.below(count) } as u32);
     Choices { saga_numbers: Some(numbers.collect()), order: Order::BySagas, ..Choices::default() }
+}
+
+/// Lists up to four dozen of the commonest words to trim, with the commonest last.
+pub fn linking_words(corpus: &Corpus) -> Vec<u32> {
+    let mut counts = BTreeMap::<u32, usize>::new();
+    for &word in corpus.words.iter().take(100_000) {
+        *counts.entry(word).or_default() += 1;
+    }
+
+    let mut words: Vec<u32> = counts.keys().copied().collect();
+    words.sort_by_key(|word| counts[word]);
+    words.split_off(words.len().saturating_sub(48))
 }
 
 /// Forty sagas with stock phrases, borrowed passages, and a gap in every 2,000 words or so.
