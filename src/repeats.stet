@@ -229,9 +229,13 @@ pub fn collect(
       occurrences = u32(rank + 1 - first)
       sagas = occurrences - inner_echoes
       if sagas >= choices.least_sagas and last_change > first {
-        enclosing = max(shared[first], next_length)
-        length = trim(words, choices.trim_words, at, top_length, enclosing)
-        if length > enclosing and choices.allow(length, sagas) {
+        length = if choices.trim_words.is_empty() {
+          top_length
+        } else {
+          trim(words[at..at + top_length], choices.trim_words, max(shared[first], next_length))
+        }
+
+        if choices.allow(length, sagas) {
           phrase = Phrase { start: at, length, sagas, occurrences, first_suffix: first }
           ranking.offer(choices.order, edit table, found, offered, phrase)
           offered = proof_only(offered + [phrase])
@@ -259,13 +263,15 @@ pub fn collect(
   found
 }
 
-// Returns how many of the `whole` words at `start` are left, once the listed ones come off their
-// end. It stops at `least`, or else groups that nest in a long run of them would each read it all.
-inline fn trim(words: [u32], listed: [u32], start: u32, whole: u32, least: u32) -> u32 {
-  var length = whole
-  while length > least and listed.has(words[start + length - 1]) { length -= 1 }
+// Returns how many of a group's words are left once the listed ones come off their end, or 0 if the
+// row is left to the enclosing group. It doesn't read that group's words, or else the groups that
+// nest in a long run of listed words would each read it all.
+fn trim(phrase: [u32], listed: [u32], enclosing_length: u32) -> u32 {
+  for at in reverse enclosing_length..phrase.size {
+    if not listed.has(phrase[at]) { return u32(at + 1) }
+  }
 
-  length
+  0
 }
 
 // Returns none at the start of a passage, where a phrase can't be extended.
