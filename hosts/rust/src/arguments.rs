@@ -2,17 +2,22 @@
 
 use std::collections::HashMap;
 use std::ffi::{OsStr, OsString};
-use std::{path::Path, str::FromStr};
+use std::path::Path;
+use std::str::{self, FromStr};
 use stet_sagaphrases::{Choices, Order};
 
 pub const USAGE: &str = "\
-usage: stock_phrases [--min-words N] [--max-words N] [--min-sagas N] [--by-sagas] ROWS SAGA SAGA...
-Each SAGA is a FILE, or --saga NAME FILE for a manuscript of the saga NAME.";
+usage: stock_phrases [--min-words N] [--max-words N] [--min-sagas N] [--by-sagas] [--trim WORDS]
+                     ROWS SAGA SAGA...
+Each SAGA is a FILE, or --saga NAME FILE for a manuscript of the saga NAME.
+WORDS are the words to trim from the ends of phrases, with commas between them.";
 
 #[derive(Default)]
 pub struct Request<'a> {
-    /// The limits and the order. The saga numbers are kept apart, below.
+    /// The limits and the order. The words to trim and the saga numbers are kept apart, below.
     pub choices: Choices,
+    /// The words to trim, which have no numbers until the files are read.
+    pub trim_spellings: Vec<&'a str>,
     pub rows: usize,
     /// Each manuscript's file.
     pub paths: Vec<&'a Path>,
@@ -33,6 +38,7 @@ pub fn parse(args: &[OsString]) -> Option<Request<'_>> {
             "--max-words" => request.choices.most_words = Some(number(args.next()?)?),
             "--min-sagas" => request.choices.least_sagas = number(args.next()?)?,
             "--by-sagas" => request.choices.order = Order::BySagas,
+            "--trim" => request.trim_spellings = words(value(args.next()?)?),
             _ => break number(arg)?,
         }
     };
@@ -63,7 +69,12 @@ fn number<T: FromStr>(arg: &OsStr) -> Option<T> {
     arg.to_str()?.parse().ok()
 }
 
-/// Returns `None` for an option, where there should be a name or a file.
+/// Splits a list at its commas. A word that isn't UTF-8 is left out, since no file can have it.
+fn words(arg: &OsStr) -> Vec<&str> {
+    arg.as_encoded_bytes().split(|&byte| byte == b',').filter_map(|word| str::from_utf8(word).ok()).collect()
+}
+
+/// Returns `None` for an option, where there should be a name, a file or a list of words.
 fn value(arg: &OsStr) -> Option<&OsStr> {
     (!arg.as_encoded_bytes().starts_with(b"--")).then_some(arg)
 }

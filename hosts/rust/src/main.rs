@@ -25,7 +25,7 @@ fn main() -> ExitCode {
 }
 
 fn print_phrases(request: Request) -> Result<(), Box<dyn Error>> {
-    let Request { choices, rows, paths, saga_numbers, saga_names } = request;
+    let Request { choices, trim_spellings, rows, paths, saga_numbers, saga_names } = request;
     let mut reader = Reader::default();
     for path in paths {
         let text = fs::read_to_string(path).map_err(|error| format!("{}: {error}", path.display()))?;
@@ -33,7 +33,9 @@ fn print_phrases(request: Request) -> Result<(), Box<dyn Error>> {
     }
 
     let corpus = &reader.corpus;
-    let found = corpus.search_with(&Choices { saga_numbers: Some(saga_numbers.clone()), ..choices }, rows)?;
+    let trim_words = trim_spellings.iter().filter_map(|spelling| reader.look_up(spelling)).collect();
+    let choices = Choices { saga_numbers: Some(saga_numbers.clone()), trim_words, ..choices };
+    let found = corpus.search_with(&choices, rows)?;
 
     let mut out = io::stdout().lock();
     writeln!(out, "words sagas times  phrase")?;

@@ -42,6 +42,11 @@ impl Reader {
         words.iter().map(|&word| self.spellings[word as usize].as_str()).collect::<Vec<_>>().join(" ")
     }
 
+    /// Returns a word's number, ignoring case, or `None` if no saga has it.
+    pub fn look_up(&self, spelling: &str) -> Option<u32> {
+        self.numbers.get(&spelling.to_lowercase()).copied()
+    }
+
     fn number(&mut self, spelling: String) -> Result<u32, &'static str> {
         let next = narrow(self.spellings.len())?;
         Ok(*self.numbers.entry(spelling).or_insert_with_key(|spelling| {

@@ -3,8 +3,10 @@
 use std::process::Command;
 
 const USAGE: &str = "\
-usage: stock_phrases [--min-words N] [--max-words N] [--min-sagas N] [--by-sagas] ROWS SAGA SAGA...
+usage: stock_phrases [--min-words N] [--max-words N] [--min-sagas N] [--by-sagas] [--trim WORDS]
+                     ROWS SAGA SAGA...
 Each SAGA is a FILE, or --saga NAME FILE for a manuscript of the saga NAME.
+WORDS are the words to trim from the ends of phrases, with commas between them.
 ";
 
 /// Returns the exit code, the output and the errors.
@@ -72,6 +74,35 @@ fn it_ranks_by_sagas() {
 }
 
 #[test]
+fn it_trims_the_listed_words() {
+    assert_prints(
+        "--by-sagas --min-words 4 --trim OK,um,,dreki 4 BARD GRIM THORA",
+        "
+    4     3     3  hann var mikill maðr (bard, grim, thora)
+    4     3     3  þat var einn dag (bard, grim, thora)
+    4     3     3  nú er þar til (bard, grim, thora)
+    8     2     2  ok er nú kyrrt um hríð ok lýkr (bard, grim)
+4 of 9 phrases",
+    );
+}
+
+#[test]
+fn the_last_list_to_trim_counts_whatever_its_case() {
+    assert_prints(
+        "--trim var --trim MAÐR,Ok --min-sagas 3 --min-words 3 --max-words 3 1 BARD GRIM THORA",
+        "\n    3     3     3  hann var mikill (bard, grim, thora)\n1 of 1 phrases",
+    );
+}
+
+#[test]
+fn trimming_an_empty_or_unknown_word_does_nothing() {
+    let search = ["99", "samples/bard.txt", "samples/grim.txt", "samples/thora.txt"];
+    for list in ["", ",", "dreki", "5", " ok", "ok um"] {
+        assert_eq!(run(&[&["--trim", list][..], &search].concat()), run(&search), "for {list:?}");
+    }
+}
+
+#[test]
 fn it_counts_the_manuscripts_of_a_saga_as_one() {
     assert_prints(
         "--min-words 5 --max-words 7 10 --saga dala BARD GRIM --saga dala THORA",
@@ -116,6 +147,10 @@ fn a_bad_option_gives_the_usage() {
         "--max-words many 5 BARD GRIM",
         "--min-sagas -1 5 BARD GRIM",
         "--min-sagas --by-sagas 5 BARD GRIM",
+        "--trim",
+        "--trim 5 BARD GRIM",
+        "--trim --by-sagas 5 BARD GRIM",
+        "5 BARD GRIM --trim ok",
         "--saga dala BARD 5 GRIM THORA",
         "5 BARD GRIM --by-sagas",
         "5 BARD GRIM --sage dala THORA",
