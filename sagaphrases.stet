@@ -375,6 +375,7 @@ fn search(
   suffix_array.measure_shared(words, reach, order, edit shared[..count], edit spare_a)
   spec index = indexing.Index { sagas, reach, order, shared: shared[..count] }
   proof indexing.index_keeps_the_rules(index)
+  proof indexing.shared_words_are_in_the_corpus(index)
 
   var found: Offered = proof_only([])
   phrase_count = repeats.collect(

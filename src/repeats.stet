@@ -26,6 +26,7 @@ const never_seen = u32.max_value()
 
 // What the pass reads of the suffix at each rank. One with no word before it has -1 for that.
 pub spec data Ranked {
+  words: [u32],
   order: [u32],
   shared: [u32],
   sagas: [Int],
@@ -57,6 +58,7 @@ pub spec fn Ranked.of(
 ) -> Ranked {
   sagas = order.map(at => saga_at(manuscript_ends, choices, at))
   Ranked {
+    words,
     order,
     shared,
     sagas,
@@ -106,10 +108,24 @@ pub spec fn last_change_before(words_before: [Int], end: Int) -> Int {
   if is_same { last_change_before(words_before, end - 1) } else { end - 1 }
 }
 
+// How many of the `whole` words at `start` are left, once the listed ones come off their end.
+pub spec fn trimmed_length(words: [u32], listed: [u32], start: Int, whole: Int) -> Int {
+  decreases whole
+  claim 0 <= result <= max(whole, 0)
+
+  if not (0 <= start < start + whole <= words.size) { return 0 }
+  if listed.has(words[start + whole - 1]) {
+    trimmed_length(words, listed, start, whole - 1)
+  } else {
+    whole
+  }
+}
+
+// The ranks are a group's, and no other suffix shares the first `length` words of its phrase.
 pub spec fn Ranked.is_group(self, first: Int, end: Int, length: Int) -> Bool {
   0 <= first
     and first + 1 < end <= @shared.size
-    and length == least_shared(@shared, first, end)
+    and length <= least_shared(@shared, first, end)
     and @shared[first] < length
     and (end == @shared.size or @shared[end] < length)
 }
@@ -121,12 +137,15 @@ pub spec fn Ranked.describes(self, row: Phrase) -> Bool {
     and row.sagas == row.occurrences - echo_count(@sagas, row.first_suffix, end)
 }
 
-// The row is for a group that meets the limits, and doesn't always come after the same word.
+// The row is for a group's trimmed phrase, which meets the limits, and doesn't always come after
+// the same word.
 pub spec fn Ranked.is_row(self, row: Phrase) -> Bool {
   opaque
 
   end = row.first_suffix + row.occurrences
+  whole = least_shared(@shared, row.first_suffix, end)
   @is_group(row.first_suffix, end, row.length)
+    and row.length == trimmed_length(@words, @choices.trim_words, row.start, whole)
     and @describes(row)
     and @choices.allow(row.length, row.sagas)
     and last_change_before(@words_before, end) > row.first_suffix
@@ -160,6 +179,7 @@ pub fn collect(
   proved require choices.are_valid(manuscript_ends.size)
   proved require order.size <= words.size, every at in order { at < words.size }
   proved require shared.is_empty() or shared[0] == 0
+  proved require every rank, at in order { at + shared[rank] <= words.size }
   spec ranked = Ranked.of(words, manuscript_ends, choices, reach, order, shared)
   claim never panics
   claim ranked.are_the_rows(offered), result == offered.size <= order.size
@@ -228,11 +248,14 @@ pub fn collect(
       inner_echoes += echoes[top]
       occurrences = u32(rank + 1 - first)
       sagas = occurrences - inner_echoes
+      spec group = Phrase { start: at, length: top_length, sagas, occurrences, first_suffix: first }
+      proof group_ends(ranked, offered, group)
+
       if sagas >= choices.least_sagas and last_change > first {
         length = if choices.trim_words.is_empty() {
           top_length
         } else {
-          trim(words[at..at + top_length], choices.trim_words, max(shared[first], next_length))
+          trim(words, choices.trim_words, at, top_length, max(shared[first], next_length))
         }
 
         if choices.allow(length, sagas) {
@@ -266,9 +289,16 @@ pub fn collect(
 // Returns how many of a group's words are left once the listed ones come off their end, or 0 if the
 // row is left to the enclosing group. It doesn't read that group's words, or else the groups that
 // nest in a long run of listed words would each read it all.
-fn trim(phrase: [u32], listed: [u32], enclosing_length: u32) -> u32 {
-  for at in reverse enclosing_length..phrase.size {
-    if not listed.has(phrase[at]) { return u32(at + 1) }
+fn trim(words: [u32], listed: [u32], start: u32, whole: u32, enclosing_length: u32) -> u32 {
+  proved require start + whole <= words.size <= corpus.max_words, enclosing_length <= whole
+  spec length = trimmed_length(words, listed, start, whole)
+  claim never panics
+  claim result == if length > enclosing_length { length } else { 0 }
+
+  for offset in reverse enclosing_length..whole {
+    invariant length == trimmed_length(words, listed, start, offset)
+
+    if not listed.has(words[start + offset]) { return offset + 1 }
   }
 
   0

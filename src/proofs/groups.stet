@@ -93,15 +93,18 @@ proof fn rank_is_done(ranked: Ranked, offered: [Phrase], end: Int, length: Int) 
 }
 
 // No other group ends with this one, and has a length between it and the one that encloses it.
-proof fn group_ends(ranked: Ranked, offered: [Phrase], row: Phrase) {
-  require ranked.is_group(row.first_suffix, end_of(row), row.length), ranked.describes(row)
-  require has_rows(ranked, offered, end_of(row), row.length)
+proof fn group_ends(ranked: Ranked, offered: [Phrase], group: Phrase) {
+  require ranked.is_group(group.first_suffix, end_of(group), group.length), ranked.describes(group)
+  require group.length == least_shared(ranked.shared, group.first_suffix, end_of(group))
+  require has_rows(ranked, offered, end_of(group), group.length)
 
+  spec length = trimmed_length(ranked.words, ranked.choices.trim_words, group.start, group.length)
+  spec row = Phrase { ..group, length: u32(length) }
   spec outer = ranked.shared[row.first_suffix]
   spec more = if ranked.is_row(row) { offered + [row] } else { offered }
   claim not offered.has(row), has_rows(ranked, more, end_of(row), outer)
 
-  unfold has_rows(ranked, offered, end_of(row), row.length)
+  unfold has_rows(ranked, offered, end_of(row), group.length)
   least_is_least(ranked.shared, row.first_suffix, end_of(row))
 }
 

@@ -42,6 +42,22 @@ pub proof fn order_is_the_rules(index: Index, a: Int, b: Int) {
   suffixes.common_is_exact(index.sagas.words, index.reach, a, b)
 }
 
+pub proof fn shared_words_are_in_the_corpus(index: Index) {
+  require index.is_right()
+  claim every rank, at in index.order { at + index.shared[rank] <= index.reach.size }
+
+  prove every rank in 1..index.order.size {
+    index.order[rank] + index.shared[rank] <= index.reach.size
+  } by {
+    suffixes.common_is_exact(
+      index.sagas.words,
+      index.reach,
+      index.order[rank - 1],
+      index.order[rank],
+    )
+  }
+}
+
 pub proof fn index_keeps_the_rules(index: Index) {
   require index.is_right()
   claim index.sagas.is_index(index.order, index.shared)

@@ -2,10 +2,12 @@
 
 import ../ranking { Phrase }
 import ../repeats
+import ../rules { Sagas }
 import ../suffixes { common }
 import ./counting { lists }
 import ./indexing { Index, occurring_is_sharing, order_is_the_rules }
 import ./runs { Run, ranked }
+import ./trimming
 
 spec fn run_of(row: Phrase) -> Run {
   first = row.first_suffix
@@ -16,7 +18,7 @@ proof fn row_is_a_run(index: Index, row: Phrase) {
   require index.is_right(), ranked(index).is_row(row)
   claim run_of(row).is_in(index), row.occurrences >= 2
   claim row.start == index.order[run_of(row).end - 1]
-  claim row.length == repeats.least_shared(index.shared, row.first_suffix, run_of(row).end)
+  claim row.length <= repeats.least_shared(index.shared, row.first_suffix, run_of(row).end)
 
   end = run_of(row).end
   repeats.least_is_least(index.shared, row.first_suffix, end)
@@ -31,8 +33,15 @@ proof fn row_is_right(index: Index, row: Phrase) {
   runs.run_has_the_occurrences(index, run_of(row))
   runs.run_counts_occurrences(index, run_of(row))
   runs.run_counts_sagas(index, run_of(row))
-  runs.run_extends_right(index, run_of(row))
-  runs.run_extends_left(index, run_of(row))
+
+  whole = repeats.least_shared(index.shared, row.first_suffix, run_of(row).end)
+  group = Run { ..run_of(row), length: whole }
+  trimming.run_has_a_whole_phrase(index, run_of(row))
+  runs.run_counts_sagas(index, group)
+  runs.run_extends_right(index, group)
+  runs.run_extends_left(index, group)
+  trimming.trimmed_length_is_the_rules(index.sagas, row.start, whole, row.length)
+  prove index.sagas.is_whole(row.start, whole)
 }
 
 spec fn run_start(shared: [u32], length: Int, rank: Int) -> Int {
@@ -54,6 +63,19 @@ spec fn run_end(shared: [u32], length: Int, rank: Int) -> Int {
   if is_last { rank + 1 } else { run_end(shared, length, rank + 1) }
 }
 
+// The length of a whole phrase that trims to this one, among those of up to `most` words.
+spec fn whole_length(sagas: Sagas, start: Int, length: Int, most: Int) -> Int {
+  require any whole in length..most + 1 {
+    sagas.is_whole(start, whole) and sagas.trims_to(start, whole, length)
+  }
+
+  decreases most
+  claim sagas.is_whole(start, result), sagas.trims_to(start, result, length)
+
+  is_found = sagas.is_whole(start, most) and sagas.trims_to(start, most, length)
+  if is_found { most } else { whole_length(sagas, start, length, most - 1) }
+}
+
 // The pass offers a row for each wanted phrase.
 proof fn wanted_has_a_row(index: Index, offered: [Phrase], start: Int, length: Int) {
   require index.is_right(),
@@ -69,10 +91,23 @@ proof fn wanted_has_a_row(index: Index, offered: [Phrase], start: Int, length: I
   end = run_end(index.shared, length, own)
   run = Run { start, length, first, end }
 
+  whole = whole_length(index.sagas, start, length, index.reach.size)
+  longer = Run {
+    start,
+    length: whole,
+    first: run_start(index.shared, whole, own),
+    end: run_end(index.shared, whole, own),
+  }
+
   runs.run_counts_sagas(index, run)
-  runs.run_extends_right(index, run)
-  runs.run_extends_left(index, run)
+  trimming.own_group_trims_alike(index, run, longer)
   repeats.least_is_least(index.shared, first, end)
+  trimming.trimmed_length_is_the_rules(
+    index.sagas,
+    index.order[end - 1],
+    repeats.least_shared(index.shared, first, end),
+    length,
+  )
   row = Phrase {
     start: index.order[end - 1],
     length: u32(length),

@@ -1,0 +1,70 @@
+// Why trimming each group by itself finds just the trimmed phrases that rules.stet asks for.
+
+import ../repeats { last_change_before, least_shared, trimmed_length }
+import ../rules { Sagas }
+import ../suffixes
+import ./indexing { Index }
+import ./runs { Run, ranked }
+
+pub proof fn trimmed_length_is_the_rules(sagas: Sagas, start: Int, whole: Int, length: Int) {
+  decreases whole
+  claim sagas.trims_to(start, whole, length)
+    == (0 < length == trimmed_length(sagas.words, sagas.choices.trim_words, start, whole))
+
+  if whole > 0 { trimmed_length_is_the_rules(sagas, start, whole - 1, length) }
+}
+
+// The same ranks are the run of all the words that they share, at any of their positions.
+pub proof fn run_has_a_whole_phrase(index: Index, run: Run) {
+  require index.is_right(), run.is_in(index), run.first + 1 < run.end
+
+  spec whole = least_shared(index.shared, run.first, run.end)
+  claim whole >= run.length, Run { ..run, length: whole }.is_in(index)
+
+  repeats.least_is_least(index.shared, run.first, run.end)
+  own = index.order.find_where(at => at == run.start) else 0
+  suffixes.suffix_array_has_no_repeats(index.sagas.words, index.reach, index.order)
+  runs.occurs_across(index, whole, own, if own == run.first { run.end - 1 } else { run.first })
+}
+
+proof fn later_end_has_later_change(words_before: [Int], end: Int, later: Int) {
+  require end <= later <= words_before.size
+  decreases later
+  claim last_change_before(words_before, end) <= last_change_before(words_before, later)
+
+  if end < later and later > 0 { later_end_has_later_change(words_before, end, later - 1) }
+}
+
+// If a whole phrase trims to `run`'s, then so does the phrase of `run`'s own group.
+pub proof fn own_group_trims_alike(index: Index, run: Run, longer: Run) {
+  require index.is_right(), run.is_in(index), longer.is_in(index), longer.start == run.start
+  require index.sagas.is_whole(run.start, longer.length)
+  require index.sagas.trims_to(run.start, longer.length, run.length)
+  claim run.first + 1 < run.end
+  claim last_change_before(ranked(index).words_before, run.end) > run.first
+  claim index.sagas.trims_to(
+    index.order[run.end - 1],
+    least_shared(index.shared, run.first, run.end),
+    run.length,
+  )
+
+  suffixes.suffix_array_has_no_repeats(index.sagas.words, index.reach, index.order)
+  prove run.first <= longer.first and longer.end <= run.end
+  runs.run_counts_sagas(index, longer)
+  runs.run_extends_right(index, longer)
+  runs.run_extends_left(index, longer)
+  later_end_has_later_change(ranked(index).words_before, longer.end, run.end)
+
+  whole = least_shared(index.shared, run.first, run.end)
+  repeats.least_is_least(index.shared, run.first, run.end)
+  repeats.least_is_least(index.shared, longer.first, longer.end)
+  prove whole <= longer.length
+  run_has_a_whole_phrase(index, run)
+  runs.run_has_the_occurrences(index, Run { ..run, length: whole })
+  occurrences_trim_alike(index.sagas, run.start, whole, run.length, index.order[run.end - 1])
+}
+
+proof fn occurrences_trim_alike(sagas: Sagas, start: Int, whole: Int, length: Int, at: Int) {
+  require sagas.occurs_at(start, whole, at), sagas.trims_to(start, whole, length)
+  claim sagas.trims_to(at, whole, length)
+}
