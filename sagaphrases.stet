@@ -227,6 +227,11 @@ export fn find_phrases_with(
     every row in table[..result.row_count] { sagas.is_in_different_sagas(row.start, row.length) }
   }
 
+  // No row's phrase ends in a word that's listed to trim.
+  claim if succeeds {
+    every row in table[..result.row_count] { not ends_in_one_of(choices.trim_words, words, row) }
+  }
+
   // No phrase crosses a manuscript's end or a gap, at its `start` or at any other occurrence.
   claim if succeeds {
     are_unbroken(table, result.row_count, suffixes, words.size, manuscript_ends, gaps)
@@ -331,6 +336,12 @@ spec fn are_unbroken(
   }
 }
 
+// A row that isn't in the corpus counts as ending in anything, so that a claim can't pass it.
+spec fn ends_in_one_of(listed: [u32], words: [u32], row: Phrase) -> Bool {
+  last = words.get(row.start + row.length - 1) else return true
+  listed.has(last)
+}
+
 // `reach` lasts the whole search. Each stage has its own use for the spare buffers, and the sort
 // borrows `shared` as a third.
 fn search(
@@ -365,6 +376,10 @@ fn search(
   claim sagas.has_phrase_count(result.phrase_count)
   claim every row in table[..result.row_count] {
     sagas.is_in_different_sagas(row.start, row.length)
+  }
+
+  claim every row in table[..result.row_count] {
+    not ends_in_one_of(choices.trim_words, words, row)
   }
 
   claim are_unbroken(table, result.row_count, suffixes, words.size, manuscript_ends, gaps)

@@ -3,6 +3,7 @@
 import ../repeats { last_change_before, least_shared, trimmed_length }
 import ../rules { Sagas }
 import ../suffixes
+import ./counting
 import ./indexing { Index }
 import ./runs { Run, ranked }
 
@@ -67,4 +68,19 @@ pub proof fn own_group_trims_alike(index: Index, run: Run, longer: Run) {
 proof fn occurrences_trim_alike(sagas: Sagas, start: Int, whole: Int, length: Int, at: Int) {
   require sagas.occurs_at(start, whole, at), sagas.trims_to(start, whole, length)
   claim sagas.trims_to(at, whole, length)
+}
+
+// With no words listed, the phrases to find are those of a search that knows nothing of trimming.
+pub proof fn an_empty_list_trims_nothing(sagas: Sagas, start: Int, length: Int) {
+  require sagas.choices.are_valid(sagas.ends.size), sagas.choices.trim_words.is_empty()
+  claim sagas.is_wanted(start, length)
+    == (sagas.meets_the_limits(start, length)
+      and not sagas.extends_right(start, length)
+      and not sagas.extends_left(start, length))
+
+  if sagas.meets_the_limits(start, length) {
+    _first = counting.nth_passing(0, sagas.ends.size, saga => sagas.occurs_in(start, length, saga))
+    prove sagas.can_read(start, length)
+    prove sagas.trims_to(start, length, length)
+  }
 }
