@@ -296,8 +296,6 @@ fn trim(words: [u32], listed: [u32], start: u32, whole: u32, enclosing_length: u
   claim result == if length > enclosing_length { length } else { 0 }
 
   for offset in reverse enclosing_length..whole {
-    invariant length == trimmed_length(words, listed, start, offset)
-
     if not listed.has(words[start + offset]) { return offset + 1 }
   }
 

@@ -37,11 +37,9 @@ proof fn row_is_right(index: Index, row: Phrase) {
   whole = repeats.least_shared(index.shared, row.first_suffix, run_of(row).end)
   group = Run { ..run_of(row), length: whole }
   trimming.run_has_a_whole_phrase(index, run_of(row))
-  runs.run_counts_sagas(index, group)
   runs.run_extends_right(index, group)
   runs.run_extends_left(index, group)
   trimming.trimmed_length_is_the_rules(index.sagas, row.start, whole, row.length)
-  prove index.sagas.is_whole(row.start, whole)
 }
 
 spec fn run_start(shared: [u32], length: Int, rank: Int) -> Int {
@@ -101,7 +99,6 @@ proof fn wanted_has_a_row(index: Index, offered: [Phrase], start: Int, length: I
 
   runs.run_counts_sagas(index, run)
   trimming.own_group_trims_alike(index, run, longer)
-  repeats.least_is_least(index.shared, first, end)
   trimming.trimmed_length_is_the_rules(
     index.sagas,
     index.order[end - 1],

@@ -50,17 +50,18 @@ pub proof fn own_group_trims_alike(index: Index, run: Run, longer: Run) {
   )
 
   suffixes.suffix_array_has_no_repeats(index.sagas.words, index.reach, index.order)
+
+  // The longer phrase's run is inside this one, so its words before differ here too.
   prove run.first <= longer.first and longer.end <= run.end
   runs.run_counts_sagas(index, longer)
   runs.run_extends_right(index, longer)
   runs.run_extends_left(index, longer)
   later_end_has_later_change(ranked(index).words_before, longer.end, run.end)
 
+  // This group's phrase stops among the listed words that the longer one ends in.
   whole = least_shared(index.shared, run.first, run.end)
   repeats.least_is_least(index.shared, run.first, run.end)
-  repeats.least_is_least(index.shared, longer.first, longer.end)
   prove whole <= longer.length
-  run_has_a_whole_phrase(index, run)
   runs.run_has_the_occurrences(index, Run { ..run, length: whole })
   occurrences_trim_alike(index.sagas, run.start, whole, run.length, index.order[run.end - 1])
 }
@@ -80,7 +81,6 @@ pub proof fn an_empty_list_trims_nothing(sagas: Sagas, start: Int, length: Int) 
 
   if sagas.meets_the_limits(start, length) {
     _first = counting.nth_passing(0, sagas.ends.size, saga => sagas.occurs_in(start, length, saga))
-    prove sagas.can_read(start, length)
     prove sagas.trims_to(start, length, length)
   }
 }
