@@ -1,5 +1,5 @@
 # Repeated phrases in the sagas
-A library for Rust programs, which finds the longest phrases that recur across different sagas. You pass one array of word numbers, with the sagas' boundaries and their damaged passages. It builds a suffix array in your buffers, and fills a table of phrases, ranked by length and then by how many sagas use them. To look for stock phrases, you can also group manuscripts into sagas, limit the words and sagas, and rank by sagas first.
+A library for Rust programs, which finds the longest phrases that recur across different sagas. You pass one array of word numbers, with the sagas' boundaries and their damaged passages. It builds a suffix array in your buffers, and fills a table of phrases, ranked by length and then by how many sagas use them. To look for stock phrases, you can also group manuscripts into sagas, limit the words and sagas, rank by sagas first, and trim linking words from the ends of phrases.
 
 No phrase crosses a saga boundary or a gap, and a phrase is left out if all its occurrences extend to the same longer one. NOTES.md has the choices that SPEC.md left open.
 
@@ -27,6 +27,18 @@ cargo run --quiet --release -- --by-sagas --min-words 4 4 samples/*.txt
 words sagas times  phrase
     5     3     3  hann var mikill maðr ok (bard, grim, thora)
     5     3     3  þat var einn dag um (bard, grim, thora)
+    4     3     3  nú er þar til (bard, grim, thora)
+    8     2     2  ok er nú kyrrt um hríð ok lýkr (bard, grim)
+4 of 9 phrases
+```
+Two of those end in a linking word that belongs to whatever came next. `--trim WORDS` takes such words off the ends of phrases, and leaves them anywhere else. Put commas between them. Their case is ignored, and one that's empty or in no file does nothing.
+```sh
+cargo run --quiet --release -- --by-sagas --min-words 4 --trim ok,um 4 samples/*.txt
+```
+```text
+words sagas times  phrase
+    4     3     3  hann var mikill maðr (bard, grim, thora)
+    4     3     3  þat var einn dag (bard, grim, thora)
     4     3     3  nú er þar til (bard, grim, thora)
     8     2     2  ok er nú kyrrt um hríð ok lýkr (bard, grim)
 4 of 9 phrases
@@ -111,15 +123,17 @@ let summary = find_phrases_with(
 | `least_words` | 1 | Leaves out shorter phrases. It can't be 0. |
 | `most_words` | `None`: no limit | Leaves out longer phrases. They aren't cut, and don't bring back the parts that were omitted in their favor. It can't be below `least_words`. |
 | `order` | `ByLength` | Ranks by length and then sagas, or with `BySagas` by sagas and then length. Ties go to occurrences, and then word numbers. |
+| `trim_words` | Empty | Takes these words off the end of each phrase that's found. The row is for what's left, and the limits and the order go by that. If nothing is left, there's no row. The list may be in any order, repeat a number, or have numbers that no saga uses. |
 
-`summary.phrase_count` counts just the phrases that meet the limits. A `SearchRefusal` holds either the choice that's wrong, or a `Refusal` of the kind that `find_phrases` gives. The two searches take about as long, though scattered saga numbers on millions of tiny manuscripts add up to a half.
+`summary.phrase_count` counts just the phrases that meet the limits. A `SearchRefusal` holds either the choice that's wrong, or a `Refusal` of the kind that `find_phrases` gives. The two searches take about as long, though scattered saga numbers on millions of tiny manuscripts add up to a half. Four dozen words to trim add next to nothing on prose, and added 40% on the worst text that was tried, which had only listed words. The list is searched from its start for each word that might come off, so thousands of words cost more.
 
 ## What's proved
 These hold for every call of `find_phrases` or `find_phrases_with`, on a corpus of any size. The claims are at the top of each function, and src/rules.stet defines their terms from just your words, ends, gaps and choices. For `find_phrases`, the choices are the defaults in the table above, so each manuscript is a saga.
 - **The counts are exact.** A row's `occurrences` is how often its phrase occurs in all the manuscripts, and `sagas` is how many sagas it occurs in. Its part of `suffixes` has each of those occurrences once, and nothing else.
 - **The manuscripts of a saga count as one saga.** A phrase that's in only one saga never gets a row.
 - **No phrase crosses a manuscript's end or a gap,** at its `start` or at any occurrence that it counts.
-- **Just the right phrases are found:** those that meet the limits on sagas and words, unless the same word comes before all their occurrences, or the same word after them all, with no manuscript's end or gap between. None has two rows. `phrase_count` is how many there are, which is at most the number of words.
+- **Just the right phrases are found.** Take each phrase that two or more sagas have, unless the same word comes before all its occurrences, or the same word after them all, with no manuscript's end or gap between. Take any `trim_words` off its end. What's left is found if it meets the limits on sagas and words. None has two rows. `phrase_count` is how many there are, which is at most the number of words.
+- **No row's phrase ends in one of `trim_words`.** With an empty list, the phrases are just those that meet the limits and don't extend.
 - **The table has the best of them, in the chosen order:** by length and then sagas, or by sagas and then length, and after that by occurrences and then word numbers. A phrase is left out only if the table is full, and every row ranks above it.
 - **`suffixes` has each readable position once, in order,** and each length in `shared` is exact. The choices have no part in that order or those lengths.
 - **A call is refused exactly when** there are more than 2^31 - 1 words, a boundary or a gap is out of place, a buffer is short, or a choice breaks its rule in the table above. A refused call writes to no buffer.
@@ -132,9 +146,10 @@ The proofs stop at the library's Stet source. They don't cover the bridge from R
 
 ## What's only tested
 - **The stack.** A call needs 88 KiB to begin, and on a thread with much less it ends with the error `TooDeep`. The sorts recurse, so searches of a million words are tested on a thread with 256 KiB, including a text that makes the suffix sort go deep.
+- **That trimming stays quick** on a run of a million listed words.
 - **The wording of a refusal's message.**
 - **The bridge from Rust, and the small caller** in hosts/rust, with its options and the names in its rows. One test checks that the bridge allocates nothing to pass the choices. The largest corpus that the tests pass it has 34 million words.
-- **That src/rules.stet says what SPEC.md and NOTES.md mean.** The answers are also compared with two searches that share nothing with it. One is a slow model, on random corpora and on every tiny one (two different words, and up to six words, gaps and boundaries in all). The other is in Rust, on corpora of a million words. The slow model is also tried with random choices, and the one in Rust with saga numbers, limits and both orders.
+- **That src/rules.stet says what SPEC.md and NOTES.md mean.** The answers are also compared with two searches that share nothing with it. One is a slow model, on random corpora and on every tiny one (two different words, and up to six words, gaps and boundaries in all). The other is in Rust, on corpora of a million words. The slow model is also tried with random choices, and with every list of those two words to trim. The one in Rust is tried with saga numbers, limits, both orders and words to trim.
 
 The times above are measured by hand.
 
