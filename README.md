@@ -132,11 +132,16 @@ These hold for every call of `find_phrases` or `find_phrases_with`, on a corpus 
 - **The counts are exact.** A row's `occurrences` is how often its phrase occurs in all the manuscripts, and `sagas` is how many sagas it occurs in. Its part of `suffixes` has each of those occurrences once, and nothing else.
 - **The manuscripts of a saga count as one saga.** A phrase that's in only one saga never gets a row.
 - **No phrase crosses a manuscript's end or a gap,** at its `start` or at any occurrence that it counts.
-- **Just the right phrases are found.** Take each phrase that two or more sagas have, unless the same word comes before all its occurrences, or the same word after them all, with no manuscript's end or gap between. Take any `trim_words` off its end. What's left is found if it meets the limits on sagas and words. None has two rows. `phrase_count` is how many there are, which is at most the number of words.
-- **No row's phrase ends in one of `trim_words`.** With an empty list, the phrases are just those that meet the limits and don't extend.
-- **The table has the best of them, in the chosen order:** by length and then sagas, or by sagas and then length, and after that by occurrences and then word numbers. A phrase is left out only if the table is full, and every row ranks above it.
+- **Just the right phrases are found.** They're the ones that these steps leave:
+  1. Take each phrase that two or more sagas have.
+  2. Drop it if the same word comes before all its occurrences, or the same word after them all, with no manuscript's end or gap between.
+  3. Take any `trim_words` off its end, and drop it if nothing is left.
+  4. Keep what's left if that meets the limits on sagas and words.
+- **Each phrase is found once,** even if several are trimmed to it. `phrase_count` is how many were found, which is at most the number of words.
+- **No row's phrase ends in one of `trim_words`.** An empty list trims nothing.
+- **The table has the best phrases, in the chosen order:** by length and then sagas, or by sagas and then length, and after that by occurrences and then word numbers. A phrase is left out only if the table is full, and every row ranks above it.
 - **`suffixes` has each readable position once, in order,** and each length in `shared` is exact. The choices have no part in that order or those lengths.
-- **A call is refused exactly when** there are more than 2^31 - 1 words, a boundary or a gap is out of place, a buffer is short, or a choice breaks its rule in the table above. A refused call writes to no buffer.
+- **A call is refused exactly when** there are more than 2^31 - 1 words, `saga_ends` is out of order or doesn't end at the number of words, a gap runs backward or past the last word, a buffer is short, or a choice breaks its rule in the table above. A refused call writes to no buffer.
 - **A refusal's reason is true.** The choice that it names breaks that rule, the manuscript or gap that it names is wrong in just that way, or the buffer that it names is short, and `needed` is the least size that will do. If several things are wrong, it gives one of them.
 - **Every other call finishes with its answer,** if it has enough stack. No check on an index, a sum or a size can stop it.
 - **The search allocates no memory.** The bridge from Rust may, on a thread's first call.
@@ -145,7 +150,7 @@ These hold for every call of `find_phrases` or `find_phrases_with`, on a corpus 
 The proofs stop at the library's Stet source. They don't cover the bridge from Rust, the stack, or how long a call takes.
 
 ## What's only tested
-- **The stack.** A call needs 88 KiB to begin, and on a thread with much less it ends with the error `TooDeep`. The sorts recurse, so searches of a million words are tested on a thread with 256 KiB, including a text that makes the suffix sort go deep.
+- **The stack.** A call needs 88 KiB of free stack to begin, and with too little it ends with the error `TooDeep`. The thread has to be larger than that: tried by hand, 96 KiB was too small and 100 KiB was enough. The sorts recurse, so searches of a million words are tested on a thread with 256 KiB, including a text that makes the suffix sort go deep.
 - **That trimming stays quick** on a run of a million listed words.
 - **The wording of a refusal's message.**
 - **The bridge from Rust, and the small caller** in hosts/rust, with its options and the names in its rows. One test checks that the bridge allocates nothing to pass the choices. The largest corpus that the tests pass it has 34 million words.
