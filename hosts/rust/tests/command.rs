@@ -1,6 +1,10 @@
 //! Runs the built caller.
 
-use std::process::Command;
+use std::ffi::OsStr;
+use std::fs;
+use std::path::Path;
+use std::process::{self, Command};
+use std::sync::atomic::{AtomicUsize, Ordering};
 
 const USAGE: &str = "\
 usage: stock_phrases [--min-words N] [--max-words N] [--min-sagas N] [--by-sagas] [--trim WORDS]
@@ -9,9 +13,32 @@ Each SAGA is a FILE, or --saga NAME FILE for a manuscript of the saga NAME.
 WORDS are the words to trim from the ends of phrases, with commas between them.
 ";
 
-/// Returns the exit code, the output and the errors.
-fn run(args: &[&str]) -> (i32, String, String) {
-    let output = Command::new(env!("CARGO_BIN_EXE_stock_phrases")).args(args).output().unwrap();
+/// The exit code, the output and the errors.
+type Outcome = (i32, String, String);
+
+fn run(args: &[&str]) -> Outcome {
+    run_in(Path::new("."), args)
+}
+
+/// Runs in a new folder, which has a file for each path and text.
+fn run_on(files: &[(&str, &str)], args: impl IntoIterator<Item: AsRef<OsStr>>) -> Outcome {
+    static RUNS: AtomicUsize = AtomicUsize::new(0);
+    let name = format!("{}-{}", process::id(), RUNS.fetch_add(1, Ordering::Relaxed));
+    let folder = Path::new(env!("CARGO_TARGET_TMPDIR")).join(name);
+    for (path, text) in files {
+        let path = folder.join(path);
+        fs::create_dir_all(path.parent().unwrap()).unwrap();
+        fs::write(path, text).unwrap();
+    }
+
+    let outcome = run_in(&folder, args);
+    fs::remove_dir_all(folder).unwrap();
+    outcome
+}
+
+fn run_in(folder: &Path, args: impl IntoIterator<Item: AsRef<OsStr>>) -> Outcome {
+    let output =
+        Command::new(env!("CARGO_BIN_EXE_stock_phrases")).current_dir(folder).args(args).output().unwrap();
     let text = |bytes| String::from_utf8(bytes).unwrap();
     (output.status.code().unwrap(), text(output.stdout), text(output.stderr))
 }
@@ -46,7 +73,7 @@ fn it_needs_a_number_of_rows_and_two_sagas() {
 }
 
 /// Runs a command line, in which BARD, GRIM and THORA stand for the samples.
-fn run_line(line: &str) -> (i32, String, String) {
+fn run_line(line: &str) -> Outcome {
     let args = line.split(' ').map(|arg| match arg {
         "BARD" => "samples/bard.txt",
         "GRIM" => "samples/grim.txt",
@@ -174,5 +201,46 @@ fn refused_choices_give_the_reason() {
     ] {
         let expected = (1, "".into(), format!("stock_phrases: {reason}\n"));
         assert_eq!(run_line(&format!("{options} 5 BARD GRIM")), expected);
+    }
+}
+
+const PHRASE: &str = "hann var mikill maðr";
+
+fn only_row(words: usize, sagas: usize, times: usize, phrase_and_names: &str) -> Outcome {
+    let row = format!("{words:5} {sagas:5} {times:5}  {phrase_and_names}");
+    (0, format!("words sagas times  phrase\n{row}\n1 of 1 phrases\n"), "".into())
+}
+
+fn name_refusal(name: &str, first_file: &str, second_file: &str) -> Outcome {
+    let errors = format!(
+        "stock_phrases: two sagas would be named \"{name}\", ignoring case: those of {first_file} and \
+         {second_file}\nUse --saga NAME FILE to give them different names, or exactly the same name if \
+         they're one saga.\n"
+    );
+    (1, "".into(), errors)
+}
+
+#[test]
+fn two_sagas_with_one_name_are_refused() {
+    let files = ["a", "b", "njala.1", "njala.2", "A/njala.txt", "B/njala.txt"].map(|path| (path, PHRASE));
+    for (line, expected) in [
+        ("9 a b ./a", name_refusal("a", "a", "./a")),
+        ("9 njala.1 njala.2", name_refusal("njala", "njala.1", "njala.2")),
+        ("9 A/njala.txt B/njala.txt", name_refusal("njala", "A/njala.txt", "B/njala.txt")),
+        ("9 --saga Njála a --saga njála b", name_refusal("Njála", "a", "b")),
+        ("9 --saga njala a njala.1", name_refusal("njala", "a", "njala.1")),
+    ] {
+        assert_eq!(run_on(&files, line.split(' ')), expected, "for {line}");
+    }
+}
+
+#[test]
+fn files_with_one_name_can_be_grouped_or_told_apart() {
+    let files = ["b", "njala.1", "njala.2"].map(|path| (path, PHRASE));
+    for (line, times, names) in [
+        ("9 --saga njala njala.1 --saga njala njala.2 b", 3, "njala, b"),
+        ("9 --saga first njala.1 njala.2", 2, "first, njala"),
+    ] {
+        assert_eq!(run_on(&files, line.split(' ')), only_row(4, 2, times, &format!("{PHRASE} ({names})")));
     }
 }
