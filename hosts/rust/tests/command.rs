@@ -2,6 +2,7 @@
 
 use std::ffi::OsStr;
 use std::fs;
+use std::os::unix::ffi::OsStrExt;
 use std::path::Path;
 use std::process::{self, Command};
 use std::sync::atomic::{AtomicUsize, Ordering};
@@ -242,5 +243,60 @@ fn files_with_one_name_can_be_grouped_or_told_apart() {
         ("9 --saga first njala.1 njala.2", 2, "first, njala"),
     ] {
         assert_eq!(run_on(&files, line.split(' ')), only_row(4, 2, times, &format!("{PHRASE} ({names})")));
+    }
+}
+
+/// A way to give a manuscript on the command line.
+#[derive(Clone, Copy, Debug)]
+struct Manuscript {
+    /// What follows `--saga`, unless it's a bare file.
+    saga: Option<&'static [u8]>,
+    file: &'static str,
+    shown_name: &'static str,
+}
+
+impl Manuscript {
+    fn args(self) -> impl Iterator<Item = &'static OsStr> {
+        let option = self.saga.into_iter().flat_map(|name| [OsStr::new("--saga"), OsStr::from_bytes(name)]);
+        option.chain([OsStr::new(self.file)])
+    }
+}
+
+#[test]
+fn any_three_manuscripts_are_refused_just_if_two_sagas_would_show_one_name() {
+    let ways = [
+        (None, "njála", "njála"),
+        (None, "njála.1", "njála"),
+        (None, "old/NJÁLA.txt", "NJÁLA"),
+        (None, "njála.1.txt", "njála.1"),
+        (None, "njala", "njala"),
+        (Some("njála".as_bytes()), "a", "njála"),
+        (Some("Njála".as_bytes()), "b", "Njála"),
+        (Some(b"egla"), "njála", "egla"),
+        // These names aren't UTF-8, and look alike in a table.
+        (Some(b"nj\xE1la"), "a", "nj\u{FFFD}la"),
+        (Some(b"nj\xF3la"), "b", "nj\u{FFFD}la"),
+    ]
+    .map(|(saga, file, shown_name)| Manuscript { saga, file, shown_name });
+
+    for given in ways.map(|a| ways.map(|b| ways.map(|c| [a, b, c]))).as_flattened().as_flattened() {
+        let mut sagas: Vec<Manuscript> = vec![];
+        for &manuscript in given {
+            if manuscript.saga.is_none() || sagas.iter().all(|earlier| earlier.saga != manuscript.saga) {
+                sagas.push(manuscript);
+            }
+        }
+
+        let names: Vec<_> = sagas.iter().map(|saga| saga.shown_name).collect();
+        let mut pairs = (0..sagas.len()).flat_map(|second| (0..second).map(move |first| (first, second)));
+        let expected = match pairs.find(|&(a, b)| names[a].to_uppercase() == names[b].to_uppercase()) {
+            Some((a, b)) => name_refusal(names[a], sagas[a].file, sagas[b].file),
+            None if sagas.len() == 1 => (0, "words sagas times  phrase\n0 of 0 phrases\n".into(), "".into()),
+            None => only_row(4, sagas.len(), 3, &format!("{PHRASE} ({})", names.join(", "))),
+        };
+
+        let files = given.map(|manuscript| (manuscript.file, PHRASE));
+        let args = [OsStr::new("9")].into_iter().chain(given.iter().flat_map(|manuscript| manuscript.args()));
+        assert_eq!(run_on(&files, args), expected, "for {given:?}");
     }
 }
