@@ -13,6 +13,7 @@ There are none.
 7. My word array is never altered.
 8. The work is done in my buffers. If my boundaries, buffers or choices are wrong, I'm told so, and nothing is written.
 9. No row's phrase ends in a word that I listed to trim. With an empty list, nothing comes off, and the search is no slower for having the choice.
+10. No two sagas in the small caller's table have the same name, ignoring case.
 
 ## Other rules
 - A phrase extends if the same word comes before all its occurrences, or the same word after them all.
@@ -28,7 +29,8 @@ There are none.
 - A refusal counts manuscripts and gaps from 0.
 - The small caller ignores case. A space, a dash (`–`, `—` or `--`) or any of `. , : ; ! ? …` parts two words. Quotes, parentheses and hyphens are dropped from a word's ends, but kept inside it.
 - It takes any other character as part of a word, so the files have to write each accent the same way.
-- It needs two files or more, though they may be manuscripts of one saga. Each bare file is a saga of its own, even if it's the same file twice, or is named like another saga.
+- It needs two files or more, though they may be manuscripts of one saga.
+- It compares sagas' names as a table would show them, before it reads any file. It doesn't compare files, so one that's given under two different names is two sagas, and one that's given twice for a saga is counted twice.
 - It takes any argument that begins with `--` for an option, so such a file is written `./--name`. If an option is given twice, the last one counts. A number has to be from 0 to 2^64 - 1, or it gives the usage.
 - Only commas part the words after `--trim`, and nothing is dropped from their ends. So in `"ok, um"` the second word begins with a space, and no file has it.
 - Only square brackets mark damage, and a word that's partly in them is unreadable. A bare `...` isn't a gap.

@@ -43,7 +43,7 @@ words sagas times  phrase
     8     2     2  ok er nú kyrrt um hríð ok lýkr (bard, grim)
 4 of 9 phrases
 ```
-Among the files, `--saga NAME FILE` gives a manuscript of the saga NAME. A bare file is a saga of its own.
+Among the files, `--saga NAME FILE` gives a manuscript of the saga NAME. A bare file is a saga of its own, named without its folder or its last extension. If two different sagas would have the same name, ignoring case, as `njala.1` and `njala.2` would, the run is refused with exit code 1. Use `--saga` to give them different names, or exactly the same name if they're one saga.
 ```sh
 cargo run --quiet --release -- --min-words 5 --max-words 7 10 \
   --saga dala samples/bard.txt samples/grim.txt --saga dala samples/thora.txt

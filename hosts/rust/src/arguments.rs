@@ -27,6 +27,29 @@ pub struct Request<'a> {
     pub saga_names: Vec<&'a OsStr>,
 }
 
+impl Request<'_> {
+    /// Refuses two sagas whose names would be shown alike, ignoring case.
+    pub fn check_names(&self) -> Result<(), String> {
+        let name_of = |saga: u32| self.saga_names[saga as usize].to_string_lossy();
+        let mut firsts = HashMap::new();
+        for (&saga, path) in self.saga_numbers.iter().zip(&self.paths) {
+            let (first_saga, first_path) =
+                *firsts.entry(name_of(saga).to_lowercase()).or_insert((saga, path));
+            if saga != first_saga {
+                return Err(format!(
+                    "two sagas would be named \"{}\", ignoring case: those of {} and {}\n\
+                     Use --saga NAME FILE to give them different names, or exactly the same name if they're \
+                     one saga.",
+                    name_of(first_saga),
+                    first_path.display(),
+                    path.display()
+                ));
+            }
+        }
+        Ok(())
+    }
+}
+
 /// Returns `None` if the arguments don't fit the usage. It's for the library to judge the choices.
 pub fn parse(args: &[OsString]) -> Option<Request<'_>> {
     let mut args = args.iter().map(OsString::as_os_str);

@@ -25,6 +25,8 @@ fn main() -> ExitCode {
 }
 
 fn print_phrases(request: Request) -> Result<(), Box<dyn Error>> {
+    request.check_names()?;
+
     let Request { choices, trim_spellings, rows, paths, saga_numbers, saga_names } = request;
     let mut reader = Reader::default();
     for path in paths {

@@ -146,17 +146,18 @@ fn it_counts_the_manuscripts_of_a_saga_as_one() {
 
 #[test]
 fn a_bare_file_is_its_own_saga_whatever_it_is_called() {
-    for (files, names) in [
-        ("BARD --saga bard GRIM THORA", "bard, bard, thora"),
-        ("--saga grim BARD GRIM THORA", "grim, grim, thora"),
-        ("BARD --saga samples/bard.txt GRIM THORA", "bard, samples/bard.txt, thora"),
+    for (files, refusal) in [
+        ("BARD --saga bard GRIM THORA", name_refusal("bard", "samples/bard.txt", "samples/grim.txt")),
+        ("--saga grim BARD GRIM THORA", name_refusal("grim", "samples/bard.txt", "samples/grim.txt")),
+        ("BARD BARD THORA", name_refusal("bard", "samples/bard.txt", "samples/bard.txt")),
     ] {
-        let rows = format!("\n    5     3     3  hann var mikill maðr ok ({names})\n1 of 2 phrases");
-        assert_prints(&format!("--min-sagas 3 --min-words 5 1 {files}"), &rows);
+        assert_eq!(run_line(&format!("1 {files}")), refusal);
     }
 
-    let rows = "\n    5     3     3  hann var mikill maðr ok (bard, bard, thora)\n1 of 2 phrases";
-    assert_prints("--min-sagas 3 --min-words 5 --max-words 5 1 BARD BARD THORA", rows);
+    assert_prints(
+        "--min-sagas 3 --min-words 5 1 BARD --saga samples/bard.txt GRIM THORA",
+        "\n    5     3     3  hann var mikill maðr ok (bard, samples/bard.txt, thora)\n1 of 2 phrases",
+    );
 }
 
 #[test]
