@@ -301,3 +301,24 @@ fn any_three_manuscripts_are_refused_just_if_two_sagas_would_show_one_name() {
         assert_eq!(run_on(&files, args), expected, "for {given:?}");
     }
 }
+
+/// Compares two files, `a` and `b`, that have these texts.
+fn compare(a: &str, b: &str) -> Outcome {
+    run_on(&[("a", a), ("b", b)], ["9", "a", "b"])
+}
+
+fn assert_each_is_the_phrase(texts: &[&str]) {
+    for text in texts {
+        assert_eq!(compare(text, PHRASE), only_row(4, 2, 2, "hann var mikill maðr (a, b)"), "for {text:?}");
+    }
+}
+
+#[test]
+fn rare_quotes_and_hyphens_come_off_a_word() {
+    assert_each_is_the_phrase(&[
+        "\u{201F}hann var mikill maðr\u{201D}",
+        "\u{201B}hann var mikill maðr\u{2019}",
+        "\u{2E42}hann var mikill maðr\u{2E17}",
+        "hann var \u{2010} mikill maðr\u{2011}",
+    ]);
+}
