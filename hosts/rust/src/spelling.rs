@@ -174,4 +174,54 @@ mod tests {
         assert_eq!(reader.add_saga("a b]"), Err("a ] has no ["));
         assert_eq!(reader.corpus, Corpus::default());
     }
+
+    /// What README.md and NOTES.md take a character for. This shares no list with the code.
+    #[derive(Clone, Copy, PartialEq)]
+    enum Kind {
+        Separator,
+        Bracket,
+        Parenthesis,
+        Quote,
+        Hyphen,
+        Letter,
+    }
+
+    fn kind(c: char) -> Kind {
+        match c {
+            _ if c.is_whitespace() => Kind::Separator,
+            '.' | ',' | ':' | ';' | '!' | '?' | '–' | '—' | '…' => Kind::Separator,
+            '[' | ']' => Kind::Bracket,
+            '(' | ')' => Kind::Parenthesis,
+            // These are the ranges of Unicode's Quotation_Mark property.
+            '\u{22}'
+            | '\u{27}'
+            | '\u{AB}'
+            | '\u{BB}'
+            | '\u{2018}'..='\u{201F}'
+            | '\u{2039}'..='\u{203A}'
+            | '\u{2E42}'
+            | '\u{300C}'..='\u{300F}'
+            | '\u{301D}'..='\u{301F}'
+            | '\u{FE41}'..='\u{FE44}'
+            | '\u{FF02}'
+            | '\u{FF07}'
+            | '\u{FF62}'..='\u{FF63}' => Kind::Quote,
+            '-' | '\u{2010}' | '\u{2011}' | '\u{2E17}' | '\u{2E40}' => Kind::Hyphen,
+            _ => Kind::Letter,
+        }
+    }
+
+    #[test]
+    fn every_character_is_read_by_its_kind_around_between_and_inside_words() {
+        for c in char::MIN..=char::MAX {
+            let text = format!("{c}þá{c} {c} o{c}k");
+            let expected = match kind(c) {
+                Kind::Separator => "þá o k".into(),
+                Kind::Bracket => continue, // These are refused unless they're in pairs.
+                Kind::Parenthesis | Kind::Quote | Kind::Hyphen => format!("þá o{c}k"),
+                Kind::Letter => text.to_lowercase(),
+            };
+            assert_eq!(reading(&text), expected, "for {}", c.escape_unicode());
+        }
+    }
 }
