@@ -28,6 +28,7 @@ There are none.
 - An empty list of saga numbers isn't the default. It's refused, unless there are no manuscripts.
 - A refusal counts manuscripts and gaps from 0.
 - The small caller ignores case. A space, a dash (`–`, `—` or `--`) or any of `. , : ; ! ? …` parts two words. Quotes, parentheses and hyphens are dropped from a word's ends, but kept inside it.
+- A quote is any character with Unicode's Quotation_Mark property. The hyphens are `-`, U+2010, U+2011, U+2E17 and U+2E40. Inside a word, one kind of quote or hyphen doesn't match another.
 - It takes any other character as part of a word, so the files have to write each accent the same way.
 - It needs two files or more, though they may be manuscripts of one saga.
 - It compares sagas' names as a table would show them, before it reads any file. It doesn't compare files, so one that's given under two different names is two sagas, and one that's given twice for a saga is counted twice.

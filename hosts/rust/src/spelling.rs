@@ -7,8 +7,10 @@ use stet_sagaphrases::Gap;
 /// These part two words, as a space does.
 const SEPARATORS: &str = ".,:;!?–—…";
 
-/// These are dropped from a word's ends, but may be inside one, as in "Skalla-Grímr" or "k(onun)gr".
-const EDGE_MARKS: &str = "()\"'„“”‚‘’«»‹›-";
+/// The characters with Unicode's Quotation_Mark property.
+const QUOTES: &str = "\"'«»‘’‚‛“”„‟‹›⹂「」『』〝〞〟﹁﹂﹃﹄＂＇｢｣";
+
+const HYPHENS: [char; 5] = ['-', '\u{2010}', '\u{2011}', '\u{2E17}', '\u{2E40}'];
 
 #[derive(Default)]
 pub struct Reader {
@@ -66,7 +68,7 @@ fn tokens(text: &str) -> Result<Vec<Token>, &'static str> {
     let mut open_brackets = 0usize;
     let text = text.trim_start_matches('\u{feff}').replace("--", "—");
     for piece in text.split(|c: char| c.is_whitespace() || SEPARATORS.contains(c)) {
-        let word = piece.trim_matches(|c| EDGE_MARKS.contains(c));
+        let word = piece.trim_matches(is_edge_mark);
         if open_brackets > 0 || word.contains(['[', ']']) {
             tokens.push(Token::Damage);
         } else if !word.is_empty() {
@@ -86,6 +88,11 @@ fn tokens(text: &str) -> Result<Vec<Token>, &'static str> {
         return Err("a [ has no ]");
     }
     Ok(tokens)
+}
+
+/// These are dropped from a word's ends, but may be inside one, as in "Skalla-Grímr" or "k(onun)gr".
+fn is_edge_mark(c: char) -> bool {
+    matches!(c, '(' | ')') || HYPHENS.contains(&c) || QUOTES.contains(c)
 }
 
 fn narrow(count: usize) -> Result<u32, &'static str> {
@@ -214,11 +221,11 @@ mod tests {
     #[test]
     fn every_character_is_read_by_its_kind_around_between_and_inside_words() {
         for c in char::MIN..=char::MAX {
-            let text = format!("{c}þá{c} {c} o{c}k");
+            let text = format!("en {c}þá{c} {c} o{c}k");
             let expected = match kind(c) {
-                Kind::Separator => "þá o k".into(),
+                Kind::Separator => "en þá o k".into(),
                 Kind::Bracket => continue, // These are refused unless they're in pairs.
-                Kind::Parenthesis | Kind::Quote | Kind::Hyphen => format!("þá o{c}k"),
+                Kind::Parenthesis | Kind::Quote | Kind::Hyphen => format!("en þá o{c}k"),
                 Kind::Letter => text.to_lowercase(),
             };
             assert_eq!(reading(&text), expected, "for {}", c.escape_unicode());
