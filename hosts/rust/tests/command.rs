@@ -322,3 +322,13 @@ fn rare_quotes_and_hyphens_come_off_a_word() {
         "hann var \u{2010} mikill maðr\u{2011}",
     ]);
 }
+
+#[test]
+fn an_invisible_character_stops_no_match() {
+    assert_each_is_the_phrase(&[
+        "hann var\u{200B} mikill maðr",
+        "hann var\n\u{FEFF}mikill maðr",
+        "hann var mik\u{AD}ill maðr",
+        "hann var mikill maðr”\u{200E}",
+    ]);
+}
