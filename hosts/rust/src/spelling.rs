@@ -190,6 +190,7 @@ mod tests {
         Parenthesis,
         Quote,
         Hyphen,
+        Invisible,
         Letter,
     }
 
@@ -214,6 +215,7 @@ mod tests {
             | '\u{FF07}'
             | '\u{FF62}'..='\u{FF63}' => Kind::Quote,
             '-' | '\u{2010}' | '\u{2011}' | '\u{2E17}' | '\u{2E40}' => Kind::Hyphen,
+            '\u{AD}' | '\u{200B}'..='\u{200F}' | '\u{2060}' | '\u{FEFF}' => Kind::Invisible,
             _ => Kind::Letter,
         }
     }
@@ -226,9 +228,36 @@ mod tests {
                 Kind::Separator => "en þá o k".into(),
                 Kind::Bracket => continue, // These are refused unless they're in pairs.
                 Kind::Parenthesis | Kind::Quote | Kind::Hyphen => format!("en þá o{c}k"),
+                Kind::Invisible => "en þá ok".into(),
                 Kind::Letter => text.to_lowercase(),
             };
             assert_eq!(reading(&text), expected, "for {}", c.escape_unicode());
+        }
+    }
+
+    fn all_of(wanted: Kind) -> Vec<char> {
+        (char::MIN..=char::MAX).filter(|&c| kind(c) == wanted).collect()
+    }
+
+    /// Returns each way to cut a text in two.
+    fn cuts(text: &str) -> impl Iterator<Item = (&str, &str)> {
+        (0..=text.len()).filter_map(|at| text.split_at_checked(at))
+    }
+
+    /// A text with each kind of word, mark and damage, and how it's read.
+    const SCRAP: &str = "„Þá“ mælti--Skalla-Grímr, - (k(onun)gr);\r\n hann's [ok, er] ma[ðr]inn var.";
+    const SCRAP_READING: &str = "þá mælti skalla-grímr k(onun)gr hann's | var";
+
+    #[test]
+    fn invisible_characters_change_nothing_wherever_they_are() {
+        let invisible = all_of(Kind::Invisible);
+        for (before, after) in cuts(SCRAP) {
+            for first in &invisible {
+                for second in invisible.iter().map(char::to_string).chain(["".into()]) {
+                    let text = format!("{before}{first}{second}{after}");
+                    assert_eq!(reading(&text), SCRAP_READING, "in {text:?}");
+                }
+            }
         }
     }
 }
