@@ -12,6 +12,8 @@ const QUOTES: &str = "\"'«»‘’‚‛“”„‟‹›⹂「」『』〝〞
 
 const HYPHENS: [char; 5] = ['-', '\u{2010}', '\u{2011}', '\u{2E17}', '\u{2E40}'];
 
+const SOFT_HYPHEN: char = '\u{AD}';
+
 #[derive(Default)]
 pub struct Reader {
     pub corpus: Corpus,
@@ -66,7 +68,7 @@ enum Token {
 fn tokens(text: &str) -> Result<Vec<Token>, &'static str> {
     let mut tokens = vec![];
     let mut open_brackets = 0usize;
-    let text = text.trim_start_matches('\u{feff}').replace("--", "—");
+    let text = text.replace(is_invisible, "").replace("--", "—");
     for piece in text.split(|c: char| c.is_whitespace() || SEPARATORS.contains(c)) {
         let word = piece.trim_matches(is_edge_mark);
         if open_brackets > 0 || word.contains(['[', ']']) {
@@ -93,6 +95,10 @@ fn tokens(text: &str) -> Result<Vec<Token>, &'static str> {
 /// These are dropped from a word's ends, but may be inside one, as in "Skalla-Grímr" or "k(onun)gr".
 fn is_edge_mark(c: char) -> bool {
     matches!(c, '(' | ')') || HYPHENS.contains(&c) || QUOTES.contains(c)
+}
+
+fn is_invisible(c: char) -> bool {
+    matches!(c, SOFT_HYPHEN | '\u{200B}'..='\u{200F}' | '\u{2060}' | '\u{FEFF}')
 }
 
 fn narrow(count: usize) -> Result<u32, &'static str> {
