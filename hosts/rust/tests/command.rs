@@ -332,3 +332,31 @@ fn an_invisible_character_stops_no_match() {
         "hann var mikill maðr”\u{200E}",
     ]);
 }
+
+#[test]
+fn a_word_that_is_split_over_lines_is_one_word() {
+    assert_each_is_the_phrase(&[
+        "hann var mik-\nill maðr",
+        "hann var mik- \r\n  ill maðr",
+        "hann var mik\u{AD}\nill maðr",
+        "hann var mi\u{2010}\nk\u{2E17}\nill maðr",
+    ]);
+}
+
+#[test]
+fn a_dash_a_lone_hyphen_or_a_blank_line_joins_nothing() {
+    assert_each_is_the_phrase(&[
+        "hann var--\nmikill maðr",
+        "hann var -\nmikill maðr",
+        "hann var-\n\nmikill maðr-\n",
+    ]);
+}
+
+#[test]
+fn damage_to_either_part_of_a_split_word_makes_all_of_it_unreadable() {
+    assert_eq!(
+        compare("hann var mik-\n[ill] maðr", "hann var mik at finna"),
+        only_row(2, 2, 2, "hann var (a, b)")
+    );
+    assert_eq!(compare("[mik]-\nill kona", "ill kona"), only_row(1, 2, 2, "kona (a, b)"));
+}
