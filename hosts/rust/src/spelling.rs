@@ -250,9 +250,10 @@ mod tests {
         (0..=text.len()).filter_map(|at| text.split_at_checked(at))
     }
 
-    /// A text with each kind of word, mark and damage, and how it's read.
-    const SCRAP: &str = "„Þá“ mælti--Skalla-Grímr, - (k(onun)gr);\r\n hann's [ok, er] ma[ðr]inn var.";
-    const SCRAP_READING: &str = "þá mælti skalla-grímr k(onun)gr hann's | var";
+    /// A text with each kind of word, mark, damage and line break, and how it's read.
+    const SCRAP: &str = "„Þá“ mælti--Skalla-Grímr, - (k(onun)gr);\r\n hann's [ok, er] ma[ðr]inn var \
+        mik- \r\n\till, ster\u{AD}\nkr ok--\nvel -\nvígr-\n\nenn.";
+    const SCRAP_READING: &str = "þá mælti skalla-grímr k(onun)gr hann's | var mikill sterkr ok vel vígr enn";
 
     #[test]
     fn invisible_characters_change_nothing_wherever_they_are() {
@@ -262,6 +263,53 @@ mod tests {
                 for second in invisible.iter().map(char::to_string).chain(["".into()]) {
                     let text = format!("{before}{first}{second}{after}");
                     assert_eq!(reading(&text), SCRAP_READING, "in {text:?}");
+                }
+            }
+        }
+    }
+
+    /// Returns both kinds of line break, with spaces and tabs around them in many ways.
+    fn line_breaks() -> Vec<String> {
+        let spaces = ["", " ", "\t", " \t  ", "\u{A0}"];
+        let breaks = ["\n", "\r\n"].map(|end| spaces.map(|a| spaces.map(|b| format!("{a}{end}{b}"))));
+        breaks.as_flattened().concat()
+    }
+
+    fn joining_hyphens() -> Vec<char> {
+        [all_of(Kind::Hyphen), vec!['\u{AD}']].concat()
+    }
+
+    #[test]
+    fn splitting_a_word_over_two_lines_changes_nothing() {
+        let (hyphens, line_breaks) = (joining_hyphens(), line_breaks());
+        let whole = ["„MAÐR“", "Skalla-Grímr", "hann's", "k(onun)gr", "a\u{301}tti", "12r"];
+        let damaged = ["[mik]ill", "mik[ill]", "ma[ðr]inn", "[mikill]"];
+        for word in whole.into_iter().chain(damaged) {
+            let expected = reading(&format!("ok {word} var"));
+            // After a hyphen of the word's own, another wouldn't be single.
+            for (head, tail) in cuts(word).filter(|(head, tail)| !head.ends_with('-') && !tail.is_empty()) {
+                for hyphen in &hyphens {
+                    for line_break in &line_breaks {
+                        let text = format!("ok {head}{hyphen}{line_break}{tail} var");
+                        assert_eq!(reading(&text), expected, "in {text:?}");
+                    }
+                }
+            }
+        }
+    }
+
+    #[test]
+    fn any_other_line_break_is_a_space() {
+        let line_breaks = line_breaks();
+        for hyphen in joining_hyphens() {
+            let not_touching = [" ", "\t", "\n", ",", "…", "–", "—", "--", "---", "\u{2010}\u{2010}", " „"];
+            let not_last = [",", "“", ")", " ok", "\n", " \r\n ", "\r ", "\u{C}"];
+            let endings = not_touching.map(|mark| format!("{mark}{hyphen}"));
+            for ending in endings.into_iter().chain(not_last.map(|mark| format!("{hyphen}{mark}"))) {
+                let expected = if ending.ends_with("ok") { "var ok mikill" } else { "var mikill" };
+                for line_break in &line_breaks {
+                    let text = format!("var{ending}{line_break}mikill");
+                    assert_eq!(reading(&text), expected, "in {text:?}");
                 }
             }
         }
