@@ -14,7 +14,7 @@ There are none.
 8. The work is done in my buffers. If my boundaries, buffers or choices are wrong, I'm told so, and nothing is written.
 9. No row's phrase ends in a word that I listed to trim. With an empty list, nothing comes off, and the search is no slower for having the choice.
 10. No two sagas in the small caller's table have the same name, ignoring case.
-11. Quotes around a word change no row. Nor do invisible characters in it.
+11. Splitting a word between two letters, by a hyphen at a line's end, changes no row. Nor do quotes around a word, or invisible characters in it.
 
 ## Other rules
 - A phrase extends if the same word comes before all its occurrences, or the same word after them all.
@@ -30,7 +30,9 @@ There are none.
 - A refusal counts manuscripts and gaps from 0.
 - The small caller ignores case. A space, a dash (`–`, `—` or `--`) or any of `. , : ; ! ? …` parts two words. Quotes, parentheses and hyphens are dropped from a word's ends, but kept inside it.
 - A quote is any character with Unicode's Quotation_Mark property. The hyphens are `-`, U+2010, U+2011, U+2E17 and U+2E40. Inside a word, one kind of quote or hyphen doesn't match another.
-- It ignores the invisible characters U+200B to U+200F, U+2060, U+FEFF and the soft hyphen (U+00AD). So a zero-width space doesn't part two words.
+- If a single hyphen or a soft hyphen touches a word's end, with only spaces after it on its line, the word goes on at the start of the next line, even if it's damaged. The break has to be one LF or CR LF, and tabs and any kind of space around it are dropped. A dash, two hyphens or a blank line joins nothing.
+- A bracket, parenthesis or quote just before that hyphen counts as the word's end, so `k(onun)-` joins. One after it stops the join, so `[mik-]` doesn't.
+- It ignores the invisible characters U+200B to U+200F, U+2060 and U+FEFF, and the soft hyphen (U+00AD) where it doesn't join two lines. So a zero-width space doesn't part two words.
 - It takes any other character as part of a word, so the files have to write each accent the same way.
 - It needs two files or more, though they may be manuscripts of one saga.
 - It compares sagas' names as a table would show them, before it reads any file. It doesn't compare files, so one that's given under two different names is two sagas, and one that's given twice for a saga is counted twice.

@@ -12,6 +12,7 @@ const QUOTES: &str = "\"'«»‘’‚‛“”„‟‹›⹂「」『』〝〞
 
 const HYPHENS: [char; 5] = ['-', '\u{2010}', '\u{2011}', '\u{2E17}', '\u{2E40}'];
 
+/// This is invisible, but at a line's end it joins a word as a hyphen does.
 const SOFT_HYPHEN: char = '\u{AD}';
 
 #[derive(Default)]
@@ -68,8 +69,8 @@ enum Token {
 fn tokens(text: &str) -> Result<Vec<Token>, &'static str> {
     let mut tokens = vec![];
     let mut open_brackets = 0usize;
-    let text = text.replace(is_invisible, "").replace("--", "—");
-    for piece in text.split(|c: char| c.is_whitespace() || SEPARATORS.contains(c)) {
+    let text = join_split_words(text).replace(is_invisible, "").replace("--", "—");
+    for piece in text.split(parts_words) {
         let word = piece.trim_matches(is_edge_mark);
         if open_brackets > 0 || word.contains(['[', ']']) {
             tokens.push(Token::Damage);
@@ -90,6 +91,42 @@ fn tokens(text: &str) -> Result<Vec<Token>, &'static str> {
         return Err("a [ has no ]");
     }
     Ok(tokens)
+}
+
+/// Takes out each hyphen and line break that split a word, with the spaces around the break.
+fn join_split_words(text: &str) -> String {
+    let mut joined = String::with_capacity(text.len());
+    let mut in_word = false;
+    for line in text.split_inclusive('\n') {
+        let line = if in_word { line.trim_start_matches(is_blank) } else { line };
+        let head = before_joining_hyphen(line);
+        joined.push_str(head.unwrap_or(line));
+        in_word = head.is_some();
+    }
+    joined
+}
+
+/// If a line ends with a single hyphen that touches a word, returns what's before that hyphen.
+fn before_joining_hyphen(line: &str) -> Option<&str> {
+    let seen = line.trim_end_matches(|c: char| c.is_whitespace() || is_invisible(c));
+    let unseen = &line[seen.len()..];
+    let has_soft_hyphen = unseen.chars().take_while(|&c| is_invisible(c)).any(|c| c == SOFT_HYPHEN);
+    let head = seen.strip_suffix(HYPHENS).or(has_soft_hyphen.then_some(seen))?;
+
+    let touched = head.chars().rfind(|&c| !is_invisible(c))?;
+    let line_break = unseen.trim_start_matches(is_blank).replace(is_invisible, "");
+    let joins = !parts_words(touched) && !HYPHENS.contains(&touched) && matches!(&*line_break, "\n" | "\r\n");
+    joins.then_some(head)
+}
+
+fn parts_words(c: char) -> bool {
+    c.is_whitespace() || SEPARATORS.contains(c)
+}
+
+/// Whether it's a space of any width, a tab or an invisible character, none of which ends a line.
+fn is_blank(c: char) -> bool {
+    let ends_line = matches!(c, '\n'..='\r' | '\u{85}' | '\u{2028}' | '\u{2029}');
+    (c.is_whitespace() && !ends_line) || is_invisible(c)
 }
 
 /// These are dropped from a word's ends, but may be inside one, as in "Skalla-Grímr" or "k(onun)gr".
