@@ -115,6 +115,37 @@ fn it_trims_the_listed_words() {
 }
 
 #[test]
+fn it_trims_the_same_words_however_they_are_listed() {
+    let table = "\
+words sagas times  phrase
+    4     3     3  hann var mikill maðr (bard, grim, thora)
+    4     3     3  þat var einn dag (bard, grim, thora)
+    4     3     3  nú er þar til (bard, grim, thora)
+    8     2     2  ok er nú kyrrt um hríð ok lýkr (bard, grim)
+4 of 9 phrases
+";
+    let search = ["4", "samples/bard.txt", "samples/grim.txt", "samples/thora.txt"];
+    for lists in [
+        &["--trim", "ok, um"][..],
+        &["--trim", "ok", "--trim", "um"],
+        &["--trim", "„OK“ um"],
+        &["--trim", "ok,[dag],um"],
+    ] {
+        let args = [&["--by-sagas", "--min-words", "4"], lists, &search].concat();
+        assert_eq!(run(&args), (0, table.into(), "".into()), "for {lists:?}");
+    }
+}
+
+#[test]
+fn it_trims_a_word_that_ends_in_a_parenthesis() {
+    let files = [("a", "hann var mikill o(k) sterkr"), ("b", "hann var mikill o(k) vænn")];
+    assert_eq!(
+        run_on(&files, ["--trim", "o(k)", "9", "a", "b"]),
+        only_row(3, 2, 2, "hann var mikill (a, b)")
+    );
+}
+
+#[test]
 fn the_last_list_to_trim_counts_whatever_its_case() {
     assert_prints(
         "--trim var --trim MAÐR,Ok --min-sagas 3 --min-words 3 --max-words 3 1 BARD GRIM THORA",
