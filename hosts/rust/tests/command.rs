@@ -391,3 +391,55 @@ fn damage_to_either_part_of_a_split_word_makes_all_of_it_unreadable() {
     );
     assert_eq!(compare("[mik]-\nill kona", "ill kona"), only_row(1, 2, 2, "kona (a, b)"));
 }
+
+/// Compares two files that have the same text, with a `--trim` for each list.
+fn trim(text: &str, lists: &[impl AsRef<[u8]>]) -> Outcome {
+    let options = lists.iter().flat_map(|list| [OsStr::new("--trim"), OsStr::from_bytes(list.as_ref())]);
+    run_on(&[("a", text), ("b", text)], options.chain(["9", "a", "b"].map(OsStr::new)))
+}
+
+#[test]
+fn any_words_that_are_listed_as_a_file_writes_them_are_trimmed() {
+    let words = [
+        "ÞÁ",
+        "o(k)",
+        "„um“",
+        "\u{201F}at\u{2E17}",
+        "Skalla-Grímr",
+        "\u{FEFF}e\u{AD}n\u{200B}",
+        "ti- \r\n l",
+        "<er>",
+    ];
+    let expected = only_row(4, 2, 2, "hann var mikill maðr (a, b)");
+    for first in words {
+        for second in words {
+            for between in [",", ", ", " ", "\n", ";", "…", "--", " - "] {
+                let list = format!("{first}{between}{second}");
+                assert_eq!(trim(&format!("{PHRASE} {list}"), &[&list]), expected, "for {list:?}");
+            }
+
+            let text = format!("{PHRASE} {first} {second}");
+            assert_eq!(trim(&text, &[first, second, ""]), expected, "for {first:?} and {second:?}");
+        }
+    }
+}
+
+#[test]
+fn a_listed_word_with_a_bracket_or_bad_bytes_does_nothing_even_to_its_neighbors() {
+    let bracketed = ["[maðr]", "[maðr", "maðr]", "ma[ðr]", "[]maðr", "[", "]"].map(str::as_bytes);
+    let unreadable = [&bracketed[..], &[b"\xFF", b"ma\xC3\xB0r\xFF", b"ma\xF0r"]].concat();
+    for kept in ["var maðr", "var ma\u{FFFD}r"] {
+        let expected = only_row(2, 2, 2, &format!("{kept} (a, b)"));
+        for &first in &unreadable {
+            for &second in &unreadable {
+                let list = [b"en ", first, b",ok,", second, b" um"].concat();
+                assert_eq!(
+                    trim(&format!("{kept} en ok um"), &[&list]),
+                    expected,
+                    "for {}",
+                    list.escape_ascii()
+                );
+            }
+        }
+    }
+}
