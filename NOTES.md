@@ -15,6 +15,7 @@ There are none.
 9. No row's phrase ends in a word that I listed to trim. With an empty list, nothing comes off, and the search is no slower for having the choice.
 10. No two sagas in the small caller's table have the same name, ignoring case.
 11. Splitting a word between two letters, by a hyphen at a line's end, changes no row. Nor do quotes around a word, or invisible characters in it.
+12. No row ends in a word that I gave to any `--trim`, if I wrote it as a file does.
 
 ## Other rules
 - A phrase extends if the same word comes before all its occurrences, or the same word after them all.
@@ -36,6 +37,6 @@ There are none.
 - It takes any other character as part of a word, so the files have to write each accent the same way.
 - It needs two files or more, though they may be manuscripts of one saga.
 - It compares sagas' names as a table would show them, before it reads any file. It doesn't compare files, so one that's given under two different names is two sagas, and one that's given twice for a saga is counted twice.
-- It takes any argument that begins with `--` for an option, so such a file is written `./--name`. If an option is given twice, the last one counts. A number has to be from 0 to 2^64 - 1, or it gives the usage.
-- Only commas part the words after `--trim`, and nothing is dropped from their ends. So in `"ok, um"` the second word begins with a space, and no file has it.
+- It takes any argument that begins with `--` for an option, so such a file is written `./--name`. Each `--trim` adds to the list, but if a limit is given twice, the last one counts. A number has to be from 0 to 2^64 - 1, or it gives the usage.
+- A square bracket in a list to trim needs no partner, and affects only the word that it's in. So `--trim "[en,ok,um]"` trims just `ok`.
 - Only square brackets mark damage, and a word that's partly in them is unreadable. A bare `...` isn't a gap.

@@ -31,7 +31,7 @@ words sagas times  phrase
     8     2     2  ok er nú kyrrt um hríð ok lýkr (bard, grim)
 4 of 9 phrases
 ```
-Two of those end in a linking word that belongs to whatever came next. `--trim WORDS` takes such words off the ends of phrases, and leaves them anywhere else. Put commas between them. Their case is ignored, and one that's empty or in no file does nothing.
+Two of those end in a linking word that belongs to whatever came next. `--trim WORDS` takes such words off the ends of phrases, and leaves them anywhere else. Put commas or spaces between them, or repeat `--trim`. They're read just as a file's words are, and one that's in no file, or has a square bracket, does nothing.
 ```sh
 cargo run --quiet --release -- --by-sagas --min-words 4 --trim ok,um 4 samples/*.txt
 ```

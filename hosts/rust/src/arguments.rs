@@ -3,7 +3,7 @@
 use std::collections::HashMap;
 use std::ffi::{OsStr, OsString};
 use std::path::Path;
-use std::str::{self, FromStr};
+use std::str::FromStr;
 use stet_sagaphrases::{Choices, Order};
 
 pub const USAGE: &str = "\
@@ -16,8 +16,8 @@ WORDS are the words to trim from the ends of phrases, with commas between them."
 pub struct Request<'a> {
     /// The limits and the order. The words to trim and the saga numbers are kept apart, below.
     pub choices: Choices,
-    /// The words to trim, which have no numbers until the files are read.
-    pub trim_spellings: Vec<&'a str>,
+    /// The list after each `--trim`. Its words have no numbers until the files are read.
+    pub trim_lists: Vec<String>,
     pub rows: usize,
     /// Each manuscript's file.
     pub paths: Vec<&'a Path>,
@@ -61,7 +61,7 @@ pub fn parse(args: &[OsString]) -> Option<Request<'_>> {
             "--max-words" => request.choices.most_words = Some(number(args.next()?)?),
             "--min-sagas" => request.choices.least_sagas = number(args.next()?)?,
             "--by-sagas" => request.choices.order = Order::BySagas,
-            "--trim" => request.trim_spellings = words(value(args.next()?)?),
+            "--trim" => request.trim_lists.push(list_text(value(args.next()?)?)),
             _ => break number(arg)?,
         }
     };
@@ -92,9 +92,10 @@ fn number<T: FromStr>(arg: &OsStr) -> Option<T> {
     arg.to_str()?.parse().ok()
 }
 
-/// Splits a list at its commas. A word that isn't UTF-8 is left out, since no file can have it.
-fn words(arg: &OsStr) -> Vec<&str> {
-    arg.as_encoded_bytes().split(|&byte| byte == b',').filter_map(|word| str::from_utf8(word).ok()).collect()
+/// Marks any bytes that aren't UTF-8 as damage, since no file can have the word that they're in.
+fn list_text(arg: &OsStr) -> String {
+    let chunks = arg.as_encoded_bytes().utf8_chunks();
+    chunks.flat_map(|chunk| [chunk.valid(), if chunk.invalid().is_empty() { "" } else { "[]" }]).collect()
 }
 
 /// Returns `None` for an option, where there should be a name, a file or a list of words.

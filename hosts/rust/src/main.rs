@@ -27,7 +27,7 @@ fn main() -> ExitCode {
 fn print_phrases(request: Request) -> Result<(), Box<dyn Error>> {
     request.check_names()?;
 
-    let Request { choices, trim_spellings, rows, paths, saga_numbers, saga_names } = request;
+    let Request { choices, trim_lists, rows, paths, saga_numbers, saga_names } = request;
     let mut reader = Reader::default();
     for path in paths {
         let text = fs::read_to_string(path).map_err(|error| format!("{}: {error}", path.display()))?;
@@ -35,7 +35,7 @@ fn print_phrases(request: Request) -> Result<(), Box<dyn Error>> {
     }
 
     let corpus = &reader.corpus;
-    let trim_words = trim_spellings.iter().filter_map(|spelling| reader.look_up(spelling)).collect();
+    let trim_words = trim_lists.iter().flat_map(|list| reader.look_up(list)).collect();
     let choices = Choices { saga_numbers: Some(saga_numbers.clone()), trim_words, ..choices };
     let found = corpus.search_with(&choices, rows)?;
 

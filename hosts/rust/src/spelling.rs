@@ -47,9 +47,10 @@ impl Reader {
         words.iter().map(|&word| self.spellings[word as usize].as_str()).collect::<Vec<_>>().join(" ")
     }
 
-    /// Returns a word's number, ignoring case, or `None` if no saga has it.
-    pub fn look_up(&self, spelling: &str) -> Option<u32> {
-        self.numbers.get(&spelling.to_lowercase()).copied()
+    /// Returns the numbers of a list's words, leaving out those that no saga has. A word with a square
+    /// bracket is always one of those, but the bracket has no effect on the rest of the list.
+    pub fn look_up(&self, list: &str) -> Vec<u32> {
+        words(list).iter().filter_map(|word| self.numbers.get(word).copied()).collect()
     }
 
     fn number(&mut self, spelling: String) -> Result<u32, &'static str> {
@@ -67,17 +68,9 @@ enum Token {
 }
 
 fn tokens(text: &str) -> Result<Vec<Token>, &'static str> {
-    let mut tokens = vec![];
     let mut open_brackets = 0usize;
-    let text = join_split_words(text).replace(is_invisible, "").replace("--", "—");
-    for piece in text.split(parts_words) {
-        let word = piece.trim_matches(is_edge_mark);
-        if open_brackets > 0 || word.contains(['[', ']']) {
-            tokens.push(Token::Damage);
-        } else if !word.is_empty() {
-            tokens.push(Token::Word(word.to_lowercase()));
-        }
-
+    let token = |word: String| {
+        let is_damaged = open_brackets > 0 || word.contains(['[', ']']);
         for c in word.chars() {
             match c {
                 '[' => open_brackets += 1,
@@ -85,12 +78,21 @@ fn tokens(text: &str) -> Result<Vec<Token>, &'static str> {
                 _ => {}
             }
         }
-    }
+        Ok(if is_damaged { Token::Damage } else { Token::Word(word) })
+    };
+    let tokens = words(text).into_iter().map(token).collect::<Result<_, _>>()?;
 
     if open_brackets > 0 {
         return Err("a [ has no ]");
     }
     Ok(tokens)
+}
+
+/// Returns the words of a file or a list, in lower case, with any square brackets still in them.
+fn words(text: &str) -> Vec<String> {
+    let text = join_split_words(text).replace(is_invisible, "").replace("--", "—");
+    let pieces = text.split(parts_words).map(|piece| piece.trim_matches(is_edge_mark));
+    pieces.filter(|word| !word.is_empty()).map(str::to_lowercase).collect()
 }
 
 /// Takes out each hyphen and line break that split a word, with the spaces around the break.

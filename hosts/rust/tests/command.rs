@@ -127,7 +127,9 @@ words sagas times  phrase
     let search = ["4", "samples/bard.txt", "samples/grim.txt", "samples/thora.txt"];
     for lists in [
         &["--trim", "ok, um"][..],
+        &["--trim", "ok um"],
         &["--trim", "ok", "--trim", "um"],
+        &["--trim", " ok", "--trim", "um"],
         &["--trim", "„OK“ um"],
         &["--trim", "ok,[dag],um"],
     ] {
@@ -146,9 +148,9 @@ fn it_trims_a_word_that_ends_in_a_parenthesis() {
 }
 
 #[test]
-fn the_last_list_to_trim_counts_whatever_its_case() {
+fn every_list_to_trim_counts_whatever_its_case() {
     assert_prints(
-        "--trim var --trim MAÐR,Ok --min-sagas 3 --min-words 3 --max-words 3 1 BARD GRIM THORA",
+        "--trim var,MAÐR --trim Ok --min-sagas 3 --min-words 3 --max-words 3 1 BARD GRIM THORA",
         "\n    3     3     3  hann var mikill (bard, grim, thora)\n1 of 1 phrases",
     );
 }
@@ -156,7 +158,7 @@ fn the_last_list_to_trim_counts_whatever_its_case() {
 #[test]
 fn trimming_an_empty_or_unknown_word_does_nothing() {
     let search = ["99", "samples/bard.txt", "samples/grim.txt", "samples/thora.txt"];
-    for list in ["", ",", "dreki", "5", " ok", "ok um"] {
+    for list in ["", ",", "dreki", "5", " ", "„“", "[ok]"] {
         assert_eq!(run(&[&["--trim", list][..], &search].concat()), run(&search), "for {list:?}");
     }
 }
