@@ -5,7 +5,7 @@ use std::collections::HashMap;
 use stet_sagaphrases::Gap;
 
 /// These part two words, as a space does.
-const SEPARATORS: &str = ".,:;!?–—…";
+const SEPARATORS: [char; 9] = ['.', ',', ':', ';', '!', '?', '–', '—', '…'];
 
 /// The characters with Unicode's Quotation_Mark property.
 const QUOTES: &str = "\"'«»‘’‚‛“”„‟‹›⹂「」『』〝〞〟﹁﹂﹃﹄＂＇｢｣";
@@ -122,7 +122,7 @@ fn before_joining_hyphen(line: &str) -> Option<&str> {
 }
 
 fn parts_words(c: char) -> bool {
-    c.is_whitespace() || SEPARATORS.contains(c)
+    c.is_whitespace() || SEPARATORS.contains(&c)
 }
 
 /// Whether it's a space of any width, a tab or an invisible character, none of which ends a line.
