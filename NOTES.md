@@ -34,9 +34,8 @@ There are none.
 - If a single hyphen or a soft hyphen touches a word's end, with only spaces after it on its line, the word goes on at the start of the next line, even if it's damaged. The break has to be one LF or CR LF, and tabs and any kind of space around it are dropped. A dash, two hyphens or a blank line joins nothing.
 - A bracket, parenthesis or quote just before that hyphen counts as the word's end, so `k(onun)-` joins. One after it stops the join, so `[mik-]` doesn't.
 - It ignores the invisible characters U+200B to U+200F, U+2060 and U+FEFF, and the soft hyphen (U+00AD) where it doesn't join two lines. So a zero-width space doesn't part two words.
-- It takes any other character as part of a word, so the files have to write each accent the same way.
+- It takes any other character as part of a word.
 - It needs two files or more, though they may be manuscripts of one saga.
 - It compares sagas' names as a table would show them, before it reads any file. It doesn't compare files, so one that's given under two different names is two sagas, and one that's given twice for a saga is counted twice.
 - It takes any argument that begins with `--` for an option, so such a file is written `./--name`. Each `--trim` adds to the list, but if a limit is given twice, the last one counts. A number has to be from 0 to 2^64 - 1, or it gives the usage.
 - A square bracket in a list to trim needs no partner, and affects only the word that it's in. So `--trim "[en,ok,um]"` trims just `ok`.
-- Only square brackets mark damage, and a word that's partly in them is unreadable. A bare `...` isn't a gap.

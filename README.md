@@ -58,6 +58,15 @@ words sagas times  phrase
 5 of 5 phrases
 ```
 
+## Prepare files for the small caller
+Write them in UTF-8. Case is ignored, and so are the punctuation between words, the quotes, parentheses and hyphens at a word's ends, and invisible characters such as a zero-width space. A word that's split by a hyphen at a line's end is read as one word. NOTES.md has the exact characters.
+
+You get no warning about these limits:
+- **Square brackets always mark damage,** even around a folio number, so `[12r]` stops a phrase. A word that's partly in them is unreadable. Nothing else marks damage: not `...`, `000` or `†`.
+- **Page numbers and signs like `|` are read as words,** so take them out.
+- **Accents, parentheses inside a word, and `<>` have to be written alike to match.** `á` as one character doesn't match `a` with a combining accent, and neither `konung(r)` nor `<konungr>` matches `konungr`.
+- **`Skalla-Grímr` loses its hyphen if a line ends there,** and is read as `Skallagrímr`. Keep such a name on one line.
+
 ## Call it
 Add `stet_sagaphrases = { path = "dist/rust" }` to your dependencies.
 ```rust
@@ -154,6 +163,7 @@ The proofs stop at the library's Stet source. They don't cover the bridge from R
 - **That trimming stays quick** on a run of a million listed words.
 - **The wording of a refusal's message.**
 - **The bridge from Rust, and the small caller** in hosts/rust, with its options and the names in its rows. One test checks that the bridge allocates nothing to pass the choices. The largest corpus that the tests pass it has 34 million words.
+- **The small caller's three rules** in NOTES.md: that no two sagas have one name, that splitting a word over lines, quotes and invisible characters change no row, and that a listed word is trimmed. The tests try every Unicode character around and inside a word, every place to split some sample words, and many mixes of names and of lists.
 - **That src/rules.stet says what SPEC.md and NOTES.md mean.** The answers are also compared with two searches that share nothing with it. One is a slow model, on random corpora and on every tiny one (two different words, and up to six words, gaps and boundaries in all). The other is in Rust, on corpora of a million words. The slow model is also tried with random choices, and with every list of those two words to trim. The one in Rust is tried with saga numbers, limits, both orders and words to trim.
 
 The times above are measured by hand.

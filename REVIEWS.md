@@ -1,4 +1,5 @@
 # Reviews
+The bug below has been fixed, and the owner has settled all the questions of both reviews. README.md and NOTES.md say what holds today.
 
 ## 2027-01-07, after trimming was added (200ba08)
 **No bug was found.** All of this was tried from Rust, on the released crate.
