@@ -22,7 +22,7 @@ fn run(args: &[&str]) -> Outcome {
 }
 
 /// Runs in a new folder, which has a file for each path and text.
-fn run_on(files: &[(&str, &str)], args: impl IntoIterator<Item: AsRef<OsStr>>) -> Outcome {
+fn run_on(files: &[(&str, impl AsRef<[u8]>)], args: impl IntoIterator<Item: AsRef<OsStr>>) -> Outcome {
     static RUNS: AtomicUsize = AtomicUsize::new(0);
     let name = format!("{}-{}", process::id(), RUNS.fetch_add(1, Ordering::Relaxed));
     let folder = Path::new(env!("CARGO_TARGET_TMPDIR")).join(name);
@@ -208,6 +208,7 @@ fn a_bad_option_gives_the_usage() {
         "--min-words 5 BARD GRIM",
         "--max-words many 5 BARD GRIM",
         "--min-sagas -1 5 BARD GRIM",
+        "18446744073709551616 BARD GRIM THORA",
         "--min-sagas --by-sagas 5 BARD GRIM",
         "--trim",
         "--trim 5 BARD GRIM",
@@ -244,6 +245,10 @@ const PHRASE: &str = "hann var mikill maðr";
 fn only_row(words: usize, sagas: usize, times: usize, phrase_and_names: &str) -> Outcome {
     let row = format!("{words:5} {sagas:5} {times:5}  {phrase_and_names}");
     (0, format!("words sagas times  phrase\n{row}\n1 of 1 phrases\n"), "".into())
+}
+
+fn no_phrases() -> Outcome {
+    (0, "words sagas times  phrase\n0 of 0 phrases\n".into(), "".into())
 }
 
 fn name_refusal(name: &str, first_file: &str, second_file: &str) -> Outcome {
@@ -325,7 +330,7 @@ fn any_three_manuscripts_are_refused_just_if_two_sagas_would_show_one_name() {
         let mut pairs = (0..sagas.len()).flat_map(|second| (0..second).map(move |first| (first, second)));
         let expected = match pairs.find(|&(a, b)| names[a].to_uppercase() == names[b].to_uppercase()) {
             Some((a, b)) => name_refusal(names[a], sagas[a].file, sagas[b].file),
-            None if sagas.len() == 1 => (0, "words sagas times  phrase\n0 of 0 phrases\n".into(), "".into()),
+            None if sagas.len() == 1 => no_phrases(),
             None => only_row(4, sagas.len(), 3, &format!("{PHRASE} ({})", names.join(", "))),
         };
 
@@ -444,4 +449,93 @@ fn a_listed_word_with_a_bracket_or_bad_bytes_does_nothing_even_to_its_neighbors(
             }
         }
     }
+}
+
+#[test]
+fn no_rows_still_gives_the_count() {
+    assert_prints("0 BARD GRIM THORA", "\n0 of 30 phrases");
+}
+
+#[test]
+fn the_last_of_two_limits_counts_and_a_number_may_fill_64_bits() {
+    assert_eq!(
+        run_line("--min-words 9 --min-words 8 18446744073709551615 BARD GRIM THORA"),
+        only_row(8, 2, 2, "ok er nú kyrrt um hríð ok lýkr (bard, grim)")
+    );
+}
+
+#[test]
+fn a_file_that_is_named_like_an_option_needs_its_folder() {
+    let files = [("--a", PHRASE), ("b", PHRASE)];
+    assert_eq!(run_on(&files, ["9", "./--a", "b"]), only_row(4, 2, 2, "hann var mikill maðr (--a, b)"));
+    assert_eq!(run_on(&files, ["9", "--a", "b"]), (2, "".into(), USAGE.into()));
+}
+
+#[test]
+fn a_file_counts_each_time_that_it_is_given() {
+    for (line, times) in [("9 --saga x b --saga y b", 2), ("9 --saga x b --saga x b --saga y b", 3)] {
+        let expected = only_row(4, 2, times, "hann var mikill maðr (x, y)");
+        assert_eq!(run_on(&[("b", PHRASE)], line.split(' ')), expected, "for {line}");
+    }
+}
+
+#[test]
+fn it_names_a_file_with_an_unmatched_bracket() {
+    assert_eq!(compare("hann [var", PHRASE), (1, "".into(), "stock_phrases: a: a [ has no ]\n".into()));
+    assert_eq!(compare("hann var]", PHRASE), (1, "".into(), "stock_phrases: a: a ] has no [\n".into()));
+}
+
+#[test]
+fn it_names_a_file_that_is_not_utf8() {
+    let (code, output, errors) = run_on(&[("a", &b"ma\xF0r"[..]), ("b", PHRASE.as_bytes())], ["9", "a", "b"]);
+    assert_eq!((code, output.as_str()), (1, ""));
+    assert!(errors.starts_with("stock_phrases: a: "), "{errors}");
+}
+
+#[test]
+fn names_are_checked_before_any_file_is_read() {
+    assert_eq!(run_line("9 lost.1 lost.2"), name_refusal("lost", "lost.1", "lost.2"));
+}
+
+#[test]
+fn a_folio_number_a_page_number_or_a_sign_splits_a_phrase() {
+    let table = "\
+words sagas times  phrase
+    2     2     2  hann var (a, b)
+    2     2     2  mikill maðr (a, b)
+2 of 2 phrases
+";
+    for mark in ["[12r]", "12", "|", "†"] {
+        let text = format!("hann var {mark} mikill maðr");
+        assert_eq!(compare(&text, PHRASE), (0, table.into(), "".into()), "for {mark}");
+    }
+}
+
+#[test]
+fn dots_zeros_and_daggers_are_not_damage() {
+    assert_each_is_the_phrase(&["hann var ... mikill maðr"]);
+    assert_eq!(compare("hann 000 † fór", "hon 000 † kom"), only_row(2, 2, 2, "000 † (a, b)"));
+}
+
+#[test]
+fn words_have_to_be_written_alike_to_match() {
+    for (a, b) in [
+        ("\u{E1}", "a\u{301}"),
+        ("konung(r)", "konungr"),
+        ("<konungr>", "konungr"),
+        ("Skalla\u{2010}Grímr", "Skalla-Grímr"),
+    ] {
+        assert_eq!(compare(a, b), no_phrases(), "for {a:?} and {b:?}");
+    }
+}
+
+#[test]
+fn an_empty_file_shares_nothing() {
+    assert_eq!(compare("", PHRASE), no_phrases());
+}
+
+#[test]
+fn a_name_loses_its_own_hyphen_at_the_end_of_a_line() {
+    assert_eq!(compare("Skalla-\nGrímr", "Skalla-Grímr"), no_phrases());
+    assert_eq!(compare("Skalla-\nGrímr", "Skallagrímr"), only_row(1, 2, 2, "skallagrímr (a, b)"));
 }
