@@ -6,7 +6,7 @@ import ./src/proofs/indexing
 import ./src/proofs/rows as row_proofs
 import ./src/ranking { Offered, Phrase }
 import ./src/repeats
-import ./src/rules { Sagas }
+import ./src/rules { Buffers, Sagas }
 import ./src/suffixes as suffix_array
 
 pub type Buffer = suffixes | shared | scratch
@@ -91,66 +91,18 @@ export fn find_phrases(
   }
 
   spec sagas = Sagas { words, ends: saga_ends, gaps, choices }
+  spec given = old Buffers { suffixes, shared, scratch, table }
 
-  claim never allocates
+  // src/rules.stet begins with these terms, and `is_answer` lists each rule about the answer.
+  claim if succeeds { sagas.is_answer(result, suffixes, shared, table) }
+  claim succeeds == sagas.can_be_searched(given)
+  claim if fails refusal { sagas.deserves_refusal(given, refusal) }
+  claim if fails { Buffers { suffixes, shared, scratch, table } == given }
 
   // No run-time check stops a call, and every call ends. That it fits on the stack is only tested.
   claim never panics except ["deep recursion"]
   claim terminates
-
-  // The suffixes are in order, and their shared lengths are exact.
-  claim if succeeds {
-    result.suffix_count <= words.size
-      and sagas.is_index(suffixes[..result.suffix_count], shared[..result.suffix_count])
-  }
-
-  // Each row is a phrase that has to be found, with its exact counts and all its occurrences.
-  claim if succeeds {
-    result.row_count == min(result.phrase_count, table.size)
-      and every row in table[..result.row_count] {
-        sagas.is_wanted(row.start, row.length)
-          and sagas.is_exact(row, suffixes[..result.suffix_count])
-      }
-  }
-
-  // The rows are in order, and a phrase is left out only if they fill the table and all beat it.
-  claim if succeeds {
-    sagas.are_ranked(table[..result.row_count])
-      and sagas.has_the_best(table[..result.row_count], result.phrase_count > table.size)
-  }
-
-  // The count of phrases is exact, whether or not they fit.
-  claim if succeeds {
-    sagas.has_phrase_count(result.phrase_count) and result.phrase_count <= words.size
-  }
-
-  // No phrase crosses a saga's end or a gap, at its `start` or at any other occurrence.
-  claim if succeeds {
-    are_unbroken(table, result.row_count, suffixes, words.size, saga_ends, gaps)
-  }
-
-  // A call is refused just when its boundaries are wrong or a buffer is short.
-  claim succeeds
-    == (corpus.is_well_formed(words.size, saga_ends, gaps)
-      and suffixes.size >= words.size
-      and shared.size >= words.size
-      and scratch.size >= 3 * words.size + saga_ends.size)
-  claim if fails {
-    suffixes == old suffixes
-      and shared == old shared
-      and scratch == old scratch
-      and table == old table
-  }
-
-  // A refusal's reason is true, and a buffer that's given the room that it asks for is big enough.
-  claim if fails :bad_corpus(problem) { corpus.has_problem(words.size, saga_ends, gaps, problem) }
-  claim if fails :too_small(buffer, room) {
-    match buffer {
-      :suffixes => suffixes.size < room == words.size
-      :shared => shared.size < room == words.size
-      :scratch => scratch.size < room == 3 * words.size + saga_ends.size
-    }
-  }
+  claim never allocates
 
   check_and_search(
     words,
@@ -189,81 +141,18 @@ export fn find_phrases_with(
   edit table: [Phrase],
 ) -> Summary fails SearchRefusal {
   spec sagas = Sagas { words, ends: manuscript_ends, gaps, choices }
+  spec given = old Buffers { suffixes, shared, scratch, table }
 
-  claim never allocates
+  // src/rules.stet begins with these terms, and `is_answer` lists each rule about the answer.
+  claim if succeeds { sagas.is_answer(result, suffixes, shared, table) }
+  claim succeeds == sagas.can_be_searched(given)
+  claim if fails refusal { sagas.deserves_search_refusal(given, refusal) }
+  claim if fails { Buffers { suffixes, shared, scratch, table } == given }
 
   // No run-time check stops a call, and every call ends. That it fits on the stack is only tested.
   claim never panics except ["deep recursion"]
   claim terminates
-
-  // The suffixes are in order, and their shared lengths are exact.
-  claim if succeeds {
-    result.suffix_count <= words.size
-      and sagas.is_index(suffixes[..result.suffix_count], shared[..result.suffix_count])
-  }
-
-  // Each row is a phrase that has to be found, with its exact counts and all its occurrences.
-  claim if succeeds {
-    result.row_count == min(result.phrase_count, table.size)
-      and every row in table[..result.row_count] {
-        sagas.is_wanted(row.start, row.length)
-          and sagas.is_exact(row, suffixes[..result.suffix_count])
-      }
-  }
-
-  // The rows are in order, and a phrase is left out only if they fill the table and all beat it.
-  claim if succeeds {
-    sagas.are_ranked(table[..result.row_count])
-      and sagas.has_the_best(table[..result.row_count], result.phrase_count > table.size)
-  }
-
-  // The count of phrases is exact, whether or not they fit.
-  claim if succeeds {
-    sagas.has_phrase_count(result.phrase_count) and result.phrase_count <= words.size
-  }
-
-  // No row is for a phrase that only one saga has, in however many of its manuscripts.
-  claim if succeeds {
-    every row in table[..result.row_count] { sagas.is_in_different_sagas(row.start, row.length) }
-  }
-
-  // No row's phrase ends in a word that's listed to trim.
-  claim if succeeds {
-    every row in table[..result.row_count] { not ends_in_one_of(choices.trim_words, words, row) }
-  }
-
-  // No phrase crosses a manuscript's end or a gap, at its `start` or at any other occurrence.
-  claim if succeeds {
-    are_unbroken(table, result.row_count, suffixes, words.size, manuscript_ends, gaps)
-  }
-
-  // A call is refused just when its choices or boundaries are wrong, or a buffer is short.
-  claim succeeds
-    == (choices.are_valid(manuscript_ends.size)
-      and corpus.is_well_formed(words.size, manuscript_ends, gaps)
-      and suffixes.size >= words.size
-      and shared.size >= words.size
-      and scratch.size >= 3 * words.size + manuscript_ends.size)
-  claim if fails {
-    suffixes == old suffixes
-      and shared == old shared
-      and scratch == old scratch
-      and table == old table
-  }
-
-  // A refusal's reason is true, and a buffer that's given the room that it asks for is big enough.
-  claim if fails :bad_choices(problem) { choices.have_problem(manuscript_ends.size, problem) }
-  claim if fails :bad_input(:bad_corpus(problem)) {
-    corpus.has_problem(words.size, manuscript_ends, gaps, problem)
-  }
-
-  claim if fails :bad_input(:too_small(buffer, room)) {
-    match buffer {
-      :suffixes => suffixes.size < room == words.size
-      :shared => shared.size < room == words.size
-      :scratch => scratch.size < room == 3 * words.size + manuscript_ends.size
-    }
-  }
+  claim never allocates
 
   choices.check(manuscript_ends.size) catch problem { fail :bad_choices(problem) }
   check_and_search(
@@ -315,33 +204,6 @@ fn check_and_search(
   )
 }
 
-// Each of the table's first rows is one or more words of the corpus, all in one passage, and so is
-// each of the occurrences that it counts.
-spec fn are_unbroken(
-  table: [Phrase],
-  rows: Int,
-  suffixes: [u32],
-  word_count: Int,
-  manuscript_ends: [u32],
-  gaps: [Gap],
-) -> Bool {
-  0 <= rows <= table.size and every row in table[..rows] {
-    row.start < row.start + row.length <= word_count
-      and corpus.is_unbroken(manuscript_ends, gaps, row.start, row.start + row.length)
-      and row.first_suffix + row.occurrences <= suffixes.size
-      and every rank in row.first_suffix..row.first_suffix + row.occurrences {
-        suffixes[rank] + row.length <= word_count
-          and corpus.is_unbroken(manuscript_ends, gaps, suffixes[rank], suffixes[rank] + row.length)
-      }
-  }
-}
-
-// A row that isn't in the corpus counts as ending in anything, so that a claim can't pass it.
-spec fn ends_in_one_of(listed: [u32], words: [u32], row: Phrase) -> Bool {
-  last = words.get(row.start + row.length - 1) else return true
-  listed.has(last)
-}
-
 // `reach` lasts the whole search. Each stage has its own use for the spare buffers, and the sort
 // borrows `shared` as a third.
 fn search(
@@ -364,25 +226,7 @@ fn search(
   proved require spare_a.size == words.size, spare_b.size == words.size
   proved require per_saga.size == manuscript_ends.size
   claim never panics except ["deep recursion"]
-  claim result.phrase_count <= result.suffix_count <= words.size
-  claim result.row_count == min(result.phrase_count, table.size)
-  claim sagas.is_index(suffixes[..result.suffix_count], shared[..result.suffix_count])
-  claim every row in table[..result.row_count] {
-    sagas.is_wanted(row.start, row.length) and sagas.is_exact(row, suffixes[..result.suffix_count])
-  }
-
-  claim sagas.are_ranked(table[..result.row_count])
-  claim sagas.has_the_best(table[..result.row_count], result.phrase_count > table.size)
-  claim sagas.has_phrase_count(result.phrase_count)
-  claim every row in table[..result.row_count] {
-    sagas.is_in_different_sagas(row.start, row.length)
-  }
-
-  claim every row in table[..result.row_count] {
-    not ends_in_one_of(choices.trim_words, words, row)
-  }
-
-  claim are_unbroken(table, result.row_count, suffixes, words.size, manuscript_ends, gaps)
+  claim sagas.is_answer(result, suffixes, shared, table)
 
   count = corpus.measure_reach(manuscript_ends, gaps, edit reach)
   suffix_array.sort(words, reach, edit suffixes, edit spare_a, edit spare_b, edit shared)
@@ -411,13 +255,7 @@ fn search(
   proof {
     row_proofs.count_keeps_the_rules(index, found)
     row_proofs.table_keeps_the_rules(index, found, table[..row_count])
-    prove every row in table[..row_count] {
-      sagas.can_read(row.start, row.length)
-        and row.first_suffix + row.occurrences <= count
-        and every rank in row.first_suffix..row.first_suffix + row.occurrences {
-          sagas.can_read(order[rank], row.length)
-        }
-    } by {
+    prove every row in table[..row_count] { sagas.can_read_all(row, order) } by {
       row_proofs.row_can_be_read(index, row)
     }
 

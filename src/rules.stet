@@ -4,12 +4,78 @@
 // A phrase is named by where one of its occurrences starts, and by its length. `ends` has the
 // ends of the manuscripts, each of which is a saga of its own unless `choices` has saga numbers.
 
+import ../sagaphrases { Refusal, SearchRefusal, Summary }
 import ./choices { Choices }
 import ./corpus { Gap }
 import ./proofs/counting { count_below, has_no_repeats, lists }
 import ./ranking { Phrase }
 
 pub spec data Sagas { words: [u32], ends: [u32], gaps: [Gap], choices: Choices }
+
+pub spec data Buffers { suffixes: [u32], shared: [u32], scratch: [u32], table: [Phrase] }
+
+// All that a search promises of its summary, and of what it leaves in the buffers.
+pub spec fn Sagas.is_answer(
+  self,
+  summary: Summary,
+  suffixes: [u32],
+  shared: [u32],
+  table: [Phrase],
+) -> Bool {
+  Summary { suffix_count, row_count, phrase_count } = summary
+
+  // There are no more phrases than words, and the table has as many of them as fit.
+  phrase_count <= suffix_count <= min(@words.size, min(suffixes.size, shared.size))
+    and row_count == min(phrase_count, table.size)
+    // The suffixes are in order, and their shared lengths are exact.
+    and @is_index(suffixes[..suffix_count], shared[..suffix_count])
+    // Each row keeps the rules below.
+    and (every row in table[..row_count] { @is_right_row(row, suffixes[..suffix_count]) })
+    // The rows are in order, and a phrase is left out only if they fill the table and all beat it.
+    and @are_ranked(table[..row_count])
+    and @has_the_best(table[..row_count], phrase_count > table.size)
+    // The count of phrases is exact, whether or not they fit.
+    and @has_phrase_count(phrase_count)
+}
+
+// The last three rules follow from the first two. They state the harms directly, so that a slip in
+// those longer definitions can't allow one.
+pub spec fn Sagas.is_right_row(self, row: Phrase, suffixes: [u32]) -> Bool {
+  // It's a phrase that has to be found, with its exact counts and all its occurrences.
+  @is_wanted(row.start, row.length)
+    and @is_exact(row, suffixes)
+    // It crosses no manuscript's end or gap, at its `start` or at any other occurrence.
+    and @can_read_all(row, suffixes)
+    // It isn't in just one saga, in however many of that one's manuscripts.
+    and @is_in_different_sagas(row.start, row.length)
+    and not @ends_in_a_trim_word(row)
+}
+
+// A call is refused just when its choices or boundaries are wrong, or a buffer is short.
+pub spec fn Sagas.can_be_searched(self, buffers: Buffers) -> Bool {
+  @choices.are_valid(@ends.size)
+    and corpus.is_well_formed(@words.size, @ends, @gaps)
+    and buffers.suffixes.size >= @words.size
+    and buffers.shared.size >= @words.size
+    and buffers.scratch.size >= 3 * @words.size + @ends.size
+}
+
+// A refusal's reason is true, and a buffer that's given the room that it asks for is big enough.
+pub spec fn Sagas.deserves_refusal(self, buffers: Buffers, refusal: Refusal) -> Bool {
+  match refusal {
+    :bad_corpus(problem) => corpus.has_problem(@words.size, @ends, @gaps, problem)
+    :too_small(:suffixes, room) => buffers.suffixes.size < room == @words.size
+    :too_small(:shared, room) => buffers.shared.size < room == @words.size
+    :too_small(:scratch, room) => buffers.scratch.size < room == 3 * @words.size + @ends.size
+  }
+}
+
+pub spec fn Sagas.deserves_search_refusal(self, buffers: Buffers, refusal: SearchRefusal) -> Bool {
+  match refusal {
+    :bad_choices(problem) => @choices.have_problem(@ends.size, problem)
+    :bad_input(reason) => @deserves_refusal(buffers, reason)
+  }
+}
 
 // These are one or more words of the corpus, with no manuscript's end or gap among them.
 pub spec fn Sagas.can_read(self, start: Int, length: Int) -> Bool {
@@ -147,6 +213,20 @@ pub spec fn Sagas.is_exact(self, row: Phrase, suffixes: [u32]) -> Bool {
     and every at in 0..@words.size {
       not @occurs_at(row.start, row.length, at) or lists(suffixes[row.first_suffix..end], at)
     }
+}
+
+// The row's phrase can be read at its `start`, and at each of the occurrences that it counts.
+pub spec fn Sagas.can_read_all(self, row: Phrase, suffixes: [u32]) -> Bool {
+  end = row.first_suffix + row.occurrences
+  @can_read(row.start, row.length)
+    and end <= suffixes.size
+    and every rank in row.first_suffix..end { @can_read(suffixes[rank], row.length) }
+}
+
+// A row that isn't in the corpus counts as ending in one, so that a claim can't pass it.
+pub spec fn Sagas.ends_in_a_trim_word(self, row: Phrase) -> Bool {
+  last = @words.get(row.start + row.length - 1) else return true
+  @choices.trim_words.has(last)
 }
 
 pub spec fn Sagas.is_row_for(self, row: Phrase, start: Int, length: Int) -> Bool {

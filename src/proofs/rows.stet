@@ -261,10 +261,7 @@ pub proof fn table_keeps_the_rules(index: Index, offered: [Phrase], rows: [Phras
 
 pub proof fn row_can_be_read(index: Index, row: Phrase) {
   require index.sagas.is_wanted(row.start, row.length), index.sagas.is_exact(row, index.order)
-
-  spec end = row.first_suffix + row.occurrences
-  claim index.sagas.can_read(row.start, row.length), end <= index.order.size
-  claim every rank in row.first_suffix..end { index.sagas.can_read(index.order[rank], row.length) }
+  claim index.sagas.can_read_all(row, index.order)
 }
 
 pub proof fn wanted_is_in_different_sagas(index: Index, start: Int, length: Int) {
