@@ -9,13 +9,13 @@ data Answer { index: Index, rows: List<Row>, phrase_count: Size }
 fn run(sample: Sample, capacity: Size, slack: Size = 0, choices: Choices? = none) -> Answer {
   size = sample.words.size
   var suffixes = junk(size + slack), shared = junk(size + slack)
-  var scratch = junk(scratch_size(size, sample.saga_ends.size) + slack)
+  var scratch = junk(scratch_size(size, sample.manuscript_ends.size) + slack)
   var table = List.filled(capacity, Phrase { length: 999 })
-  Sample { words, saga_ends, gaps } = sample
+  Sample { words, manuscript_ends, gaps } = sample
   summary = if choices is some(chosen) {
     find_phrases_with(
       words,
-      saga_ends,
+      manuscript_ends,
       gaps,
       chosen,
       edit suffixes,
@@ -24,7 +24,7 @@ fn run(sample: Sample, capacity: Size, slack: Size = 0, choices: Choices? = none
       edit table,
     )
   } else {
-    find_phrases(words, saga_ends, gaps, edit suffixes, edit shared, edit scratch, edit table)
+    find_phrases(words, manuscript_ends, gaps, edit suffixes, edit shared, edit scratch, edit table)
   }
 
   rows = table[..summary.row_count].map(phrase => Row {
@@ -198,7 +198,7 @@ test "every way of numbering a tiny corpus's manuscripts gives the model's answe
   size = each(0..=5)
   for number in 0..5.pow(size) {
     sample = samples.numbered(size, number)
-    count = sample.saga_ends.size
+    count = sample.manuscript_ends.size
 
     // With more manuscripts than this, there's at most one word.
     if count > 4 { continue }
@@ -219,7 +219,7 @@ test "any choices give the model's answer" (seed: u32, choices_seed: u32) {
   sample = samples.generate(seed, 60)
   var rng = random.new(choices_seed)
   least_words = u64(1 + rng.below(3))
-  numbers = sample.saga_ends.map(_ => u32(rng.below(sample.saga_ends.size)))
+  numbers = sample.manuscript_ends.map(_ => u32(rng.below(sample.manuscript_ends.size)))
   choices = Choices {
     saga_numbers: if rng.chance(0.7) { numbers[..] } else { none },
     least_sagas: u64(2 + rng.below(2) * rng.below(3)),

@@ -1,8 +1,6 @@
-// Checks where the caller says that the sagas and gaps are, and works out how far a phrase can run
-// from each position. A *passage* is a run of readable words with no saga boundary or gap in it.
-//
-// This module doesn't know the saga numbers, so in a search that has them, its sagas are
-// manuscripts.
+// Checks where the caller says that the manuscripts and gaps are, and works out how far a phrase
+// can run from each position. A *passage* is a run of readable words in one manuscript, with no
+// gap.
 
 part proofs/stops
 
@@ -16,7 +14,8 @@ export const max_words: Size = (1 << 31) - 1
 // before it.
 pub data Gap { start: u32, end: u32 }
 
-// What's wrong with a corpus. Sagas and gaps are counted from 0.
+// What's wrong with a corpus. Manuscripts and gaps are counted from 0. The names and messages are
+// those of `find_phrases`, where each manuscript is a saga.
 pub type BadCorpus =
   | too_many_words
   | saga_ends_before_it_starts(saga: Size)
@@ -28,7 +27,7 @@ BadCorpus is Shown {
   fn text(self) -> Text {
     match self {
       :too_many_words => "a corpus can have at most {max_words} words"
-      :saga_ends_before_it_starts(saga) => "saga {saga} ends before it starts"
+      :saga_ends_before_it_starts(manuscript) => "saga {manuscript} ends before it starts"
       :sagas_miss_the_end(last_end, word_count) =>
         "the sagas end at {last_end}, but the words end at {word_count}"
       :gap_ends_before_it_starts(gap) => "gap {gap} ends before it starts"
@@ -37,43 +36,49 @@ BadCorpus is Shown {
   }
 }
 
-// The sagas follow each other and cover all the words, and each gap is among them.
-pub spec fn is_well_formed(word_count: Int, saga_ends: [u32], gaps: [Gap]) -> Bool {
+// The manuscripts follow each other and cover all the words, and each gap is among them.
+pub spec fn is_well_formed(word_count: Int, manuscript_ends: [u32], gaps: [Gap]) -> Bool {
   word_count < 1 << 31
-    and (every saga in 1..saga_ends.size { saga_ends[saga - 1] <= saga_ends[saga] })
-    and word_count == (if saga_ends.size == 0 { 0 } else { saga_ends[saga_ends.size - 1] })
+    and (every manuscript in 1..manuscript_ends.size {
+      manuscript_ends[manuscript - 1] <= manuscript_ends[manuscript]
+    })
+    and word_count
+      == (if manuscript_ends.size == 0 { 0 } else { manuscript_ends[manuscript_ends.size - 1] })
     and (every gap in gaps { gap.start <= gap.end <= word_count })
 }
 
-// The corpus really has this problem, at the saga or the gap that it names.
+// The corpus really has this problem, at the manuscript or the gap that it names.
 pub spec fn has_problem(
   word_count: Int,
-  saga_ends: [u32],
+  manuscript_ends: [u32],
   gaps: [Gap],
   problem: BadCorpus,
 ) -> Bool {
   match problem {
     :too_many_words => word_count >= 1 << 31
-    :saga_ends_before_it_starts(saga) =>
-      0 < saga < saga_ends.size and saga_ends[saga] < saga_ends[saga - 1]
-    :sagas_miss_the_end(last_end, words_end) =>
-      last_end == (saga_ends.last() else 0) and words_end == word_count and last_end != words_end
+    :saga_ends_before_it_starts(manuscript) => 0 < manuscript < manuscript_ends.size
+      and manuscript_ends[manuscript] < manuscript_ends[manuscript - 1]
+    :sagas_miss_the_end(last_end, words_end) => last_end == (manuscript_ends.last() else 0)
+      and words_end == word_count
+      and last_end != words_end
     :gap_ends_before_it_starts(gap) => gap < gaps.size and gaps[gap].end < gaps[gap].start
     :gap_past_the_end(gap) => gap < gaps.size and gaps[gap].end > word_count
   }
 }
 
-pub fn check(word_count: Size, saga_ends: [u32], gaps: [Gap]) fails BadCorpus {
-  claim succeeds == is_well_formed(word_count, saga_ends, gaps)
-  claim if fails problem { has_problem(word_count, saga_ends, gaps, problem) }
+pub fn check(word_count: Size, manuscript_ends: [u32], gaps: [Gap]) fails BadCorpus {
+  claim succeeds == is_well_formed(word_count, manuscript_ends, gaps)
+  claim if fails problem { has_problem(word_count, manuscript_ends, gaps, problem) }
 
   if word_count > max_words { fail :too_many_words }
 
-  for saga in 1..saga_ends.size {
-    if saga_ends[saga] < saga_ends[saga - 1] { fail :saga_ends_before_it_starts(saga) }
+  for manuscript in 1..manuscript_ends.size {
+    if manuscript_ends[manuscript] < manuscript_ends[manuscript - 1] {
+      fail :saga_ends_before_it_starts(manuscript)
+    }
   }
 
-  last_end = saga_ends.last() else 0
+  last_end = manuscript_ends.last() else 0
   if last_end != word_count { fail :sagas_miss_the_end(last_end, word_count) }
 
   for index, gap in gaps {
@@ -82,9 +87,9 @@ pub fn check(word_count: Size, saga_ends: [u32], gaps: [Gap]) fails BadCorpus {
   }
 }
 
-// No saga ends among the words from `start` up to `end`, and they're all on one side of each gap.
-pub spec fn is_unbroken(saga_ends: [u32], gaps: [Gap], start: Int, end: Int) -> Bool {
-  (every saga_end in saga_ends { saga_end <= start or end <= saga_end })
+// The words from `start` up to `end` are all in one manuscript, and on one side of each gap.
+pub spec fn is_unbroken(manuscript_ends: [u32], gaps: [Gap], start: Int, end: Int) -> Bool {
+  (every boundary in manuscript_ends { boundary <= start or end <= boundary })
     and (every gap in gaps { gap.end <= start or end <= gap.start })
 }
 
@@ -96,11 +101,12 @@ pub spec fn counts_down(reach: [u32]) -> Bool {
 }
 
 // The words in each position's reach are unbroken, and one more wouldn't be.
-pub spec fn is_reach(saga_ends: [u32], gaps: [Gap], reach: [u32]) -> Bool {
+pub spec fn is_reach(manuscript_ends: [u32], gaps: [Gap], reach: [u32]) -> Bool {
   every at in 0..reach.size {
     at + reach[at] <= reach.size
-      and (reach[at] == 0 or is_unbroken(saga_ends, gaps, at, at + reach[at]))
-      and (at + reach[at] == reach.size or not is_unbroken(saga_ends, gaps, at, at + reach[at] + 1))
+      and (reach[at] == 0 or is_unbroken(manuscript_ends, gaps, at, at + reach[at]))
+      and (at + reach[at] == reach.size
+        or not is_unbroken(manuscript_ends, gaps, at, at + reach[at] + 1))
   }
 }
 
@@ -110,18 +116,18 @@ pub spec fn readable_before(reach: [u32], end: Int) -> Int {
 
 // Sets `reach[at]` to the number of words from `at` to the end of its passage, which is 0 in a gap.
 // Returns the number of readable words.
-pub fn measure_reach(saga_ends: [u32], gaps: [Gap], edit reach: [u32]) -> Size {
-  proved require is_well_formed(reach.size, saga_ends, gaps)
+pub fn measure_reach(manuscript_ends: [u32], gaps: [Gap], edit reach: [u32]) -> Size {
+  proved require is_well_formed(reach.size, manuscript_ends, gaps)
   claim never panics
-  claim is_reach(saga_ends, gaps, reach), counts_down(reach)
+  claim is_reach(manuscript_ends, gaps, reach), counts_down(reach)
   claim result == readable_before(reach, reach.size)
 
   // A phrase has to stop at the earliest start of the gaps that end after its first word, and a
-  // saga's end acts as an empty gap. So note each start under its gap's end, and carry the least
-  // one backward. That takes the same time however the gaps overlap.
+  // manuscript's end acts as an empty gap. So note each start under its gap's end, and carry the
+  // least one backward. That takes the same time however the gaps overlap.
   reach.fill(u32(reach.size))
-  for index, end in saga_ends {
-    invariant every done in saga_ends[..index] { is_noted(done, done, reach) }
+  for index, end in manuscript_ends {
+    invariant every done in manuscript_ends[..index] { is_noted(done, done, reach) }
 
     note_stop(Gap { start: end, end }, edit reach)
   }
@@ -147,7 +153,7 @@ pub fn measure_reach(saga_ends: [u32], gaps: [Gap], edit reach: [u32]) -> Size {
     readable += Int(stop > at)
   }
 
-  proof stops_give_reach(saga_ends, gaps, stops, reach)
+  proof stops_give_reach(manuscript_ends, gaps, stops, reach)
   readable
 }
 

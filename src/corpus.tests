@@ -1,16 +1,18 @@
 fn gap(start: u32, end: u32) -> Gap { Gap { start, end } }
 
-fn reach_of(word_count: Size, saga_ends: [u32], gaps: [Gap]) -> List<u32> {
-  check(word_count, saga_ends, gaps)
+fn reach_of(word_count: Size, manuscript_ends: [u32], gaps: [Gap]) -> List<u32> {
+  check(word_count, manuscript_ends, gaps)
   var reach = List.filled(word_count, u32(77))
-  readable = measure_reach(saga_ends, gaps, edit reach)
+  readable = measure_reach(manuscript_ends, gaps, edit reach)
   expect readable == reach.count(words => words > 0)
   reach
 }
 
-test "a phrase can reach the end of its saga" { expect reach_of(5, [3, 5], []) == [3, 2, 1, 2, 1] }
+test "a phrase can reach the end of its manuscript" {
+  expect reach_of(5, [3, 5], []) == [3, 2, 1, 2, 1]
+}
 
-test "a saga, or the whole corpus, may be empty" {
+test "a manuscript, or the whole corpus, may be empty" {
   expect reach_of(3, [0, 2, 2, 3, 3], []) == [2, 1, 1]
   expect reach_of(0, [], []) == []
   expect reach_of(0, [0, 0], [gap(0, 0)]) == []
@@ -25,7 +27,7 @@ test "an empty gap parts its two neighbors" {
   expect reach_of(4, [4], [gap(0, 0), gap(1, 1), gap(4, 4)]) == [1, 3, 2, 1]
 }
 
-test "gaps may be unsorted, overlap, and run from one saga into the next" {
+test "gaps may be unsorted, overlap, and run from one manuscript into the next" {
   expect reach_of(8, [4, 8], [gap(3, 6), gap(2, 3), gap(1, 4), gap(3, 6)])
     == [1, 0, 0, 0, 0, 0, 2, 1]
 }

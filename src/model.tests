@@ -10,7 +10,7 @@ pub fn is_unbroken(sample: Sample, start: Int, end: Int) -> Bool {
 
   every at in start..end {
     is_damaged = sample.gaps.any(gap => gap.start <= at < gap.end)
-    is_after_break = sample.saga_ends.has(u32(at)) or sample.gaps.any(gap => gap.start == at)
+    is_after_break = sample.manuscript_ends.has(u32(at)) or sample.gaps.any(gap => gap.start == at)
     not is_damaged and (at == start or not is_after_break)
   }
 }
@@ -40,7 +40,7 @@ pub fn index(sample: Sample) -> Index {
 pub data Row { words: List<u32>, sagas: Int, starts: List<u32> }
 
 fn saga_count(sample: Sample, choices: Choices, starts: [u32]) -> Int {
-  manuscripts = starts.map(start => sample.saga_ends.count(end => end <= start))
+  manuscripts = starts.map(start => sample.manuscript_ends.count(end => end <= start))
   if choices.saga_numbers is some(numbers) {
     Set.of(manuscripts.map(manuscript => numbers[manuscript])).size
   } else {

@@ -3,16 +3,17 @@
 import random
 import ./corpus { Gap }
 
-pub data Sample { words: List<u32>, saga_ends: List<u32>, gaps: List<Gap> }
+pub data Sample { words: List<u32>, manuscript_ends: List<u32>, gaps: List<Gap> }
 
-// Reads a corpus in which each letter is a word, "|" ends a saga, "?" is an unreadable word and ","
-// is an empty gap. An unreadable word is stored as an "a", so that reading it would find repeats.
+// Reads a corpus in which each letter is a word, "|" ends a manuscript, "?" is an unreadable word
+// and "," is an empty gap. An unreadable word is stored as an "a", so that reading it would find
+// repeats.
 pub fn parse(text: Str) -> Sample {
-  var words = List<u32>(), saga_ends = List<u32>(), gaps = List<Gap>()
+  var words = List<u32>(), manuscript_ends = List<u32>(), gaps = List<Gap>()
   for letter in text.bytes {
     at = u32(words.size)
     match letter {
-      '|' => saga_ends.push(at)
+      '|' => manuscript_ends.push(at)
       ',' => gaps.push(Gap { start: at, end: at })
       '?' => {
         gaps.push(Gap { start: at, end: at + 1 })
@@ -22,8 +23,8 @@ pub fn parse(text: Str) -> Sample {
     }
   }
 
-  saga_ends.push(u32(words.size))
-  Sample { words, saga_ends, gaps }
+  manuscript_ends.push(u32(words.size))
+  Sample { words, manuscript_ends, gaps }
 }
 
 // Returns one of the 5^size corpora that `size` of the characters "ab|?," can spell.
@@ -50,13 +51,14 @@ pub fn generate(seed: u32, most_words: Size) -> Sample {
   }
 
   words.truncate(size)
-  saga_ends = List.filled_by(rng.below(8), _ => u32(rng.below(size + 1))).sorted() + [u32(size)]
+  manuscript_ends =
+    List.filled_by(rng.below(8), _ => u32(rng.below(size + 1))).sorted() + [u32(size)]
   gaps = List.filled_by(rng.below(5), _ => {
     start = rng.below(size + 1)
     Gap { start: u32(start), end: u32(min(start + rng.below(4), size)) }
   })
 
-  Sample { words, saga_ends, gaps }
+  Sample { words, manuscript_ends, gaps }
 }
 
 // Returns a buffer with junk in it, as a caller's may have.

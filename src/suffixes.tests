@@ -5,7 +5,7 @@ import ./samples { Sample, junk }
 fn index(sample: Sample) -> Index {
   size = sample.words.size
   var reach = junk(size), order = junk(size), a = junk(size), b = junk(size), c = junk(size)
-  readable = corpus.measure_reach(sample.saga_ends, sample.gaps, edit reach)
+  readable = corpus.measure_reach(sample.manuscript_ends, sample.gaps, edit reach)
   sort(sample.words, reach, edit order, edit a, edit b, edit c)
   order.truncate(readable)
 
@@ -30,7 +30,7 @@ test "unreadable words are left out" {
 }
 
 test "no word number is reserved" {
-  sample = Sample { words: [0xFFFF_FFFF, 0, 0xFFFF_FFFF, 0], saga_ends: [4], gaps: [] }
+  sample = Sample { words: [0xFFFF_FFFF, 0, 0xFFFF_FFFF, 0], manuscript_ends: [4], gaps: [] }
   expect index(sample) == Index { order: [3, 1, 2, 0], shared: [0, 1, 0, 2] }
 }
 

@@ -2,13 +2,13 @@
 
 part of corpus
 
-pub proof fn ends_are_in_order(word_count: Int, saga_ends: [u32], gaps: [Gap]) {
-  require is_well_formed(word_count, saga_ends, gaps)
-  claim every later in 0..saga_ends.size {
-    every earlier in 0..later { saga_ends[earlier] <= saga_ends[later] }
+pub proof fn ends_are_in_order(word_count: Int, manuscript_ends: [u32], gaps: [Gap]) {
+  require is_well_formed(word_count, manuscript_ends, gaps)
+  claim every later in 0..manuscript_ends.size {
+    every earlier in 0..later { manuscript_ends[earlier] <= manuscript_ends[later] }
   }
 
-  claim every end in saga_ends { end <= word_count }
+  claim every end in manuscript_ends { end <= word_count }
 }
 
 spec fn is_noted(start: Int, end: Int, stops: [u32]) -> Bool {
@@ -16,10 +16,10 @@ spec fn is_noted(start: Int, end: Int, stops: [u32]) -> Bool {
 }
 
 // Each entry is the end of the corpus, or the start of a gap or a boundary that ends just after it.
-spec fn are_stops(saga_ends: [u32], gaps: [Gap], stops: [u32]) -> Bool {
+spec fn are_stops(manuscript_ends: [u32], gaps: [Gap], stops: [u32]) -> Bool {
   every at, stop in stops {
     stop == stops.size
-      or (stop == at + 1 and saga_ends.has(stop))
+      or (stop == at + 1 and manuscript_ends.has(stop))
       or (stop <= at + 1 and any gap in gaps { gap.start == stop and gap.end == at + 1 })
   }
 }
@@ -46,16 +46,17 @@ proof fn first_stop_is_least(stops: [u32], at: Int) {
   if at < stops.size { first_stop_is_least(stops, at + 1) }
 }
 
-proof fn stops_give_reach(saga_ends: [u32], gaps: [Gap], stops: [u32], reach: [u32]) {
-  require are_stops(saga_ends, gaps, stops), every end in saga_ends { is_noted(end, end, stops) }
+proof fn stops_give_reach(manuscript_ends: [u32], gaps: [Gap], stops: [u32], reach: [u32]) {
+  require are_stops(manuscript_ends, gaps, stops),
+    every end in manuscript_ends { is_noted(end, end, stops) }
   require every gap in gaps { is_noted(gap.start, gap.end, stops) }
   require reach.size == stops.size
   require every at in 0..reach.size { reach[at] == max(first_stop(stops, at) - at, 0) }
-  claim is_reach(saga_ends, gaps, reach), counts_down(reach)
+  claim is_reach(manuscript_ends, gaps, reach), counts_down(reach)
   claim readable_before(reach, reach.size) == passing_before(stops, stops.size)
 
   prove every at in 0..reach.size {
-    reach[at] == 0 or is_unbroken(saga_ends, gaps, at, at + reach[at])
+    reach[at] == 0 or is_unbroken(manuscript_ends, gaps, at, at + reach[at])
   } by {
     first_stop_is_least(stops, at)
   }

@@ -7,12 +7,11 @@ use stet_sagaphrases::{
     Summary,
 };
 
-/// All that the library is told about the sagas.
+/// The manuscripts, as the library is given them.
 #[derive(Clone, Debug, Default, PartialEq)]
 pub struct Corpus {
     pub words: Vec<u32>,
-    /// In a search with saga numbers, these are the ends of the manuscripts.
-    pub saga_ends: Vec<u32>,
+    pub manuscript_ends: Vec<u32>,
     pub gaps: Vec<Gap>,
 }
 
@@ -26,10 +25,10 @@ pub struct Findings {
 }
 
 impl Corpus {
-    /// Finds the best `most_rows` phrases.
+    /// Finds the best `most_rows` phrases, taking each manuscript for a saga of its own.
     pub fn search(&self, most_rows: usize) -> Result<Findings, stet::Error<Refusal>> {
         self.search_in_new_buffers(most_rows, |suffixes, shared, scratch, table| {
-            find_phrases(&self.words, &self.saga_ends, &self.gaps, suffixes, shared, scratch, table)
+            find_phrases(&self.words, &self.manuscript_ends, &self.gaps, suffixes, shared, scratch, table)
         })
     }
 
@@ -42,7 +41,7 @@ impl Corpus {
         self.search_in_new_buffers(most_rows, |suffixes, shared, scratch, table| {
             find_phrases_with(
                 &self.words,
-                &self.saga_ends,
+                &self.manuscript_ends,
                 &self.gaps,
                 choices,
                 suffixes,
@@ -64,7 +63,7 @@ impl Corpus {
         ) -> Result<Summary, stet::Error<Why>>,
     ) -> Result<Findings, stet::Error<Why>> {
         let size = self.words.len();
-        let needed = scratch_size(size, self.saga_ends.len()).map_err(stet::Error::Call)?;
+        let needed = scratch_size(size, self.manuscript_ends.len()).map_err(stet::Error::Call)?;
         let (mut suffixes, mut shared, mut scratch) = (vec![0; size], vec![0; size], vec![0; needed]);
 
         // There are never more phrases than words.
@@ -82,9 +81,9 @@ impl Corpus {
         &self.words[phrase.start as usize..][..phrase.length as usize]
     }
 
-    /// Returns the index of the saga, or else the manuscript, that a position is in.
-    pub fn saga_at(&self, position: u32) -> usize {
-        self.saga_ends.partition_point(|&end| end <= position)
+    /// Returns the index of the manuscript that a position is in.
+    pub fn manuscript_at(&self, position: u32) -> usize {
+        self.manuscript_ends.partition_point(|&end| end <= position)
     }
 }
 

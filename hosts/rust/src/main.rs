@@ -31,7 +31,7 @@ fn print_phrases(request: Request) -> Result<(), Box<dyn Error>> {
     let mut reader = Reader::default();
     for path in paths {
         let text = fs::read_to_string(path).map_err(|error| format!("{}: {error}", path.display()))?;
-        reader.add_saga(&text).map_err(|error| format!("{}: {error}", path.display()))?;
+        reader.add_manuscript(&text).map_err(|error| format!("{}: {error}", path.display()))?;
     }
 
     let corpus = &reader.corpus;
@@ -43,7 +43,7 @@ fn print_phrases(request: Request) -> Result<(), Box<dyn Error>> {
     writeln!(out, "words sagas times  phrase")?;
     for phrase in &found.table {
         let mut sagas: Vec<_> =
-            found.starts_of(phrase).into_iter().map(|at| saga_numbers[corpus.saga_at(at)]).collect();
+            found.starts_of(phrase).into_iter().map(|at| saga_numbers[corpus.manuscript_at(at)]).collect();
         sagas.sort_unstable();
         sagas.dedup();
         let names: Vec<_> = sagas.iter().map(|&saga| saga_names[saga as usize].to_string_lossy()).collect();

@@ -1,4 +1,4 @@
-//! Turns the text of sagas into word numbers, and back. The library never sees any spelling.
+//! Turns the text of manuscripts into word numbers, and back. The library never sees any spelling.
 
 use crate::Corpus;
 use std::collections::HashMap;
@@ -23,9 +23,9 @@ pub struct Reader {
 }
 
 impl Reader {
-    /// Adds a saga, ignoring case and punctuation. Square brackets mark damage, and each stretch of
+    /// Adds a manuscript, ignoring case and punctuation. Square brackets mark damage, and each stretch of
     /// it becomes an empty gap. A word that's partly in brackets is unreadable too.
-    pub fn add_saga(&mut self, text: &str) -> Result<(), &'static str> {
+    pub fn add_manuscript(&mut self, text: &str) -> Result<(), &'static str> {
         for token in tokens(text)? {
             match token {
                 Token::Word(spelling) => {
@@ -39,7 +39,7 @@ impl Reader {
             }
         }
 
-        self.corpus.saga_ends.push(narrow(self.corpus.words.len())?);
+        self.corpus.manuscript_ends.push(narrow(self.corpus.words.len())?);
         Ok(())
     }
 
@@ -47,8 +47,8 @@ impl Reader {
         words.iter().map(|&word| self.spellings[word as usize].as_str()).collect::<Vec<_>>().join(" ")
     }
 
-    /// Returns the numbers of a list's words, leaving out those that no saga has. A word with a square
-    /// bracket is always one of those, but the bracket has no effect on the rest of the list.
+    /// Returns the numbers of a list's words, leaving out those that no manuscript has. A word with a
+    /// square bracket is always one of those, but the bracket has no effect on the rest of the list.
     pub fn look_up(&self, list: &str) -> Vec<u32> {
         words(list).iter().filter_map(|word| self.numbers.get(word).copied()).collect()
     }
@@ -151,18 +151,21 @@ mod tests {
     #[test]
     fn case_and_punctuation_are_ignored() {
         let mut reader = Reader::default();
-        reader.add_saga("\u{feff}Þá mælti — „þá!“").unwrap();
-        reader.add_saga("Mælti.").unwrap();
-        assert_eq!(reader.corpus, Corpus { words: vec![0, 1, 0, 1], saga_ends: vec![3, 4], gaps: vec![] });
+        reader.add_manuscript("\u{feff}Þá mælti — „þá!“").unwrap();
+        reader.add_manuscript("Mælti.").unwrap();
+        assert_eq!(
+            reader.corpus,
+            Corpus { words: vec![0, 1, 0, 1], manuscript_ends: vec![3, 4], gaps: vec![] }
+        );
         assert_eq!(reader.spell(&[1, 0]), "mælti þá");
     }
 
     #[test]
-    fn a_phrase_is_found_however_each_saga_punctuates_it() {
+    fn a_phrase_is_found_however_each_manuscript_punctuates_it() {
         let mut reader = Reader::default();
         for text in ["hann var mikill", "hann var—mikill", "‚hann var mikill‘", "hann var mikill,[...]"]
         {
-            reader.add_saga(text).unwrap();
+            reader.add_manuscript(text).unwrap();
         }
 
         let table = reader.corpus.search(10).unwrap().table;
@@ -170,10 +173,10 @@ mod tests {
         assert_eq!(rows, [("hann var mikill".into(), 4)]);
     }
 
-    /// Returns the words that are read from a saga, with a `|` wherever there's a gap.
+    /// Returns the words that are read from a manuscript, with a `|` wherever there's a gap.
     fn reading(text: &str) -> String {
         let mut reader = Reader::default();
-        reader.add_saga(text).unwrap();
+        reader.add_manuscript(text).unwrap();
         let Corpus { words, gaps, .. } = &reader.corpus;
         let mut parts = vec![];
         for at in 0..=words.len() {
@@ -212,7 +215,7 @@ mod tests {
     fn what_touches_brackets_is_a_gap() {
         for text in ["a [...] b", "a [x y z], b", "a ma[ðr] b", "a [x [y] z] b"] {
             let mut reader = Reader::default();
-            reader.add_saga(text).unwrap();
+            reader.add_manuscript(text).unwrap();
             assert_eq!(reader.spell(&reader.corpus.words), "a b");
             assert!(!reader.corpus.gaps.is_empty());
             assert!(reader.corpus.gaps.iter().all(|gap| *gap == Gap { start: 1, end: 1 }));
@@ -222,8 +225,8 @@ mod tests {
     #[test]
     fn unmatched_brackets_are_refused() {
         let mut reader = Reader::default();
-        assert_eq!(reader.add_saga("a [b"), Err("a [ has no ]"));
-        assert_eq!(reader.add_saga("a b]"), Err("a ] has no ["));
+        assert_eq!(reader.add_manuscript("a [b"), Err("a [ has no ]"));
+        assert_eq!(reader.add_manuscript("a b]"), Err("a ] has no ["));
         assert_eq!(reader.corpus, Corpus::default());
     }
 

@@ -8,7 +8,7 @@ use stock_phrases::Corpus;
 fn three_sagas() -> Corpus {
     Corpus {
         words: vec![7, 8, 9, 1, /**/ 2, 7, 8, 9, /**/ 7, 8, 9],
-        saga_ends: vec![4, 8, 11],
+        manuscript_ends: vec![4, 8, 11],
         gaps: vec![Gap { start: 10, end: 11 }],
     }
 }
@@ -76,7 +76,7 @@ fn impossible_counts_have_no_scratch_size() {
 #[test]
 fn threads_can_search_the_same_words_at_once() {
     let words = (0..30_000u32).map(|at| at * at % 1009).collect();
-    let corpus = Corpus { words, saga_ends: vec![9_000, 21_000, 30_000], gaps: vec![] };
+    let corpus = Corpus { words, manuscript_ends: vec![9_000, 21_000, 30_000], gaps: vec![] };
     let alone = corpus.search(100).unwrap();
     std::thread::scope(|scope| {
         for _ in 0..4 {

@@ -10,7 +10,7 @@ use stock_phrases::Corpus;
 fn three_manuscripts() -> Corpus {
     Corpus {
         words: vec![0, 1, 2, 3, /**/ 8, 1, 2, 9, /**/ 0, 1, 2, 3],
-        saga_ends: vec![4, 8, 12],
+        manuscript_ends: vec![4, 8, 12],
         gaps: vec![],
     }
 }
@@ -40,7 +40,7 @@ fn a_trimmed_row_has_all_the_occurrences_of_what_is_left() {
 
 #[test]
 fn bad_choices_are_refused_before_anything_is_written() {
-    let Corpus { words, saga_ends, .. } = three_manuscripts();
+    let Corpus { words, manuscript_ends, .. } = three_manuscripts();
     for (choices, reason) in [
         (Choices { least_words: 0, ..Choices::default() }, BadChoices::LeastWordsIsZero),
         (
@@ -56,7 +56,7 @@ fn bad_choices_are_refused_before_anything_is_written() {
         let mut table = [Phrase::default()];
         let result = find_phrases_with(
             &words,
-            &saga_ends,
+            &manuscript_ends,
             &[],
             &choices,
             &mut suffixes,
@@ -72,7 +72,7 @@ fn bad_choices_are_refused_before_anything_is_written() {
 /// A new case of `Refusal` would stop this from compiling, as it would a program of the owner's.
 #[test]
 fn the_plain_search_has_no_new_refusals() {
-    let corpus = Corpus { saga_ends: vec![4], ..three_manuscripts() };
+    let corpus = Corpus { manuscript_ends: vec![4], ..three_manuscripts() };
     let Err(stet::Error::Failed(refusal)) = corpus.search(10) else { panic!("it wasn't refused") };
     match refusal {
         Refusal::BadCorpus(_) => {}

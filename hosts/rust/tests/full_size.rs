@@ -17,7 +17,7 @@ type Row<'a> = (&'a [u32], usize, Vec<u32>);
 /// Returns the words that can be read from each position.
 fn plain_suffixes(corpus: &Corpus) -> Vec<&[u32]> {
     let breaks: BTreeSet<u32> =
-        corpus.gaps.iter().map(|gap| gap.start).chain(corpus.saga_ends.clone()).collect();
+        corpus.gaps.iter().map(|gap| gap.start).chain(corpus.manuscript_ends.clone()).collect();
     let mut suffixes: Vec<&[u32]> = (0..corpus.words.len())
         .map(|at| &corpus.words[at..*breaks.range(at as u32 + 1..).next().unwrap() as usize])
         .collect();
@@ -36,7 +36,7 @@ fn plain_rows<'a>(corpus: &Corpus, suffixes: &[&'a [u32]], choices: &Choices) ->
     let mut rows = vec![];
     let mut to_grow = vec![(0, (0..suffixes.len() as u32).collect::<Vec<_>>())];
     while let Some((length, starts)) = to_grow.pop() {
-        let sagas = starts.iter().map(|&at| saga_of(corpus.saga_at(at))).collect::<BTreeSet<_>>().len();
+        let sagas = starts.iter().map(|&at| saga_of(corpus.manuscript_at(at))).collect::<BTreeSet<_>>().len();
         if sagas < 2 {
             continue;
         }
@@ -193,7 +193,7 @@ fn a_search_fits_on_a_small_stack() {
 fn a_corpus_of_thirty_four_million_words() {
     let pairs = 17_000_000;
     let words = [3, 5].repeat(pairs as usize);
-    let corpus = Corpus { words, saga_ends: vec![pairs, 2 * pairs], gaps: vec![] };
+    let corpus = Corpus { words, manuscript_ends: vec![pairs, 2 * pairs], gaps: vec![] };
     let found = corpus.search(2).unwrap();
     assert_eq!((found.suffixes.len(), found.phrase_count), (2 * pairs as usize, pairs as usize / 2));
 

@@ -21,14 +21,14 @@ impl Rng {
     }
 }
 
-fn in_equal_sagas(words: Vec<u32>, sagas: usize) -> Corpus {
-    let saga_ends = (1..=sagas).map(|saga| (words.len() * saga / sagas) as u32).collect();
-    Corpus { words, saga_ends, gaps: vec![] }
+fn in_equal_manuscripts(words: Vec<u32>, count: usize) -> Corpus {
+    let manuscript_ends = (1..=count).map(|done| (words.len() * done / count) as u32).collect();
+    Corpus { words, manuscript_ends, gaps: vec![] }
 }
 
 /// Ranks by sagas, with saga numbers that are scattered, often shared and often unused.
 pub fn stock_phrase_choices(corpus: &Corpus) -> Choices {
-    let count = corpus.saga_ends.len();
+    let count = corpus.manuscript_ends.len();
     let mut rng = Rng(0x5A6A_5A6A_5A6A_5A6A);
     // The first two are different sagas, so that a corpus of two still has phrases.
     let numbers = (0..count).map(|at| if at < 2 { at } else { rng.below(count) } as u32);
@@ -47,7 +47,7 @@ pub fn linking_words(corpus: &Corpus) -> Vec<u32> {
     words.split_off(words.len().saturating_sub(48))
 }
 
-/// Forty sagas with stock phrases, borrowed passages, and a gap in every 2,000 words or so.
+/// Forty manuscripts with stock phrases, borrowed passages, and a gap in every 2,000 words or so.
 pub fn prose(size: usize) -> Corpus {
     let mut rng = Rng(0x5A6A_5A6A_5A6A_5A6A);
     let stock: Vec<Vec<u32>> =
@@ -69,7 +69,7 @@ pub fn prose(size: usize) -> Corpus {
         let start = rng.below(size - 30);
         Gap { start: start as u32, end: (start + rng.below(30)) as u32 }
     });
-    Corpus { gaps: gaps.collect(), ..in_equal_sagas(words, 40) }
+    Corpus { gaps: gaps.collect(), ..in_equal_manuscripts(words, 40) }
 }
 
 /// The same prose, with word numbers that are spread over all of u32, as hashes would be.
@@ -79,19 +79,19 @@ pub fn hashed_prose(size: usize) -> Corpus {
     corpus
 }
 
-/// Two sagas that say one word over and over, so phrases nest as deeply as they can.
+/// Two manuscripts that say one word over and over, so phrases nest as deeply as they can.
 pub fn one_word(size: usize) -> Corpus {
-    in_equal_sagas(vec![7; size], 2)
+    in_equal_manuscripts(vec![7; size], 2)
 }
 
-/// Two copies of a saga in which no word repeats.
+/// Two copies of a manuscript in which no word repeats.
 pub fn two_copies(size: usize) -> Corpus {
-    in_equal_sagas((0..size).map(|at| (at % (size / 2)) as u32).collect(), 2)
+    in_equal_manuscripts((0..size).map(|at| (at % (size / 2)) as u32).collect(), 2)
 }
 
-/// Each word is a saga of its own.
+/// Each word is a manuscript, and so by default a saga of its own.
 pub fn tiny_sagas(size: usize) -> Corpus {
-    in_equal_sagas(prose(size).words, size)
+    in_equal_manuscripts(prose(size).words, size)
 }
 
 /// A Fibonacci word, which takes the sort through the most levels.
@@ -102,5 +102,5 @@ pub fn fibonacci(size: usize) -> Corpus {
         words.extend_from_within(..previous_size.min(size - old_size));
         previous_size = old_size;
     }
-    in_equal_sagas(words, 40)
+    in_equal_manuscripts(words, 40)
 }
