@@ -6,7 +6,7 @@ import ./src/proofs/indexing
 import ./src/proofs/rows as row_proofs
 import ./src/ranking { Offered, Phrase }
 import ./src/repeats
-import ./src/rules { Buffers, Sagas }
+import ./src/rules { Buffers, Input }
 import ./src/suffixes as suffix_array
 
 pub type Buffer = suffixes | shared | scratch
@@ -90,13 +90,13 @@ export fn find_phrases(
     trim_words: [],
   }
 
-  spec sagas = Sagas { words, ends: saga_ends, gaps, choices }
+  spec input = Input { words, ends: saga_ends, gaps, choices }
   spec given = old Buffers { suffixes, shared, scratch, table }
 
   // src/rules.stet begins with these terms, and `is_answer` lists each rule about the answer.
-  claim if succeeds { sagas.is_answer(result, suffixes, shared, table) }
-  claim succeeds == sagas.can_be_searched(given)
-  claim if fails refusal { sagas.deserves_refusal(given, refusal) }
+  claim if succeeds { input.is_answer(result, suffixes, shared, table) }
+  claim succeeds == input.can_be_searched(given)
+  claim if fails refusal { input.deserves_refusal(given, refusal) }
   claim if fails { Buffers { suffixes, shared, scratch, table } == given }
 
   // No run-time check stops a call, and every call ends. That it fits on the stack is only tested.
@@ -140,13 +140,13 @@ export fn find_phrases_with(
   edit scratch: [u32],
   edit table: [Phrase],
 ) -> Summary fails SearchRefusal {
-  spec sagas = Sagas { words, ends: manuscript_ends, gaps, choices }
+  spec input = Input { words, ends: manuscript_ends, gaps, choices }
   spec given = old Buffers { suffixes, shared, scratch, table }
 
   // src/rules.stet begins with these terms, and `is_answer` lists each rule about the answer.
-  claim if succeeds { sagas.is_answer(result, suffixes, shared, table) }
-  claim succeeds == sagas.can_be_searched(given)
-  claim if fails refusal { sagas.deserves_search_refusal(given, refusal) }
+  claim if succeeds { input.is_answer(result, suffixes, shared, table) }
+  claim succeeds == input.can_be_searched(given)
+  claim if fails refusal { input.deserves_search_refusal(given, refusal) }
   claim if fails { Buffers { suffixes, shared, scratch, table } == given }
 
   // No run-time check stops a call, and every call ends. That it fits on the stack is only tested.
@@ -219,20 +219,20 @@ fn search(
   edit spare_b: [u32],
   edit per_saga: [u32],
 ) -> Summary {
-  spec sagas = Sagas { words, ends: manuscript_ends, gaps, choices }
+  spec input = Input { words, ends: manuscript_ends, gaps, choices }
   proved require corpus.is_well_formed(words.size, manuscript_ends, gaps),
     choices.are_valid(manuscript_ends.size)
   proved require suffixes.size == words.size, shared.size == words.size, reach.size == words.size
   proved require spare_a.size == words.size, spare_b.size == words.size
   proved require per_saga.size == manuscript_ends.size
   claim never panics except ["deep recursion"]
-  claim sagas.is_answer(result, suffixes, shared, table)
+  claim input.is_answer(result, suffixes, shared, table)
 
   count = corpus.measure_reach(manuscript_ends, gaps, edit reach)
   suffix_array.sort(words, reach, edit suffixes, edit spare_a, edit spare_b, edit shared)
   order = suffixes[..count]
   suffix_array.measure_shared(words, reach, order, edit shared[..count], edit spare_a)
-  spec index = indexing.Index { sagas, reach, order, shared: shared[..count] }
+  spec index = indexing.Index { input, reach, order, shared: shared[..count] }
   proof indexing.index_keeps_the_rules(index)
   proof indexing.shared_words_are_in_the_corpus(index)
 
@@ -255,12 +255,12 @@ fn search(
   proof {
     row_proofs.count_keeps_the_rules(index, found)
     row_proofs.table_keeps_the_rules(index, found, table[..row_count])
-    prove every row in table[..row_count] { sagas.can_read_all(row, order) } by {
+    prove every row in table[..row_count] { input.can_read_all(row, order) } by {
       row_proofs.row_can_be_read(index, row)
     }
 
     prove every row in table[..row_count] {
-      sagas.is_in_different_sagas(row.start, row.length)
+      input.is_in_different_sagas(row.start, row.length)
     } by {
       row_proofs.wanted_is_in_different_sagas(index, row.start, row.length)
     }

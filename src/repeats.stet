@@ -29,7 +29,7 @@ pub spec data Ranked {
   words: [u32],
   order: [u32],
   shared: [u32],
-  sagas: [Int],
+  saga_by_rank: [Int],
   words_before: [Int],
   choices: Choices,
 }
@@ -56,12 +56,12 @@ pub spec fn Ranked.of(
   order: [u32],
   shared: [u32],
 ) -> Ranked {
-  sagas = order.map(at => saga_at(manuscript_ends, choices, at))
+  saga_by_rank = order.map(at => saga_at(manuscript_ends, choices, at))
   Ranked {
     words,
     order,
     shared,
-    sagas,
+    saga_by_rank,
     words_before: order.map(at => word_or_none(words, reach, at)),
     choices,
   }
@@ -82,20 +82,21 @@ pub spec fn least_shared(shared: [u32], first: Int, end: Int) -> Int {
 }
 
 // The last rank before `end` that's in this saga, or -1.
-pub spec fn last_seen(sagas: [Int], saga: Int, end: Int) -> Int {
+pub spec fn last_seen(saga_by_rank: [Int], saga: Int, end: Int) -> Int {
   decreases end
   claim -1 <= result < max(end, 0)
 
-  if not (0 < end <= sagas.size) { return -1 }
-  if sagas[end - 1] == saga { end - 1 } else { last_seen(sagas, saga, end - 1) }
+  if not (0 < end <= saga_by_rank.size) { return -1 }
+  if saga_by_rank[end - 1] == saga { end - 1 } else { last_seen(saga_by_rank, saga, end - 1) }
 }
 
-pub spec fn echo_count(sagas: [Int], first: Int, end: Int) -> Int {
+pub spec fn echo_count(saga_by_rank: [Int], first: Int, end: Int) -> Int {
   decreases end
   claim 0 <= result <= max(end - first - 1, 0)
 
-  if not (0 <= first < end <= sagas.size) { return 0 }
-  echo_count(sagas, first, end - 1) + Int(last_seen(sagas, sagas[end - 1], end - 1) >= first)
+  if not (0 <= first < end <= saga_by_rank.size) { return 0 }
+  echo_count(saga_by_rank, first, end - 1)
+    + Int(last_seen(saga_by_rank, saga_by_rank[end - 1], end - 1) >= first)
 }
 
 // The last rank before `end` whose suffix doesn't come after the same word as its neighbor does.
@@ -134,7 +135,7 @@ pub spec fn Ranked.describes(self, row: Phrase) -> Bool {
   end = row.first_suffix + row.occurrences
   0 < end <= @order.size
     and row.start == @order[end - 1]
-    and row.sagas == row.occurrences - echo_count(@sagas, row.first_suffix, end)
+    and row.sagas == row.occurrences - echo_count(@saga_by_rank, row.first_suffix, end)
 }
 
 // The row is for a group's trimmed phrase, which meets the limits, and doesn't always come after
@@ -207,8 +208,8 @@ pub fn collect(
   for rank, at in order {
     invariant lengths.size == top + 1, top_length == lengths[top] == (shared.get(rank) else 0)
     invariant is_stack(shared, firsts, lengths, rank)
-    invariant are_echoes(ranked.sagas, firsts, echoes, top, rank, 0)
-    invariant are_latest(ranked.sagas, latest, rank)
+    invariant are_echoes(ranked.saga_by_rank, firsts, echoes, top, rank, 0)
+    invariant are_latest(ranked.saga_by_rank, latest, rank)
     invariant last_change == last_change_before(ranked.words_before, rank)
     invariant rank == 0 or is_word(previous_word, ranked.words_before[rank - 1])
     invariant found == offered.size,
@@ -227,7 +228,14 @@ pub fn collect(
     prove last_change == last_change_before(ranked.words_before, rank + 1)
 
     saga = find_saga(manuscript_ends, choices, at)
-    note_echo(proof_only(ranked.sagas), rank, saga, firsts[..top + 1], edit echoes, edit latest)
+    note_echo(
+      proof_only(ranked.saga_by_rank),
+      rank,
+      saga,
+      firsts[..top + 1],
+      edit echoes,
+      edit latest,
+    )
 
     // End the groups that the next suffix isn't in.
     next_length = if rank + 1 < shared.size { shared[rank + 1] } else { 0 }
@@ -237,8 +245,8 @@ pub fn collect(
       invariant lengths.size == top + 1, first <= rank, top_length == lengths[top] == shared[first]
       invariant is_stack(shared, firsts, lengths, rank), top == 0 or firsts[top] < first
       invariant first == rank or least_shared(shared, first, rank + 1) > next_length
-      invariant inner_echoes == echo_count(ranked.sagas, first, rank + 1)
-      invariant are_echoes(ranked.sagas, firsts, echoes, top, rank + 1, inner_echoes)
+      invariant inner_echoes == echo_count(ranked.saga_by_rank, first, rank + 1)
+      invariant are_echoes(ranked.saga_by_rank, firsts, echoes, top, rank + 1, inner_echoes)
       invariant found == offered.size,
         found + top <= rank,
         ranking.is_keeping(choices.order, table, offered)
@@ -323,23 +331,24 @@ inline fn find_saga(manuscript_ends: [u32], choices: Choices, at: u32) -> Size {
 // If the suffix's saga has been seen before, notes an echo in the innermost group that has both.
 // `firsts` is the stack.
 inline fn note_echo(
-  sagas: ProofOnly<List<Int>>,
+  saga_by_rank: ProofOnly<List<Int>>,
   rank: Size,
   saga: Size,
   firsts: [u32],
   edit echoes: [u32],
   edit latest: [u32],
 ) {
-  proved require rank < sagas.size <= corpus.max_words, saga == sagas[rank] < latest.size
-  proved require are_latest(sagas, latest, rank)
-  proved require are_echoes(sagas, firsts, echoes, firsts.size - 1, rank, 0), firsts[0] == 0
+  proved require rank < saga_by_rank.size <= corpus.max_words,
+    saga == saga_by_rank[rank] < latest.size
+  proved require are_latest(saga_by_rank, latest, rank)
+  proved require are_echoes(saga_by_rank, firsts, echoes, firsts.size - 1, rank, 0), firsts[0] == 0
   proved require every inner in 0..firsts.size {
     every outer in 0..inner { firsts[outer] <= firsts[inner] }
   }
 
   claim never panics
-  claim are_latest(sagas, latest, rank + 1)
-  claim are_echoes(sagas, firsts, echoes, firsts.size - 1, rank + 1, 0)
+  claim are_latest(saga_by_rank, latest, rank + 1)
+  claim are_echoes(saga_by_rank, firsts, echoes, firsts.size - 1, rank + 1, 0)
 
   earlier = replace(edit latest[saga], u32(rank))
   if earlier != never_seen {

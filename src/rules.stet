@@ -1,8 +1,7 @@
 // What the answer has to be, in terms of just the caller's words, ends, gaps and choices. The
 // searches' claims are written with these. None of it runs, and none calls the library's code.
 //
-// A phrase is named by where one of its occurrences starts, and by its length. `ends` has the
-// ends of the manuscripts, each of which is a saga of its own unless `choices` has saga numbers.
+// A phrase is named by where one of its occurrences starts, and by its length.
 
 import ../sagaphrases { Refusal, SearchRefusal, Summary }
 import ./choices { Choices }
@@ -10,12 +9,14 @@ import ./corpus { Gap }
 import ./proofs/counting { count_below, has_no_repeats, lists }
 import ./ranking { Phrase }
 
-pub spec data Sagas { words: [u32], ends: [u32], gaps: [Gap], choices: Choices }
+// All that a search is asked. `ends` has the ends of the manuscripts, each of which is a saga of
+// its own unless `choices` has saga numbers.
+pub spec data Input { words: [u32], ends: [u32], gaps: [Gap], choices: Choices }
 
 pub spec data Buffers { suffixes: [u32], shared: [u32], scratch: [u32], table: [Phrase] }
 
 // All that a search promises of its summary, and of what it leaves in the buffers.
-pub spec fn Sagas.is_answer(
+pub spec fn Input.is_answer(
   self,
   summary: Summary,
   suffixes: [u32],
@@ -40,7 +41,7 @@ pub spec fn Sagas.is_answer(
 
 // The last three rules follow from the first two. They state the harms directly, so that a slip in
 // those longer definitions can't allow one.
-pub spec fn Sagas.is_right_row(self, row: Phrase, suffixes: [u32]) -> Bool {
+pub spec fn Input.is_right_row(self, row: Phrase, suffixes: [u32]) -> Bool {
   // It's a phrase that has to be found, with its exact counts and all its occurrences.
   @is_wanted(row.start, row.length)
     and @is_exact(row, suffixes)
@@ -52,7 +53,7 @@ pub spec fn Sagas.is_right_row(self, row: Phrase, suffixes: [u32]) -> Bool {
 }
 
 // A call is refused just when its choices or boundaries are wrong, or a buffer is short.
-pub spec fn Sagas.can_be_searched(self, buffers: Buffers) -> Bool {
+pub spec fn Input.can_be_searched(self, buffers: Buffers) -> Bool {
   @choices.are_valid(@ends.size)
     and corpus.is_well_formed(@words.size, @ends, @gaps)
     and buffers.suffixes.size >= @words.size
@@ -61,7 +62,7 @@ pub spec fn Sagas.can_be_searched(self, buffers: Buffers) -> Bool {
 }
 
 // A refusal's reason is true, and a buffer that's given the room that it asks for is big enough.
-pub spec fn Sagas.deserves_refusal(self, buffers: Buffers, refusal: Refusal) -> Bool {
+pub spec fn Input.deserves_refusal(self, buffers: Buffers, refusal: Refusal) -> Bool {
   match refusal {
     :bad_corpus(problem) => corpus.has_problem(@words.size, @ends, @gaps, problem)
     :too_small(:suffixes, room) => buffers.suffixes.size < room == @words.size
@@ -70,7 +71,7 @@ pub spec fn Sagas.deserves_refusal(self, buffers: Buffers, refusal: Refusal) -> 
   }
 }
 
-pub spec fn Sagas.deserves_search_refusal(self, buffers: Buffers, refusal: SearchRefusal) -> Bool {
+pub spec fn Input.deserves_search_refusal(self, buffers: Buffers, refusal: SearchRefusal) -> Bool {
   match refusal {
     :bad_choices(problem) => @choices.have_problem(@ends.size, problem)
     :bad_input(reason) => @deserves_refusal(buffers, reason)
@@ -78,12 +79,12 @@ pub spec fn Sagas.deserves_search_refusal(self, buffers: Buffers, refusal: Searc
 }
 
 // These are one or more words of the corpus, with no manuscript's end or gap among them.
-pub spec fn Sagas.can_read(self, start: Int, length: Int) -> Bool {
+pub spec fn Input.can_read(self, start: Int, length: Int) -> Bool {
   0 <= start < start + length <= @words.size
     and corpus.is_unbroken(@ends, @gaps, start, start + length)
 }
 
-pub spec fn Sagas.occurs_at(self, start: Int, length: Int, at: Int) -> Bool {
+pub spec fn Input.occurs_at(self, start: Int, length: Int, at: Int) -> Bool {
   opaque
 
   @can_read(start, length)
@@ -91,35 +92,35 @@ pub spec fn Sagas.occurs_at(self, start: Int, length: Int, at: Int) -> Bool {
     and @words[start..start + length] == @words[at..at + length]
 }
 
-pub spec fn Sagas.occurs_in_manuscript(self, start: Int, length: Int, manuscript: Int) -> Bool {
+pub spec fn Input.occurs_in_manuscript(self, start: Int, length: Int, manuscript: Int) -> Bool {
   0 <= manuscript < @ends.size
     and any at in (if manuscript == 0 { 0 } else { @ends[manuscript - 1] })..@ends[manuscript] {
       @occurs_at(start, length, at)
     }
 }
 
-pub spec fn Sagas.saga_of(self, manuscript: Int) -> Int {
+pub spec fn Input.saga_of(self, manuscript: Int) -> Int {
   numbers = @choices.saga_numbers else return manuscript
   if 0 <= manuscript < numbers.size { numbers[manuscript] } else { -1 }
 }
 
-pub spec fn Sagas.occurs_in(self, start: Int, length: Int, saga: Int) -> Bool {
+pub spec fn Input.occurs_in(self, start: Int, length: Int, saga: Int) -> Bool {
   any manuscript in 0..@ends.size {
     @saga_of(manuscript) == saga and @occurs_in_manuscript(start, length, manuscript)
   }
 }
 
-pub spec fn Sagas.occurrence_count(self, start: Int, length: Int) -> Int {
+pub spec fn Input.occurrence_count(self, start: Int, length: Int) -> Int {
   count_below(@words.size, at => @occurs_at(start, length, at))
 }
 
 // Each saga counts once, however many of its manuscripts have the phrase.
-pub spec fn Sagas.saga_count(self, start: Int, length: Int) -> Int {
+pub spec fn Input.saga_count(self, start: Int, length: Int) -> Int {
   count_below(@ends.size, saga => @occurs_in(start, length, saga))
 }
 
 // Two manuscripts that aren't of the same saga both have the phrase. It doesn't rest on a count.
-pub spec fn Sagas.is_in_different_sagas(self, start: Int, length: Int) -> Bool {
+pub spec fn Input.is_in_different_sagas(self, start: Int, length: Int) -> Bool {
   opaque
 
   any a in 0..@ends.size {
@@ -132,21 +133,21 @@ pub spec fn Sagas.is_in_different_sagas(self, start: Int, length: Int) -> Bool {
 }
 
 // All the phrase's occurrences are followed by the same word.
-pub spec fn Sagas.extends_right(self, start: Int, length: Int) -> Bool {
+pub spec fn Input.extends_right(self, start: Int, length: Int) -> Bool {
   every at in 0..@words.size {
     not @occurs_at(start, length, at) or @occurs_at(start, length + 1, at)
   }
 }
 
 // All the phrase's occurrences come after the same word.
-pub spec fn Sagas.extends_left(self, start: Int, length: Int) -> Bool {
+pub spec fn Input.extends_left(self, start: Int, length: Int) -> Bool {
   every at in 0..@words.size {
     not @occurs_at(start, length, at) or @occurs_at(start - 1, length + 1, at - 1)
   }
 }
 
 // The phrase is found before any limits or trimming: sagas share it, and it doesn't extend.
-pub spec fn Sagas.is_whole(self, start: Int, length: Int) -> Bool {
+pub spec fn Input.is_whole(self, start: Int, length: Int) -> Bool {
   opaque
 
   @saga_count(start, length) >= 2
@@ -155,20 +156,20 @@ pub spec fn Sagas.is_whole(self, start: Int, length: Int) -> Bool {
 }
 
 // Just `length` of the phrase's `whole` words are left, once the listed ones come off its end.
-pub spec fn Sagas.trims_to(self, start: Int, whole: Int, length: Int) -> Bool {
+pub spec fn Input.trims_to(self, start: Int, whole: Int, length: Int) -> Bool {
   0 <= start < start + length <= start + whole <= @words.size
     and not @choices.trim_words.has(@words[start + length - 1])
     and every at in start + length..start + whole { @choices.trim_words.has(@words[at]) }
 }
 
-pub spec fn Sagas.meets_the_limits(self, start: Int, length: Int) -> Bool {
+pub spec fn Input.meets_the_limits(self, start: Int, length: Int) -> Bool {
   @saga_count(start, length) >= @choices.least_sagas
     and length >= @choices.least_words
     and (if @choices.most_words is some(most) { length <= most } else { true })
 }
 
 // The phrase is one that the search has to find.
-pub spec fn Sagas.is_wanted(self, start: Int, length: Int) -> Bool {
+pub spec fn Input.is_wanted(self, start: Int, length: Int) -> Bool {
   opaque
 
   @meets_the_limits(start, length) and any whole in length..@words.size + 1 {
@@ -178,7 +179,7 @@ pub spec fn Sagas.is_wanted(self, start: Int, length: Int) -> Bool {
 
 // What can be read from `a` and from `b` is the same for just `length` words, and there `a` sorts
 // first: by a lower word, by ending sooner, or if they both end, by its position.
-pub spec fn Sagas.sorts_before(self, a: Int, b: Int, length: Int) -> Bool {
+pub spec fn Input.sorts_before(self, a: Int, b: Int, length: Int) -> Bool {
   opaque
 
   (length == 0 or @occurs_at(a, length, b))
@@ -190,7 +191,7 @@ pub spec fn Sagas.sorts_before(self, a: Int, b: Int, length: Int) -> Bool {
 }
 
 // `suffixes` has each readable position once, in order, and `shared` has their shared lengths.
-pub spec fn Sagas.is_index(self, suffixes: [u32], shared: [u32]) -> Bool {
+pub spec fn Input.is_index(self, suffixes: [u32], shared: [u32]) -> Bool {
   has_no_repeats(suffixes)
     and (every at in suffixes { @can_read(at, 1) })
     and (every at in 0..@words.size { not @can_read(at, 1) or lists(suffixes, at) })
@@ -202,7 +203,7 @@ pub spec fn Sagas.is_index(self, suffixes: [u32], shared: [u32]) -> Bool {
 }
 
 // The row's counts are exact, and its part of `suffixes` has all its occurrences and nothing else.
-pub spec fn Sagas.is_exact(self, row: Phrase, suffixes: [u32]) -> Bool {
+pub spec fn Input.is_exact(self, row: Phrase, suffixes: [u32]) -> Bool {
   opaque
 
   end = row.first_suffix + row.occurrences
@@ -216,7 +217,7 @@ pub spec fn Sagas.is_exact(self, row: Phrase, suffixes: [u32]) -> Bool {
 }
 
 // The row's phrase can be read at its `start`, and at each of the occurrences that it counts.
-pub spec fn Sagas.can_read_all(self, row: Phrase, suffixes: [u32]) -> Bool {
+pub spec fn Input.can_read_all(self, row: Phrase, suffixes: [u32]) -> Bool {
   end = row.first_suffix + row.occurrences
   @can_read(row.start, row.length)
     and end <= suffixes.size
@@ -224,18 +225,18 @@ pub spec fn Sagas.can_read_all(self, row: Phrase, suffixes: [u32]) -> Bool {
 }
 
 // A row that isn't in the corpus counts as ending in one, so that a claim can't pass it.
-pub spec fn Sagas.ends_in_a_trim_word(self, row: Phrase) -> Bool {
+pub spec fn Input.ends_in_a_trim_word(self, row: Phrase) -> Bool {
   last = @words.get(row.start + row.length - 1) else return true
   @choices.trim_words.has(last)
 }
 
-pub spec fn Sagas.is_row_for(self, row: Phrase, start: Int, length: Int) -> Bool {
+pub spec fn Input.is_row_for(self, row: Phrase, start: Int, length: Int) -> Bool {
   row.length == length and @occurs_at(start, length, row.start)
 }
 
 // The row's phrase is longer than the other. Or else it's in more sagas, or else it occurs more
 // often, or else it has the lower word where they first differ. By sagas, the first two swap.
-pub spec fn Sagas.ranks_above(self, row: Phrase, start: Int, length: Int) -> Bool {
+pub spec fn Input.ranks_above(self, row: Phrase, start: Int, length: Int) -> Bool {
   opaque
 
   sagas = @saga_count(start, length)
@@ -252,7 +253,7 @@ pub spec fn Sagas.ranks_above(self, row: Phrase, start: Int, length: Int) -> Boo
 }
 
 // Each row ranks above the later ones, so no phrase has two.
-pub spec fn Sagas.are_ranked(self, rows: [Phrase]) -> Bool {
+pub spec fn Input.are_ranked(self, rows: [Phrase]) -> Bool {
   every later in 0..rows.size {
     every earlier in 0..later {
       @ranks_above(rows[earlier], rows[later].start, rows[later].length)
@@ -261,7 +262,7 @@ pub spec fn Sagas.are_ranked(self, rows: [Phrase]) -> Bool {
 }
 
 // A wanted phrase has a row, unless some were left out and every row ranks above it.
-pub spec fn Sagas.has_the_best(self, rows: [Phrase], are_some_left_out: Bool) -> Bool {
+pub spec fn Input.has_the_best(self, rows: [Phrase], are_some_left_out: Bool) -> Bool {
   every start in 0..@words.size {
     every length in 1..@words.size + 1 {
       if @is_wanted(start, length) {
@@ -273,7 +274,7 @@ pub spec fn Sagas.has_the_best(self, rows: [Phrase], are_some_left_out: Bool) ->
 }
 
 // The list has one row for each wanted phrase, and no others.
-pub spec fn Sagas.are_all_wanted(self, rows: [Phrase]) -> Bool {
+pub spec fn Input.are_all_wanted(self, rows: [Phrase]) -> Bool {
   (every row in rows { @is_wanted(row.start, row.length) })
     and @has_the_best(rows, false)
     and every later in 0..rows.size {
@@ -283,6 +284,6 @@ pub spec fn Sagas.are_all_wanted(self, rows: [Phrase]) -> Bool {
     }
 }
 
-pub spec fn Sagas.has_phrase_count(self, count: Int) -> Bool {
+pub spec fn Input.has_phrase_count(self, count: Int) -> Bool {
   any rows: List<Phrase> { rows.size == count and @are_all_wanted(rows) }
 }

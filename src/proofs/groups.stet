@@ -23,7 +23,7 @@ spec fn is_stack(shared: [u32], firsts: [u32], lengths: [Int], rank: Int) -> Boo
 // Each level has the echoes before `end` that are in its group, and aren't in the next level's. For
 // the top level, those are `inner`.
 spec fn are_echoes(
-  sagas: [Int],
+  saga_by_rank: [Int],
   firsts: [u32],
   echoes: [u32],
   top: Int,
@@ -31,14 +31,15 @@ spec fn are_echoes(
   inner: Int,
 ) -> Bool {
   0 <= top < firsts.size and top < echoes.size and every level in 0..top + 1 {
-    echoes[level] + (if level == top { inner } else { echo_count(sagas, firsts[level + 1], end) })
-      == echo_count(sagas, firsts[level], end)
+    echoes[level]
+        + (if level == top { inner } else { echo_count(saga_by_rank, firsts[level + 1], end) })
+      == echo_count(saga_by_rank, firsts[level], end)
   }
 }
 
-spec fn are_latest(sagas: [Int], latest: [u32], end: Int) -> Bool {
+spec fn are_latest(saga_by_rank: [Int], latest: [u32], end: Int) -> Bool {
   every saga, rank in latest {
-    last_seen(sagas, saga, end) == if rank == never_seen { -1 } else { Int(rank) }
+    last_seen(saga_by_rank, saga, end) == if rank == never_seen { -1 } else { Int(rank) }
   }
 }
 

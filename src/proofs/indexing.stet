@@ -1,31 +1,31 @@
 // Why the sorted suffixes and their shared lengths are what rules.stet asks for.
 
 import ../corpus
-import ../rules { Sagas }
+import ../rules { Input }
 import ../suffixes { comes_before, common }
 import ./counting { lists }
 
 // What the stages before the pass have worked out.
-pub spec data Index { sagas: Sagas, reach: [u32], order: [u32], shared: [u32] }
+pub spec data Index { input: Input, reach: [u32], order: [u32], shared: [u32] }
 
 pub spec fn Index.is_right(self) -> Bool {
-  corpus.is_well_formed(@sagas.words.size, @sagas.ends, @sagas.gaps)
-    and @sagas.choices.are_valid(@sagas.ends.size)
-    and corpus.is_reach(@sagas.ends, @sagas.gaps, @reach)
-    and suffixes.is_index(@sagas.words, @reach, @order, @shared)
+  corpus.is_well_formed(@input.words.size, @input.ends, @input.gaps)
+    and @input.choices.are_valid(@input.ends.size)
+    and corpus.is_reach(@input.ends, @input.gaps, @reach)
+    and suffixes.is_index(@input.words, @reach, @order, @shared)
 }
 
 pub proof fn readable_is_in_reach(index: Index, at: Int, length: Int) {
   require index.is_right()
-  claim index.sagas.can_read(at, length)
+  claim index.input.can_read(at, length)
     == (0 <= at < index.reach.size and 1 <= length <= index.reach[at])
 }
 
 pub proof fn occurring_is_sharing(index: Index, start: Int, length: Int, at: Int) {
   require index.is_right()
 
-  spec words = index.sagas.words
-  claim index.sagas.occurs_at(start, length, at)
+  spec words = index.input.words
+  claim index.input.occurs_at(start, length, at)
     == (1 <= length <= common(words, index.reach, start, at))
 
   if 0 <= start < words.size and 0 <= at < words.size and length >= 1 {
@@ -34,12 +34,12 @@ pub proof fn occurring_is_sharing(index: Index, start: Int, length: Int, at: Int
 }
 
 pub proof fn order_is_the_rules(index: Index, a: Int, b: Int) {
-  require index.is_right(), comes_before(index.sagas.words, index.reach, a, b)
+  require index.is_right(), comes_before(index.input.words, index.reach, a, b)
 
-  spec same = common(index.sagas.words, index.reach, a, b)
-  claim index.sagas.sorts_before(a, b, same)
+  spec same = common(index.input.words, index.reach, a, b)
+  claim index.input.sorts_before(a, b, same)
 
-  suffixes.common_is_exact(index.sagas.words, index.reach, a, b)
+  suffixes.common_is_exact(index.input.words, index.reach, a, b)
 }
 
 pub proof fn shared_words_are_in_the_corpus(index: Index) {
@@ -50,7 +50,7 @@ pub proof fn shared_words_are_in_the_corpus(index: Index) {
     index.order[rank] + index.shared[rank] <= index.reach.size
   } by {
     suffixes.common_is_exact(
-      index.sagas.words,
+      index.input.words,
       index.reach,
       index.order[rank - 1],
       index.order[rank],
@@ -60,14 +60,14 @@ pub proof fn shared_words_are_in_the_corpus(index: Index) {
 
 pub proof fn index_keeps_the_rules(index: Index) {
   require index.is_right()
-  claim index.sagas.is_index(index.order, index.shared)
+  claim index.input.is_index(index.order, index.shared)
   claim index.order.size <= index.reach.size
 
-  suffixes.suffix_array_has_no_repeats(index.sagas.words, index.reach, index.order)
+  suffixes.suffix_array_has_no_repeats(index.input.words, index.reach, index.order)
   counting.count_of_listed(index.order, index.reach.size, _ => true)
 
   prove every rank in 1..index.order.size {
-    index.sagas.sorts_before(index.order[rank - 1], index.order[rank], index.shared[rank])
+    index.input.sorts_before(index.order[rank - 1], index.order[rank], index.shared[rank])
   } by {
     order_is_the_rules(index, index.order[rank - 1], index.order[rank])
   }

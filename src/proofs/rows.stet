@@ -2,7 +2,7 @@
 
 import ../ranking { Phrase }
 import ../repeats
-import ../rules { Sagas }
+import ../rules { Input }
 import ../suffixes { common }
 import ./counting { lists }
 import ./indexing { Index, occurring_is_sharing, order_is_the_rules }
@@ -27,7 +27,7 @@ proof fn row_is_a_run(index: Index, row: Phrase) {
 
 proof fn row_is_right(index: Index, row: Phrase) {
   require index.is_right(), ranked(index).is_row(row)
-  claim index.sagas.is_wanted(row.start, row.length), index.sagas.is_exact(row, index.order)
+  claim index.input.is_wanted(row.start, row.length), index.input.is_exact(row, index.order)
 
   row_is_a_run(index, row)
   runs.run_has_the_occurrences(index, run_of(row))
@@ -39,7 +39,7 @@ proof fn row_is_right(index: Index, row: Phrase) {
   trimming.run_has_a_whole_phrase(index, run_of(row))
   runs.run_extends_right(index, group)
   runs.run_extends_left(index, group)
-  trimming.trimmed_length_is_the_rules(index.sagas, row.start, whole, row.length)
+  trimming.trimmed_length_is_the_rules(index.input, row.start, whole, row.length)
 }
 
 spec fn run_start(shared: [u32], length: Int, rank: Int) -> Int {
@@ -62,23 +62,23 @@ spec fn run_end(shared: [u32], length: Int, rank: Int) -> Int {
 }
 
 // The length of a whole phrase that trims to this one, among those of up to `most` words.
-spec fn whole_length(sagas: Sagas, start: Int, length: Int, most: Int) -> Int {
+spec fn whole_length(input: Input, start: Int, length: Int, most: Int) -> Int {
   require any whole in length..most + 1 {
-    sagas.is_whole(start, whole) and sagas.trims_to(start, whole, length)
+    input.is_whole(start, whole) and input.trims_to(start, whole, length)
   }
 
   decreases most
-  claim sagas.is_whole(start, result), sagas.trims_to(start, result, length)
+  claim input.is_whole(start, result), input.trims_to(start, result, length)
 
-  is_found = sagas.is_whole(start, most) and sagas.trims_to(start, most, length)
-  if is_found { most } else { whole_length(sagas, start, length, most - 1) }
+  is_found = input.is_whole(start, most) and input.trims_to(start, most, length)
+  if is_found { most } else { whole_length(input, start, length, most - 1) }
 }
 
 // The pass offers a row for each wanted phrase.
 proof fn wanted_has_a_row(index: Index, offered: [Phrase], start: Int, length: Int) {
   require index.is_right(),
     ranked(index).are_the_rows(offered),
-    index.sagas.is_wanted(start, length)
+    index.input.is_wanted(start, length)
   claim any row in offered {
     row.length == length and Run { ..run_of(row), start }.is_in(index)
   }
@@ -89,7 +89,7 @@ proof fn wanted_has_a_row(index: Index, offered: [Phrase], start: Int, length: I
   end = run_end(index.shared, length, own)
   run = Run { start, length, first, end }
 
-  whole = whole_length(index.sagas, start, length, index.reach.size)
+  whole = whole_length(index.input, start, length, index.reach.size)
   longer = Run {
     start,
     length: whole,
@@ -100,7 +100,7 @@ proof fn wanted_has_a_row(index: Index, offered: [Phrase], start: Int, length: I
   runs.run_counts_sagas(index, run)
   trimming.own_group_trims_alike(index, run, longer)
   trimming.trimmed_length_is_the_rules(
-    index.sagas,
+    index.input,
     index.order[end - 1],
     repeats.least_shared(index.shared, first, end),
     length,
@@ -108,7 +108,7 @@ proof fn wanted_has_a_row(index: Index, offered: [Phrase], start: Int, length: I
   row = Phrase {
     start: index.order[end - 1],
     length: u32(length),
-    sagas: u32(index.sagas.saga_count(start, length)),
+    sagas: u32(index.input.saga_count(start, length)),
     occurrences: u32(end - first),
     first_suffix: u32(first),
   }
@@ -129,13 +129,13 @@ proof fn rows_are_apart(index: Index, a: Phrase, b: Phrase) {
 // A row that's better than another ranks above that one's phrase, wherever that's said to start.
 proof fn better_row_ranks_above(index: Index, row: Phrase, other: Phrase, start: Int) {
   require index.is_right(), ranked(index).is_row(row), ranked(index).is_row(other)
-  require row != other, not ranking.ranks_above(index.sagas.choices.order, other, row)
+  require row != other, not ranking.ranks_above(index.input.choices.order, other, row)
 
   spec run = Run { ..run_of(other), start }
 
   require run.is_in(index)
 
-  claim index.sagas.ranks_above(row, start, other.length)
+  claim index.input.ranks_above(row, start, other.length)
 
   runs.run_counts_occurrences(index, run)
   runs.run_counts_sagas(index, run)
@@ -148,7 +148,7 @@ proof fn better_row_ranks_above(index: Index, row: Phrase, other: Phrase, start:
 
 proof fn each_phrase_has_one_row(index: Index, a: Phrase, b: Phrase) {
   require index.is_right(), ranked(index).is_row(a), ranked(index).is_row(b), a != b
-  claim not index.sagas.is_row_for(a, b.start, b.length)
+  claim not index.input.is_row_for(a, b.start, b.length)
 
   if a.length == b.length {
     if a.first_suffix <= b.first_suffix { rows_are_apart(index, a, b) }
@@ -167,22 +167,22 @@ proof fn wanted_is_kept_or_outranked(
 ) {
   require index.is_right(),
     ranked(index).are_the_rows(offered),
-    ranking.are_best_of(index.sagas.choices.order, rows, offered)
-  require index.sagas.is_wanted(start, length)
-  claim (any row in rows { index.sagas.is_row_for(row, start, length) })
+    ranking.are_best_of(index.input.choices.order, rows, offered)
+  require index.input.is_wanted(start, length)
+  claim (any row in rows { index.input.is_row_for(row, start, length) })
     or (rows.size < offered.size
-      and every row in rows { index.sagas.ranks_above(row, start, length) })
+      and every row in rows { index.input.ranks_above(row, start, length) })
 
   wanted_has_a_row(index, offered, start, length)
   prove every own in offered {
     if own.length == length and Run { ..run_of(own), start }.is_in(index) {
-      index.sagas.is_row_for(own, start, length)
-        and (rows.has(own) or every row in rows { index.sagas.ranks_above(row, start, length) })
+      index.input.is_row_for(own, start, length)
+        and (rows.has(own) or every row in rows { index.input.ranks_above(row, start, length) })
     }
   } by {
     runs.run_has_the_occurrences(index, Run { ..run_of(own), start })
     if not rows.has(own) {
-      prove every row in rows { index.sagas.ranks_above(row, start, length) } by {
+      prove every row in rows { index.input.ranks_above(row, start, length) } by {
         better_row_ranks_above(index, row, own, start)
       }
     }
@@ -192,15 +192,15 @@ proof fn wanted_is_kept_or_outranked(
 proof fn best_are_kept(index: Index, offered: [Phrase], rows: [Phrase]) {
   require index.is_right(),
     ranked(index).are_the_rows(offered),
-    ranking.are_best_of(index.sagas.choices.order, rows, offered)
-  claim index.sagas.has_the_best(rows, rows.size < offered.size)
+    ranking.are_best_of(index.input.choices.order, rows, offered)
+  claim index.input.has_the_best(rows, rows.size < offered.size)
 
   prove every start in 0..index.reach.size {
     every length in 1..index.reach.size + 1 {
-      if index.sagas.is_wanted(start, length) {
-        (any row in rows { index.sagas.is_row_for(row, start, length) })
+      if index.input.is_wanted(start, length) {
+        (any row in rows { index.input.is_row_for(row, start, length) })
           or (rows.size < offered.size
-            and every row in rows { index.sagas.ranks_above(row, start, length) })
+            and every row in rows { index.input.ranks_above(row, start, length) })
       }
     }
   } by {
@@ -210,16 +210,16 @@ proof fn best_are_kept(index: Index, offered: [Phrase], rows: [Phrase]) {
 
 pub proof fn count_keeps_the_rules(index: Index, offered: [Phrase]) {
   require index.is_right(), ranked(index).are_the_rows(offered), offered.size <= index.reach.size
-  claim index.sagas.has_phrase_count(offered.size)
+  claim index.input.has_phrase_count(offered.size)
 
   best_are_kept(index, offered, offered)
-  prove every row in offered { index.sagas.is_wanted(row.start, row.length) } by {
+  prove every row in offered { index.input.is_wanted(row.start, row.length) } by {
     row_is_right(index, row)
   }
 
   prove every later in 0..offered.size {
     every earlier in 0..later {
-      not index.sagas.is_row_for(offered[earlier], offered[later].start, offered[later].length)
+      not index.input.is_row_for(offered[earlier], offered[later].start, offered[later].length)
     }
   } by {
     each_phrase_has_one_row(index, offered[earlier], offered[later])
@@ -229,29 +229,29 @@ pub proof fn count_keeps_the_rules(index: Index, offered: [Phrase]) {
 pub proof fn table_keeps_the_rules(index: Index, offered: [Phrase], rows: [Phrase]) {
   require index.is_right(),
     ranked(index).are_the_rows(offered),
-    ranking.are_best_of(index.sagas.choices.order, rows, offered)
+    ranking.are_best_of(index.input.choices.order, rows, offered)
   require every later in 0..rows.size {
     every earlier in 0..later {
-      not ranking.ranks_above(index.sagas.choices.order, rows[later], rows[earlier])
+      not ranking.ranks_above(index.input.choices.order, rows[later], rows[earlier])
     }
   }
 
   claim every row in rows {
-    index.sagas.is_wanted(row.start, row.length) and index.sagas.is_exact(row, index.order)
+    index.input.is_wanted(row.start, row.length) and index.input.is_exact(row, index.order)
   }
 
-  claim index.sagas.are_ranked(rows), index.sagas.has_the_best(rows, rows.size < offered.size)
+  claim index.input.are_ranked(rows), index.input.has_the_best(rows, rows.size < offered.size)
 
   best_are_kept(index, offered, rows)
   prove every row in rows {
-    index.sagas.is_wanted(row.start, row.length) and index.sagas.is_exact(row, index.order)
+    index.input.is_wanted(row.start, row.length) and index.input.is_exact(row, index.order)
   } by {
     row_is_right(index, row)
   }
 
   prove every later in 0..rows.size {
     every earlier in 0..later {
-      index.sagas.ranks_above(rows[earlier], rows[later].start, rows[later].length)
+      index.input.ranks_above(rows[earlier], rows[later].start, rows[later].length)
     }
   } by {
     row_is_a_run(index, rows[later])
@@ -260,16 +260,16 @@ pub proof fn table_keeps_the_rules(index: Index, offered: [Phrase], rows: [Phras
 }
 
 pub proof fn row_can_be_read(index: Index, row: Phrase) {
-  require index.sagas.is_wanted(row.start, row.length), index.sagas.is_exact(row, index.order)
-  claim index.sagas.can_read_all(row, index.order)
+  require index.input.is_wanted(row.start, row.length), index.input.is_exact(row, index.order)
+  claim index.input.can_read_all(row, index.order)
 }
 
 pub proof fn wanted_is_in_different_sagas(index: Index, start: Int, length: Int) {
-  require index.is_right(), index.sagas.is_wanted(start, length)
-  claim index.sagas.is_in_different_sagas(start, length)
+  require index.is_right(), index.input.is_wanted(start, length)
+  claim index.input.is_in_different_sagas(start, length)
 
-  limit = index.sagas.ends.size
-  first = counting.nth_passing(0, limit, saga => index.sagas.occurs_in(start, length, saga))
-  second = counting.nth_passing(1, limit, saga => index.sagas.occurs_in(start, length, saga))
+  limit = index.input.ends.size
+  first = counting.nth_passing(0, limit, saga => index.input.occurs_in(start, length, saga))
+  second = counting.nth_passing(1, limit, saga => index.input.occurs_in(start, length, saga))
   prove first != second
 }

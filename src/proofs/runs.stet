@@ -8,7 +8,7 @@ import ./indexing { Index, occurring_is_sharing, readable_is_in_reach }
 
 pub spec fn ranked(index: Index) -> Ranked {
   Ranked.of(
-    index.sagas.words, index.sagas.ends, index.sagas.choices, index.reach, index.order,
+    index.input.words, index.input.ends, index.input.choices, index.reach, index.order,
     index.shared,
   )
 }
@@ -19,7 +19,7 @@ pub spec data Run { start: Int, length: Int, first: Int, end: Int }
 pub spec fn Run.is_in(self, index: Index) -> Bool {
   0 <= @first < @end <= index.order.size
     and index.order.size == index.shared.size
-    and index.sagas.can_read(@start, @length)
+    and index.input.can_read(@start, @length)
     and (any rank in @first..@end { index.order[rank] == @start })
     and index.shared[@first] < @length
     and (@end == index.shared.size or index.shared[@end] < @length)
@@ -29,27 +29,27 @@ pub spec fn Run.is_in(self, index: Index) -> Bool {
 pub proof fn ranks_share_the_least(index: Index, low: Int, high: Int) {
   require index.is_right(), 0 <= low < high < index.order.size
   decreases high
-  claim common(index.sagas.words, index.reach, index.order[low], index.order[high])
+  claim common(index.input.words, index.reach, index.order[low], index.order[high])
     == least_shared(index.shared, low, high + 1)
 
   if low + 1 < high {
     order = index.order
     ranks_share_the_least(index, low, high - 1)
-    suffixes.common_across(index.sagas.words, index.reach, order[low], order[high - 1], order[high])
+    suffixes.common_across(index.input.words, index.reach, order[low], order[high - 1], order[high])
   }
 }
 
 // A phrase occurs at two ranks just if all the neighbors between them share it.
 pub proof fn occurs_across(index: Index, length: Int, a: Int, b: Int) {
   require index.is_right(), 0 <= a < index.order.size, 0 <= b < index.order.size
-  require index.sagas.can_read(index.order[a], min(length, 1)), length >= 1
-  require a != b or index.sagas.can_read(index.order[a], length)
-  claim index.sagas.occurs_at(index.order[a], length, index.order[b])
+  require index.input.can_read(index.order[a], min(length, 1)), length >= 1
+  require a != b or index.input.can_read(index.order[a], length)
+  claim index.input.occurs_at(index.order[a], length, index.order[b])
     == every rank in min(a, b) + 1..max(a, b) + 1 { index.shared[rank] >= length }
 
   if a != b {
     occurring_is_sharing(index, index.order[a], length, index.order[b])
-    suffixes.common_is_mutual(index.sagas.words, index.reach, index.order[a], index.order[b])
+    suffixes.common_is_mutual(index.input.words, index.reach, index.order[a], index.order[b])
     ranks_share_the_least(index, min(a, b), max(a, b))
     repeats.least_is_least(index.shared, min(a, b), max(a, b) + 1)
   }
@@ -58,17 +58,17 @@ pub proof fn occurs_across(index: Index, length: Int, a: Int, b: Int) {
 pub proof fn run_has_the_occurrences(index: Index, run: Run) {
   require index.is_right(), run.is_in(index)
   claim every rank, at in index.order {
-    index.sagas.occurs_at(run.start, run.length, at) == (run.first <= rank < run.end)
+    index.input.occurs_at(run.start, run.length, at) == (run.first <= rank < run.end)
   }
 
   claim every at in 0..index.reach.size {
-    index.sagas.occurs_at(run.start, run.length, at) == lists(index.order[run.first..run.end], at)
+    index.input.occurs_at(run.start, run.length, at) == lists(index.order[run.first..run.end], at)
   }
 
   own = index.order.find_where(at => at == run.start) else 0
-  suffixes.suffix_array_has_no_repeats(index.sagas.words, index.reach, index.order)
+  suffixes.suffix_array_has_no_repeats(index.input.words, index.reach, index.order)
   prove every rank, at in index.order {
-    index.sagas.occurs_at(run.start, run.length, at) == (run.first <= rank < run.end)
+    index.input.occurs_at(run.start, run.length, at) == (run.first <= rank < run.end)
   } by {
     occurs_across(index, run.length, own, rank)
   }
@@ -76,56 +76,57 @@ pub proof fn run_has_the_occurrences(index: Index, run: Run) {
 
 pub proof fn run_counts_occurrences(index: Index, run: Run) {
   require index.is_right(), run.is_in(index)
-  claim index.sagas.occurrence_count(run.start, run.length) == run.end - run.first
+  claim index.input.occurrence_count(run.start, run.length) == run.end - run.first
 
   run_has_the_occurrences(index, run)
-  suffixes.suffix_array_has_no_repeats(index.sagas.words, index.reach, index.order)
+  suffixes.suffix_array_has_no_repeats(index.input.words, index.reach, index.order)
   counting.count_of_listed(
     index.order[run.first..run.end],
-    index.sagas.words.size,
-    at => index.sagas.occurs_at(run.start, run.length, at),
+    index.input.words.size,
+    at => index.input.occurs_at(run.start, run.length, at),
   )
 }
 
-proof fn last_seen_is_last(sagas: [Int], saga: Int, first: Int, end: Int) {
-  require 0 <= first, 0 <= end <= sagas.size
+proof fn last_seen_is_last(saga_by_rank: [Int], saga: Int, first: Int, end: Int) {
+  require 0 <= first, 0 <= end <= saga_by_rank.size
   decreases end
-  claim (last_seen(sagas, saga, end) >= first) == any rank in first..end { sagas[rank] == saga }
+  claim (last_seen(saga_by_rank, saga, end) >= first)
+    == any rank in first..end { saga_by_rank[rank] == saga }
 
-  if end > 0 { last_seen_is_last(sagas, saga, first, end - 1) }
+  if end > 0 { last_seen_is_last(saga_by_rank, saga, first, end - 1) }
 }
 
 // Each suffix that isn't an echo adds one saga.
-proof fn echoes_leave_the_sagas(sagas: [Int], limit: Int, first: Int, end: Int) {
-  require 0 <= first <= end <= sagas.size, every saga in sagas { 0 <= saga < limit }
+proof fn echoes_leave_the_sagas(saga_by_rank: [Int], limit: Int, first: Int, end: Int) {
+  require 0 <= first <= end <= saga_by_rank.size, every saga in saga_by_rank { 0 <= saga < limit }
   decreases end
-  claim count_below(limit, saga => last_seen(sagas, saga, end) >= first)
-    == end - first - echo_count(sagas, first, end)
+  claim count_below(limit, saga => last_seen(saga_by_rank, saga, end) >= first)
+    == end - first - echo_count(saga_by_rank, first, end)
 
   if first < end {
-    echoes_leave_the_sagas(sagas, limit, first, end - 1)
-    if last_seen(sagas, sagas[end - 1], end - 1) >= first {
+    echoes_leave_the_sagas(saga_by_rank, limit, first, end - 1)
+    if last_seen(saga_by_rank, saga_by_rank[end - 1], end - 1) >= first {
       counting.same_tests(
         limit,
-        saga => last_seen(sagas, saga, end - 1) >= first,
-        saga => last_seen(sagas, saga, end) >= first,
+        saga => last_seen(saga_by_rank, saga, end - 1) >= first,
+        saga => last_seen(saga_by_rank, saga, end) >= first,
       )
     } else {
       counting.one_more_passes(
         limit,
-        sagas[end - 1],
-        saga => last_seen(sagas, saga, end - 1) >= first,
-        saga => last_seen(sagas, saga, end) >= first,
+        saga_by_rank[end - 1],
+        saga => last_seen(saga_by_rank, saga, end - 1) >= first,
+        saga => last_seen(saga_by_rank, saga, end) >= first,
       )
     }
   }
 }
 
 proof fn run_has_the_manuscript(index: Index, run: Run, manuscript: Int) {
-  require index.is_right(), run.is_in(index), 0 <= manuscript < index.sagas.ends.size
+  require index.is_right(), run.is_in(index), 0 <= manuscript < index.input.ends.size
 
-  spec ends = index.sagas.ends
-  claim index.sagas.occurs_in_manuscript(run.start, run.length, manuscript)
+  spec ends = index.input.ends
+  claim index.input.occurs_in_manuscript(run.start, run.length, manuscript)
     == any rank in run.first..run.end { manuscript_at(ends, index.order[rank]) == manuscript }
 
   run_has_the_occurrences(index, run)
@@ -134,29 +135,29 @@ proof fn run_has_the_manuscript(index: Index, run: Run, manuscript: Int) {
 proof fn rank_has_a_saga(index: Index, rank: Int) {
   require index.is_right(), 0 <= rank < index.order.size
 
-  spec manuscript = manuscript_at(index.sagas.ends, index.order[rank])
-  claim 0 <= manuscript < index.sagas.ends.size
-  claim ranked(index).sagas[rank] == index.sagas.saga_of(manuscript)
-  claim 0 <= ranked(index).sagas[rank] < index.sagas.ends.size
+  spec manuscript = manuscript_at(index.input.ends, index.order[rank])
+  claim 0 <= manuscript < index.input.ends.size
+  claim ranked(index).saga_by_rank[rank] == index.input.saga_of(manuscript)
+  claim 0 <= ranked(index).saga_by_rank[rank] < index.input.ends.size
 }
 
 proof fn run_has_the_saga(index: Index, run: Run, saga: Int) {
-  require index.is_right(), run.is_in(index), 0 <= saga < index.sagas.ends.size
-  claim index.sagas.occurs_in(run.start, run.length, saga)
-    == (last_seen(ranked(index).sagas, saga, run.end) >= run.first)
+  require index.is_right(), run.is_in(index), 0 <= saga < index.input.ends.size
+  claim index.input.occurs_in(run.start, run.length, saga)
+    == (last_seen(ranked(index).saga_by_rank, saga, run.end) >= run.first)
 
-  ends = index.sagas.ends
-  sagas = ranked(index).sagas
-  last_seen_is_last(sagas, saga, run.first, run.end)
+  ends = index.input.ends
+  saga_by_rank = ranked(index).saga_by_rank
+  last_seen_is_last(saga_by_rank, saga, run.first, run.end)
   prove every rank in run.first..run.end {
-    sagas[rank] != saga or index.sagas.occurs_in(run.start, run.length, saga)
+    saga_by_rank[rank] != saga or index.input.occurs_in(run.start, run.length, saga)
   } by {
     rank_has_a_saga(index, rank)
   }
 
   prove every manuscript in 0..ends.size {
-    if index.sagas.occurs_in_manuscript(run.start, run.length, manuscript) {
-      any rank in run.first..run.end { sagas[rank] == index.sagas.saga_of(manuscript) }
+    if index.input.occurs_in_manuscript(run.start, run.length, manuscript) {
+      any rank in run.first..run.end { saga_by_rank[rank] == index.input.saga_of(manuscript) }
     }
   } by {
     run_has_the_manuscript(index, run, manuscript)
@@ -166,26 +167,26 @@ proof fn run_has_the_saga(index: Index, run: Run, saga: Int) {
 pub proof fn run_counts_sagas(index: Index, run: Run) {
   require index.is_right(), run.is_in(index)
 
-  spec sagas = ranked(index).sagas
-  claim index.sagas.saga_count(run.start, run.length)
-    == run.end - run.first - echo_count(sagas, run.first, run.end)
+  spec saga_by_rank = ranked(index).saga_by_rank
+  claim index.input.saga_count(run.start, run.length)
+    == run.end - run.first - echo_count(saga_by_rank, run.first, run.end)
 
-  limit = index.sagas.ends.size
+  limit = index.input.ends.size
 
   prove every saga in 0..limit {
-    index.sagas.occurs_in(run.start, run.length, saga)
-      == (last_seen(sagas, saga, run.end) >= run.first)
+    index.input.occurs_in(run.start, run.length, saga)
+      == (last_seen(saga_by_rank, saga, run.end) >= run.first)
   } by {
     run_has_the_saga(index, run, saga)
   }
 
-  echoes_leave_the_sagas(sagas, limit, run.first, run.end)
+  echoes_leave_the_sagas(saga_by_rank, limit, run.first, run.end)
 }
 
 // A phrase extends to the right just if all the neighbors in its run share more than it.
 pub proof fn run_extends_right(index: Index, run: Run) {
   require index.is_right(), run.is_in(index), run.first + 1 < run.end
-  claim index.sagas.extends_right(run.start, run.length)
+  claim index.input.extends_right(run.start, run.length)
     == (least_shared(index.shared, run.first, run.end) > run.length)
 
   run_has_the_occurrences(index, run)
@@ -195,11 +196,11 @@ pub proof fn run_extends_right(index: Index, run: Run) {
   if least_shared(index.shared, run.first, run.end) > run.length {
     occurs_across(index, run.length + 1, own, other)
     prove every rank in run.first..run.end {
-      index.sagas.occurs_at(run.start, run.length + 1, index.order[rank])
+      index.input.occurs_at(run.start, run.length + 1, index.order[rank])
     } by {
       occurs_across(index, run.length + 1, own, rank)
     }
-  } else if index.sagas.extends_right(run.start, run.length) {
+  } else if index.input.extends_right(run.start, run.length) {
     if own != run.first { occurs_across(index, run.length + 1, own, run.first) }
     if own != run.end - 1 { occurs_across(index, run.length + 1, own, run.end - 1) }
   }
@@ -216,25 +217,25 @@ proof fn last_change_is_last(words_before: [Int], first: Int, end: Int) {
 }
 
 proof fn occurs_a_word_earlier(index: Index, start: Int, length: Int, at: Int) {
-  require index.is_right(), index.sagas.occurs_at(start, length, at)
+  require index.is_right(), index.input.occurs_at(start, length, at)
 
-  spec word = repeats.word_or_none(index.sagas.words, index.reach, start)
-  claim index.sagas.occurs_at(start - 1, length + 1, at - 1)
-    == (word >= 0 and word == repeats.word_or_none(index.sagas.words, index.reach, at))
+  spec word = repeats.word_or_none(index.input.words, index.reach, start)
+  claim index.input.occurs_at(start - 1, length + 1, at - 1)
+    == (word >= 0 and word == repeats.word_or_none(index.input.words, index.reach, at))
 }
 
 pub proof fn run_extends_left(index: Index, run: Run) {
   require index.is_right(), run.is_in(index), run.first + 1 < run.end
 
   spec words_before = ranked(index).words_before
-  claim index.sagas.extends_left(run.start, run.length)
+  claim index.input.extends_left(run.start, run.length)
     == (last_change_before(words_before, run.end) <= run.first)
 
-  word = repeats.word_or_none(index.sagas.words, index.reach, run.start)
+  word = repeats.word_or_none(index.input.words, index.reach, run.start)
   run_has_the_occurrences(index, run)
   last_change_is_last(words_before, run.first, run.end)
   prove every rank in run.first..run.end {
-    index.sagas.occurs_at(run.start - 1, run.length + 1, index.order[rank] - 1)
+    index.input.occurs_at(run.start - 1, run.length + 1, index.order[rank] - 1)
       == (word >= 0 and words_before[rank] == word)
   } by {
     occurs_a_word_earlier(index, run.start, run.length, index.order[rank])

@@ -1,18 +1,18 @@
 // Why trimming each group by itself finds just the trimmed phrases that rules.stet asks for.
 
 import ../repeats { last_change_before, least_shared, trimmed_length }
-import ../rules { Sagas }
+import ../rules { Input }
 import ../suffixes
 import ./counting
 import ./indexing { Index }
 import ./runs { Run, ranked }
 
-pub proof fn trimmed_length_is_the_rules(sagas: Sagas, start: Int, whole: Int, length: Int) {
+pub proof fn trimmed_length_is_the_rules(input: Input, start: Int, whole: Int, length: Int) {
   decreases whole
-  claim sagas.trims_to(start, whole, length)
-    == (0 < length == trimmed_length(sagas.words, sagas.choices.trim_words, start, whole))
+  claim input.trims_to(start, whole, length)
+    == (0 < length == trimmed_length(input.words, input.choices.trim_words, start, whole))
 
-  if whole > 0 { trimmed_length_is_the_rules(sagas, start, whole - 1, length) }
+  if whole > 0 { trimmed_length_is_the_rules(input, start, whole - 1, length) }
 }
 
 // The same ranks are the run of all the words that they share, at any of their positions.
@@ -24,7 +24,7 @@ pub proof fn run_has_a_whole_phrase(index: Index, run: Run) {
 
   repeats.least_is_least(index.shared, run.first, run.end)
   own = index.order.find_where(at => at == run.start) else 0
-  suffixes.suffix_array_has_no_repeats(index.sagas.words, index.reach, index.order)
+  suffixes.suffix_array_has_no_repeats(index.input.words, index.reach, index.order)
   runs.occurs_across(index, whole, own, if own == run.first { run.end - 1 } else { run.first })
 }
 
@@ -39,17 +39,17 @@ proof fn later_end_has_later_change(words_before: [Int], end: Int, later: Int) {
 // If a whole phrase trims to `run`'s, then so does the phrase of `run`'s own group.
 pub proof fn own_group_trims_alike(index: Index, run: Run, longer: Run) {
   require index.is_right(), run.is_in(index), longer.is_in(index), longer.start == run.start
-  require index.sagas.is_whole(run.start, longer.length)
-  require index.sagas.trims_to(run.start, longer.length, run.length)
+  require index.input.is_whole(run.start, longer.length)
+  require index.input.trims_to(run.start, longer.length, run.length)
   claim run.first + 1 < run.end
   claim last_change_before(ranked(index).words_before, run.end) > run.first
-  claim index.sagas.trims_to(
+  claim index.input.trims_to(
     index.order[run.end - 1],
     least_shared(index.shared, run.first, run.end),
     run.length,
   )
 
-  suffixes.suffix_array_has_no_repeats(index.sagas.words, index.reach, index.order)
+  suffixes.suffix_array_has_no_repeats(index.input.words, index.reach, index.order)
 
   // The longer phrase's run is inside this one, so its words before differ here too.
   prove run.first <= longer.first and longer.end <= run.end
@@ -63,24 +63,24 @@ pub proof fn own_group_trims_alike(index: Index, run: Run, longer: Run) {
   repeats.least_is_least(index.shared, run.first, run.end)
   prove whole <= longer.length
   runs.run_has_the_occurrences(index, Run { ..run, length: whole })
-  occurrences_trim_alike(index.sagas, run.start, whole, run.length, index.order[run.end - 1])
+  occurrences_trim_alike(index.input, run.start, whole, run.length, index.order[run.end - 1])
 }
 
-proof fn occurrences_trim_alike(sagas: Sagas, start: Int, whole: Int, length: Int, at: Int) {
-  require sagas.occurs_at(start, whole, at), sagas.trims_to(start, whole, length)
-  claim sagas.trims_to(at, whole, length)
+proof fn occurrences_trim_alike(input: Input, start: Int, whole: Int, length: Int, at: Int) {
+  require input.occurs_at(start, whole, at), input.trims_to(start, whole, length)
+  claim input.trims_to(at, whole, length)
 }
 
 // With no words listed, the phrases to find are those of a search that knows nothing of trimming.
-pub proof fn an_empty_list_trims_nothing(sagas: Sagas, start: Int, length: Int) {
-  require sagas.choices.are_valid(sagas.ends.size), sagas.choices.trim_words.is_empty()
-  claim sagas.is_wanted(start, length)
-    == (sagas.meets_the_limits(start, length)
-      and not sagas.extends_right(start, length)
-      and not sagas.extends_left(start, length))
+pub proof fn an_empty_list_trims_nothing(input: Input, start: Int, length: Int) {
+  require input.choices.are_valid(input.ends.size), input.choices.trim_words.is_empty()
+  claim input.is_wanted(start, length)
+    == (input.meets_the_limits(start, length)
+      and not input.extends_right(start, length)
+      and not input.extends_left(start, length))
 
-  if sagas.meets_the_limits(start, length) {
-    _first = counting.nth_passing(0, sagas.ends.size, saga => sagas.occurs_in(start, length, saga))
-    prove sagas.trims_to(start, length, length)
+  if input.meets_the_limits(start, length) {
+    _first = counting.nth_passing(0, input.ends.size, saga => input.occurs_in(start, length, saga))
+    prove input.trims_to(start, length, length)
   }
 }
