@@ -22,7 +22,7 @@ pub data Phrase {
 pub type Offered = ProofOnly<List<Phrase>>
 
 // The order of the table. It's written apart from `outranks`, so that a slip in one is caught.
-pub spec fn ranks_above(order: Order, a: Phrase, b: Phrase) -> Bool {
+pub spec fn is_better_row(order: Order, a: Phrase, b: Phrase) -> Bool {
   match order {
     :by_length => (a.length, a.sagas, a.occurrences, b.first_suffix)
       > (b.length, b.sagas, b.occurrences, a.first_suffix)
@@ -63,7 +63,7 @@ pub spec fn are_best_of(order: Order, rows: [Phrase], phrases: [Phrase]) -> Bool
     and (every row in rows { phrases.has(row) })
     and every phrase in phrases {
       rows.has(phrase)
-        or (rows.size < phrases.size and rows.all(row => not ranks_above(order, phrase, row)))
+        or (rows.size < phrases.size and rows.all(row => not is_better_row(order, phrase, row)))
     }
 }
 
@@ -78,7 +78,7 @@ pub spec fn is_keeping(order: Order, table: [Phrase], offered: [Phrase]) -> Bool
 // No row from `first` on ranks above its children.
 spec fn is_heap_from(order: Order, heap: [Phrase], first: Int) -> Bool {
   every child in 1..heap.size {
-    (child - 1) / 2 < first or not ranks_above(order, heap[(child - 1) / 2], heap[child])
+    (child - 1) / 2 < first or not is_better_row(order, heap[(child - 1) / 2], heap[child])
   }
 }
 
@@ -98,7 +98,7 @@ pub fn offer(order: Order, edit table: [Phrase], count: Size, offered: Offered, 
       proof best_in_any_order(order, filled, table, offered + [phrase])
     }
   } else if table.size > 0 {
-    prove every row in 0..table.size { not ranks_above(order, table[0], table[row]) } by {
+    prove every row in 0..table.size { not is_better_row(order, table[0], table[row]) } by {
       first_is_worst(order, table, row)
     }
 
@@ -122,9 +122,9 @@ fn sink(order: Order, edit heap: [Phrase], from: Size) {
     invariant every child in 1..heap.size {
       parent = (child - 1) / 2
       if parent == row {
-        row == from or not ranks_above(order, heap[(row - 1) / 2], heap[child])
+        row == from or not is_better_row(order, heap[(row - 1) / 2], heap[child])
       } else {
-        parent < from or not ranks_above(order, heap[parent], heap[child])
+        parent < from or not is_better_row(order, heap[parent], heap[child])
       }
     }
 
@@ -147,7 +147,7 @@ pub fn finish(order: Order, edit table: [Phrase], count: Size, offered: Offered)
   claim never panics
   claim result == min(count, table.size), are_best_of(order, table[..result], offered)
   claim every later in 0..result {
-    every earlier in 0..later { not ranks_above(order, table[later], table[earlier]) }
+    every earlier in 0..later { not is_better_row(order, table[later], table[earlier]) }
   }
 
   rows = min(count, table.size)
@@ -168,15 +168,15 @@ fn presort(order: Order, edit rows: [Phrase]) {
 proof fn first_is_worst(order: Order, heap: [Phrase], row: Int) {
   require is_heap_from(order, heap, 0), 0 <= row < heap.size
   decreases row
-  claim not ranks_above(order, heap[0], heap[row])
+  claim not is_better_row(order, heap[0], heap[row])
 
   if row > 0 { first_is_worst(order, heap, (row - 1) / 2) }
 }
 
 proof fn worst_is_replaced(order: Order, rows: [Phrase], offered: [Phrase], phrase: Phrase) {
   require are_best_of(order, rows, offered), 0 < rows.size <= offered.size, not offered.has(phrase)
-  require ranks_above(order, phrase, rows[0]),
-    every row in rows { not ranks_above(order, rows[0], row) }
+  require is_better_row(order, phrase, rows[0]),
+    every row in rows { not is_better_row(order, rows[0], row) }
   claim are_best_of(order, rows.with_item_at(0, phrase), offered + [phrase])
 }
 

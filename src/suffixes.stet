@@ -49,7 +49,12 @@ pub spec fn common(words: [u32], reach: [u32], a: Int, b: Int) -> Int {
 }
 
 // `order` is the suffix array, and `shared` has what each suffix shares with the one before it.
-pub spec fn is_index(words: [u32], reach: [u32], order: [u32], shared: [u32]) -> Bool {
+pub spec fn is_sorted_and_measured(
+  words: [u32],
+  reach: [u32],
+  order: [u32],
+  shared: [u32],
+) -> Bool {
   is_suffix_array(words, reach, order)
     and shared.size == order.size
     and every rank, length in shared {
@@ -258,7 +263,7 @@ pub fn measure_shared(
   require reach.size == words.size, by_position.size == words.size, shared.size == order.size
   proved require words.size <= corpus.max_words, is_suffix_array(words, reach, order)
   claim never panics
-  claim is_index(words, reach, order, shared)
+  claim is_sorted_and_measured(words, reach, order, shared)
 
   no_neighbor = u32(words.size)
   by_position.fill(no_neighbor)

@@ -12,7 +12,7 @@ pub spec fn Index.is_right(self) -> Bool {
   corpus.is_well_formed(@input.words.size, @input.ends, @input.gaps)
     and @input.choices.are_valid(@input.ends.size)
     and corpus.is_reach(@input.ends, @input.gaps, @reach)
-    and suffixes.is_index(@input.words, @reach, @order, @shared)
+    and suffixes.is_sorted_and_measured(@input.words, @reach, @order, @shared)
 }
 
 pub proof fn readable_is_in_reach(index: Index, at: Int, length: Int) {

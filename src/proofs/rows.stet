@@ -129,7 +129,7 @@ proof fn rows_are_apart(index: Index, a: Phrase, b: Phrase) {
 // A row that's better than another ranks above that one's phrase, wherever that's said to start.
 proof fn better_row_ranks_above(index: Index, row: Phrase, other: Phrase, start: Int) {
   require index.is_right(), ranked(index).is_row(row), ranked(index).is_row(other)
-  require row != other, not ranking.ranks_above(index.input.choices.order, other, row)
+  require row != other, not ranking.is_better_row(index.input.choices.order, other, row)
 
   spec run = Run { ..run_of(other), start }
 
@@ -232,7 +232,7 @@ pub proof fn table_keeps_the_rules(index: Index, offered: [Phrase], rows: [Phras
     ranking.are_best_of(index.input.choices.order, rows, offered)
   require every later in 0..rows.size {
     every earlier in 0..later {
-      not ranking.ranks_above(index.input.choices.order, rows[later], rows[earlier])
+      not ranking.is_better_row(index.input.choices.order, rows[later], rows[earlier])
     }
   }
 
