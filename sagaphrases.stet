@@ -7,7 +7,7 @@ import ./src/proofs/rows as row_proofs
 import ./src/ranking { Offered, Phrase }
 import ./src/repeats
 import ./src/rules { Buffers, Input }
-import ./src/suffixes as suffix_array
+import ./src/suffix_array
 
 pub type Buffer = suffixes | shared | scratch
 
@@ -230,9 +230,9 @@ fn search(
 
   count = corpus.measure_reach(manuscript_ends, gaps, edit reach)
   suffix_array.sort(words, reach, edit suffixes, edit spare_a, edit spare_b, edit shared)
-  order = suffixes[..count]
-  suffix_array.measure_shared(words, reach, order, edit shared[..count], edit spare_a)
-  spec index = indexing.Index { input, reach, order, shared: shared[..count] }
+  readable = suffixes[..count]
+  suffix_array.measure_shared(words, reach, readable, edit shared[..count], edit spare_a)
+  spec index = indexing.Index { input, reach, suffixes: readable, shared: shared[..count] }
   proof indexing.index_keeps_the_rules(index)
   proof indexing.shared_words_are_in_the_corpus(index)
 
@@ -242,7 +242,7 @@ fn search(
     manuscript_ends,
     choices,
     reach,
-    order,
+    readable,
     shared[..count],
     edit table,
     edit found,
@@ -255,7 +255,7 @@ fn search(
   proof {
     row_proofs.count_keeps_the_rules(index, found)
     row_proofs.table_keeps_the_rules(index, found, table[..row_count])
-    prove every row in table[..row_count] { input.can_read_all(row, order) } by {
+    prove every row in table[..row_count] { input.can_read_all(row, readable) } by {
       row_proofs.row_can_be_read(index, row)
     }
 

@@ -35,7 +35,7 @@ fn run(sample: Sample, capacity: Size, slack: Size = 0, choices: Choices? = none
 
   suffixes.truncate(summary.suffix_count)
   shared.truncate(summary.suffix_count)
-  Answer { index: Index { order: suffixes, shared }, rows, phrase_count: summary.phrase_count }
+  Answer { index: Index { suffixes, shared }, rows, phrase_count: summary.phrase_count }
 }
 
 // Shows each row as its words, its sagas and its occurrences.

@@ -22,19 +22,19 @@ pub fn suffix(sample: Sample, start: Int) -> [u32] {
   sample.words[start..end]
 }
 
-pub data Index { order: List<u32>, shared: List<u32> }
+pub data Index { suffixes: List<u32>, shared: List<u32> }
 
 pub fn index(sample: Sample) -> Index {
-  suffixes = List.filled_by(sample.words.size, at => suffix(sample, at))
-  var order = List.filled_by(suffixes.size, at => u32(at)).filter(at => suffixes[at].size > 0)
-  order.sort_with((a, b) => suffixes[a] < suffixes[b])
+  texts = List.filled_by(sample.words.size, at => suffix(sample, at))
+  var suffixes = List.filled_by(texts.size, at => u32(at)).filter(at => texts[at].size > 0)
+  suffixes.sort_with((a, b) => texts[a] < texts[b])
 
-  shared = List.filled_by(order.size, rank => {
+  shared = List.filled_by(suffixes.size, rank => {
     if rank == 0 { return u32(0) }
-    u32(suffixes[order[rank]].common_prefix(suffixes[order[rank - 1]]).size)
+    u32(texts[suffixes[rank]].common_prefix(texts[suffixes[rank - 1]]).size)
   })
 
-  Index { order, shared }
+  Index { suffixes, shared }
 }
 
 pub data Row { words: List<u32>, sagas: Int, starts: List<u32> }

@@ -27,7 +27,7 @@ const never_seen = u32.max_value()
 // What the pass reads of the suffix at each rank. One with no word before it has -1 for that.
 pub spec data Ranked {
   words: [u32],
-  order: [u32],
+  suffixes: [u32],
   shared: [u32],
   saga_by_rank: [Int],
   words_before: [Int],
@@ -53,16 +53,16 @@ pub spec fn Ranked.of(
   manuscript_ends: [u32],
   choices: Choices,
   reach: [u32],
-  order: [u32],
+  suffixes: [u32],
   shared: [u32],
 ) -> Ranked {
-  saga_by_rank = order.map(at => saga_at(manuscript_ends, choices, at))
+  saga_by_rank = suffixes.map(at => saga_at(manuscript_ends, choices, at))
   Ranked {
     words,
-    order,
+    suffixes,
     shared,
     saga_by_rank,
-    words_before: order.map(at => word_or_none(words, reach, at)),
+    words_before: suffixes.map(at => word_or_none(words, reach, at)),
     choices,
   }
 }
@@ -133,8 +133,8 @@ pub spec fn Ranked.is_group(self, first: Int, end: Int, length: Int) -> Bool {
 
 pub spec fn Ranked.describes(self, row: Phrase) -> Bool {
   end = row.first_suffix + row.occurrences
-  0 < end <= @order.size
-    and row.start == @order[end - 1]
+  0 < end <= @suffixes.size
+    and row.start == @suffixes[end - 1]
     and row.sagas == row.occurrences - echo_count(@saga_by_rank, row.first_suffix, end)
 }
 
@@ -166,7 +166,7 @@ pub fn collect(
   manuscript_ends: [u32],
   choices: Choices,
   reach: [u32],
-  order: [u32],
+  suffixes: [u32],
   shared: [u32],
   edit table: [Phrase],
   edit offered: Offered,
@@ -174,21 +174,23 @@ pub fn collect(
   edit echoes: [u32],
   edit latest: [u32],
 ) -> Size {
-  require reach.size == words.size, shared.size == order.size, latest.size == manuscript_ends.size
-  require firsts.size >= order.size, echoes.size >= order.size
+  require reach.size == words.size,
+    shared.size == suffixes.size,
+    latest.size == manuscript_ends.size
+  require firsts.size >= suffixes.size, echoes.size >= suffixes.size
   proved require corpus.is_well_formed(words.size, manuscript_ends, []), offered.size == 0
   proved require choices.are_valid(manuscript_ends.size)
-  proved require order.size <= words.size, every at in order { at < words.size }
+  proved require suffixes.size <= words.size, every at in suffixes { at < words.size }
   proved require shared.is_empty() or shared[0] == 0
-  proved require every rank, at in order { at + shared[rank] <= words.size }
-  spec ranked = Ranked.of(words, manuscript_ends, choices, reach, order, shared)
+  proved require every rank, at in suffixes { at + shared[rank] <= words.size }
+  spec ranked = Ranked.of(words, manuscript_ends, choices, reach, suffixes, shared)
   claim never panics
-  claim ranked.are_the_rows(offered), result == offered.size <= order.size
+  claim ranked.are_the_rows(offered), result == offered.size <= suffixes.size
   claim ranking.is_keeping(choices.order, table, offered)
 
   proof no_rows_yet(ranked)
 
-  if order.is_empty() {
+  if suffixes.is_empty() {
     proof all_rows_are_found(ranked, offered)
     return 0
   }
@@ -205,7 +207,7 @@ pub fn collect(
 
   var found: Size = 0
   latest.fill(never_seen)
-  for rank, at in order {
+  for rank, at in suffixes {
     invariant lengths.size == top + 1, top_length == lengths[top] == (shared.get(rank) else 0)
     invariant is_stack(shared, firsts, lengths, rank)
     invariant are_echoes(ranked.saga_by_rank, firsts, echoes, top, rank, 0)
@@ -217,7 +219,7 @@ pub fn collect(
       ranking.is_keeping(choices.order, table, offered)
     invariant has_rows(ranked, offered, rank, top_length)
 
-    if order.get(rank + lookahead) is some(soon) {
+    if suffixes.get(rank + lookahead) is some(soon) {
       words.prefetch(Int(soon) - 1)
       reach.prefetch(Int(soon) - 1)
     }

@@ -1,6 +1,6 @@
 // How the order of two suffixes bounds the words that they share.
 
-part of suffixes
+part of suffix_array
 
 pub proof fn order_is_strict(words: [u32], reach: [u32], a: Int, b: Int) {
   require reach.size == words.size, comes_before(words, reach, a, b)
@@ -65,27 +65,27 @@ spec fn are_neighbors(words: [u32], reach: [u32], neighbors: [u32]) -> Bool {
   }
 }
 
-pub proof fn suffix_array_has_no_repeats(words: [u32], reach: [u32], order: [u32]) {
-  require is_suffix_array(words, reach, order)
-  claim counting.has_no_repeats(order)
+pub proof fn suffix_array_has_no_repeats(words: [u32], reach: [u32], suffixes: [u32]) {
+  require is_suffix_array(words, reach, suffixes)
+  claim counting.has_no_repeats(suffixes)
 
-  prove every later in 0..order.size {
-    every earlier in 0..later { order[earlier] != order[later] }
+  prove every later in 0..suffixes.size {
+    every earlier in 0..later { suffixes[earlier] != suffixes[later] }
   }
 }
 
-proof fn neighbors_share_most(words: [u32], reach: [u32], order: [u32], neighbors: [u32]) {
-  require is_suffix_array(words, reach, order), neighbors.size == words.size
-  require every rank in 1..order.size { neighbors[order[rank]] == order[rank - 1] }
+proof fn neighbors_share_most(words: [u32], reach: [u32], suffixes: [u32], neighbors: [u32]) {
+  require is_suffix_array(words, reach, suffixes), neighbors.size == words.size
+  require every rank in 1..suffixes.size { neighbors[suffixes[rank]] == suffixes[rank - 1] }
   claim are_neighbors(words, reach, neighbors)
 
-  prove every i, at in order {
-    every j, other in order {
+  prove every i, at in suffixes {
+    every j, other in suffixes {
       not comes_before(words, reach, other, at)
         or common(words, reach, other, at) <= common(words, reach, neighbors[at], at)
     }
   } by {
     order_is_strict(words, reach, other, at)
-    if j < i - 1 { common_across(words, reach, other, order[i - 1], at) }
+    if j < i - 1 { common_across(words, reach, other, suffixes[i - 1], at) }
   }
 }

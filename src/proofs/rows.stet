@@ -3,7 +3,7 @@
 import ../ranking { Phrase }
 import ../repeats
 import ../rules { Input }
-import ../suffixes { common }
+import ../suffix_array { common }
 import ./counting { lists }
 import ./indexing { Index, occurring_is_sharing, order_is_the_rules }
 import ./runs { Run, ranked }
@@ -17,17 +17,17 @@ spec fn run_of(row: Phrase) -> Run {
 proof fn row_is_a_run(index: Index, row: Phrase) {
   require index.is_right(), ranked(index).is_row(row)
   claim run_of(row).is_in(index), row.occurrences >= 2
-  claim row.start == index.order[run_of(row).end - 1]
+  claim row.start == index.suffixes[run_of(row).end - 1]
   claim row.length <= repeats.least_shared(index.shared, row.first_suffix, run_of(row).end)
 
   end = run_of(row).end
   repeats.least_is_least(index.shared, row.first_suffix, end)
-  occurring_is_sharing(index, index.order[end - 2], row.length, row.start)
+  occurring_is_sharing(index, index.suffixes[end - 2], row.length, row.start)
 }
 
 proof fn row_is_right(index: Index, row: Phrase) {
   require index.is_right(), ranked(index).is_row(row)
-  claim index.input.is_wanted(row.start, row.length), index.input.is_exact(row, index.order)
+  claim index.input.is_wanted(row.start, row.length), index.input.is_exact(row, index.suffixes)
 
   row_is_a_run(index, row)
   runs.run_has_the_occurrences(index, run_of(row))
@@ -84,7 +84,7 @@ proof fn wanted_has_a_row(index: Index, offered: [Phrase], start: Int, length: I
   }
 
   indexing.index_keeps_the_rules(index)
-  own = index.order.find_where(at => at == start) else 0
+  own = index.suffixes.find_where(at => at == start) else 0
   first = run_start(index.shared, length, own)
   end = run_end(index.shared, length, own)
   run = Run { start, length, first, end }
@@ -101,12 +101,12 @@ proof fn wanted_has_a_row(index: Index, offered: [Phrase], start: Int, length: I
   trimming.own_group_trims_alike(index, run, longer)
   trimming.trimmed_length_is_the_rules(
     index.input,
-    index.order[end - 1],
+    index.suffixes[end - 1],
     repeats.least_shared(index.shared, first, end),
     length,
   )
   row = Phrase {
-    start: index.order[end - 1],
+    start: index.suffixes[end - 1],
     length: u32(length),
     sagas: u32(index.input.saga_count(start, length)),
     occurrences: u32(end - first),
@@ -237,14 +237,14 @@ pub proof fn table_keeps_the_rules(index: Index, offered: [Phrase], rows: [Phras
   }
 
   claim every row in rows {
-    index.input.is_wanted(row.start, row.length) and index.input.is_exact(row, index.order)
+    index.input.is_wanted(row.start, row.length) and index.input.is_exact(row, index.suffixes)
   }
 
   claim index.input.are_ranked(rows), index.input.has_the_best(rows, rows.size < offered.size)
 
   best_are_kept(index, offered, rows)
   prove every row in rows {
-    index.input.is_wanted(row.start, row.length) and index.input.is_exact(row, index.order)
+    index.input.is_wanted(row.start, row.length) and index.input.is_exact(row, index.suffixes)
   } by {
     row_is_right(index, row)
   }
@@ -260,8 +260,8 @@ pub proof fn table_keeps_the_rules(index: Index, offered: [Phrase], rows: [Phras
 }
 
 pub proof fn row_can_be_read(index: Index, row: Phrase) {
-  require index.input.is_wanted(row.start, row.length), index.input.is_exact(row, index.order)
-  claim index.input.can_read_all(row, index.order)
+  require index.input.is_wanted(row.start, row.length), index.input.is_exact(row, index.suffixes)
+  claim index.input.can_read_all(row, index.suffixes)
 }
 
 pub proof fn wanted_is_in_different_sagas(index: Index, start: Int, length: Int) {

@@ -2,13 +2,13 @@
 
 import ../corpus
 import ../repeats { Ranked, echo_count, last_change_before, last_seen, least_shared, manuscript_at }
-import ../suffixes { common }
+import ../suffix_array { common }
 import ./counting { count_below, lists }
 import ./indexing { Index, occurring_is_sharing, readable_is_in_reach }
 
 pub spec fn ranked(index: Index) -> Ranked {
   Ranked.of(
-    index.input.words, index.input.ends, index.input.choices, index.reach, index.order,
+    index.input.words, index.input.ends, index.input.choices, index.reach, index.suffixes,
     index.shared,
   )
 }
@@ -17,39 +17,50 @@ pub spec fn ranked(index: Index) -> Ranked {
 pub spec data Run { start: Int, length: Int, first: Int, end: Int }
 
 pub spec fn Run.is_in(self, index: Index) -> Bool {
-  0 <= @first < @end <= index.order.size
-    and index.order.size == index.shared.size
+  0 <= @first < @end <= index.suffixes.size
+    and index.suffixes.size == index.shared.size
     and index.input.can_read(@start, @length)
-    and (any rank in @first..@end { index.order[rank] == @start })
+    and (any rank in @first..@end { index.suffixes[rank] == @start })
     and index.shared[@first] < @length
     and (@end == index.shared.size or index.shared[@end] < @length)
     and every rank in @first + 1..@end { index.shared[rank] >= @length }
 }
 
 pub proof fn ranks_share_the_least(index: Index, low: Int, high: Int) {
-  require index.is_right(), 0 <= low < high < index.order.size
+  require index.is_right(), 0 <= low < high < index.suffixes.size
   decreases high
-  claim common(index.input.words, index.reach, index.order[low], index.order[high])
+  claim common(index.input.words, index.reach, index.suffixes[low], index.suffixes[high])
     == least_shared(index.shared, low, high + 1)
 
   if low + 1 < high {
-    order = index.order
+    suffixes = index.suffixes
     ranks_share_the_least(index, low, high - 1)
-    suffixes.common_across(index.input.words, index.reach, order[low], order[high - 1], order[high])
+    suffix_array.common_across(
+      index.input.words,
+      index.reach,
+      suffixes[low],
+      suffixes[high - 1],
+      suffixes[high],
+    )
   }
 }
 
 // A phrase occurs at two ranks just if all the neighbors between them share it.
 pub proof fn occurs_across(index: Index, length: Int, a: Int, b: Int) {
-  require index.is_right(), 0 <= a < index.order.size, 0 <= b < index.order.size
-  require index.input.can_read(index.order[a], min(length, 1)), length >= 1
-  require a != b or index.input.can_read(index.order[a], length)
-  claim index.input.occurs_at(index.order[a], length, index.order[b])
+  require index.is_right(), 0 <= a < index.suffixes.size, 0 <= b < index.suffixes.size
+  require index.input.can_read(index.suffixes[a], min(length, 1)), length >= 1
+  require a != b or index.input.can_read(index.suffixes[a], length)
+  claim index.input.occurs_at(index.suffixes[a], length, index.suffixes[b])
     == every rank in min(a, b) + 1..max(a, b) + 1 { index.shared[rank] >= length }
 
   if a != b {
-    occurring_is_sharing(index, index.order[a], length, index.order[b])
-    suffixes.common_is_mutual(index.input.words, index.reach, index.order[a], index.order[b])
+    occurring_is_sharing(index, index.suffixes[a], length, index.suffixes[b])
+    suffix_array.common_is_mutual(
+      index.input.words,
+      index.reach,
+      index.suffixes[a],
+      index.suffixes[b],
+    )
     ranks_share_the_least(index, min(a, b), max(a, b))
     repeats.least_is_least(index.shared, min(a, b), max(a, b) + 1)
   }
@@ -57,17 +68,18 @@ pub proof fn occurs_across(index: Index, length: Int, a: Int, b: Int) {
 
 pub proof fn run_has_the_occurrences(index: Index, run: Run) {
   require index.is_right(), run.is_in(index)
-  claim every rank, at in index.order {
+  claim every rank, at in index.suffixes {
     index.input.occurs_at(run.start, run.length, at) == (run.first <= rank < run.end)
   }
 
   claim every at in 0..index.reach.size {
-    index.input.occurs_at(run.start, run.length, at) == lists(index.order[run.first..run.end], at)
+    index.input.occurs_at(run.start, run.length, at)
+      == lists(index.suffixes[run.first..run.end], at)
   }
 
-  own = index.order.find_where(at => at == run.start) else 0
-  suffixes.suffix_array_has_no_repeats(index.input.words, index.reach, index.order)
-  prove every rank, at in index.order {
+  own = index.suffixes.find_where(at => at == run.start) else 0
+  suffix_array.suffix_array_has_no_repeats(index.input.words, index.reach, index.suffixes)
+  prove every rank, at in index.suffixes {
     index.input.occurs_at(run.start, run.length, at) == (run.first <= rank < run.end)
   } by {
     occurs_across(index, run.length, own, rank)
@@ -79,9 +91,9 @@ pub proof fn run_counts_occurrences(index: Index, run: Run) {
   claim index.input.occurrence_count(run.start, run.length) == run.end - run.first
 
   run_has_the_occurrences(index, run)
-  suffixes.suffix_array_has_no_repeats(index.input.words, index.reach, index.order)
+  suffix_array.suffix_array_has_no_repeats(index.input.words, index.reach, index.suffixes)
   counting.count_of_listed(
-    index.order[run.first..run.end],
+    index.suffixes[run.first..run.end],
     index.input.words.size,
     at => index.input.occurs_at(run.start, run.length, at),
   )
@@ -127,15 +139,15 @@ proof fn run_has_the_manuscript(index: Index, run: Run, manuscript: Int) {
 
   spec ends = index.input.ends
   claim index.input.occurs_in_manuscript(run.start, run.length, manuscript)
-    == any rank in run.first..run.end { manuscript_at(ends, index.order[rank]) == manuscript }
+    == any rank in run.first..run.end { manuscript_at(ends, index.suffixes[rank]) == manuscript }
 
   run_has_the_occurrences(index, run)
 }
 
 proof fn rank_has_a_saga(index: Index, rank: Int) {
-  require index.is_right(), 0 <= rank < index.order.size
+  require index.is_right(), 0 <= rank < index.suffixes.size
 
-  spec manuscript = manuscript_at(index.input.ends, index.order[rank])
+  spec manuscript = manuscript_at(index.input.ends, index.suffixes[rank])
   claim 0 <= manuscript < index.input.ends.size
   claim ranked(index).saga_by_rank[rank] == index.input.saga_of(manuscript)
   claim 0 <= ranked(index).saga_by_rank[rank] < index.input.ends.size
@@ -191,12 +203,12 @@ pub proof fn run_extends_right(index: Index, run: Run) {
 
   run_has_the_occurrences(index, run)
   repeats.least_is_least(index.shared, run.first, run.end)
-  own = index.order.find_where(at => at == run.start) else 0
+  own = index.suffixes.find_where(at => at == run.start) else 0
   other = if own == run.first { run.end - 1 } else { run.first }
   if least_shared(index.shared, run.first, run.end) > run.length {
     occurs_across(index, run.length + 1, own, other)
     prove every rank in run.first..run.end {
-      index.input.occurs_at(run.start, run.length + 1, index.order[rank])
+      index.input.occurs_at(run.start, run.length + 1, index.suffixes[rank])
     } by {
       occurs_across(index, run.length + 1, own, rank)
     }
@@ -235,9 +247,9 @@ pub proof fn run_extends_left(index: Index, run: Run) {
   run_has_the_occurrences(index, run)
   last_change_is_last(words_before, run.first, run.end)
   prove every rank in run.first..run.end {
-    index.input.occurs_at(run.start - 1, run.length + 1, index.order[rank] - 1)
+    index.input.occurs_at(run.start - 1, run.length + 1, index.suffixes[rank] - 1)
       == (word >= 0 and words_before[rank] == word)
   } by {
-    occurs_a_word_earlier(index, run.start, run.length, index.order[rank])
+    occurs_a_word_earlier(index, run.start, run.length, index.suffixes[rank])
   }
 }

@@ -1,6 +1,6 @@
 // Why sorting the symbols as one text sorts the suffixes of the passages.
 
-part of suffixes
+part of suffix_array
 
 // The small numbers of the readable words are below `limit`, and compare as the words do.
 spec fn are_renumbered(words: [u32], reach: [u32], small: [u32], limit: Int) -> Bool {
@@ -100,22 +100,22 @@ proof fn symbols_keep_order(words: [u32], reach: [u32], symbols: [u32], a: Int, 
 }
 
 // The unreadable positions sort last, so the others fill the front of the order.
-proof fn readable_come_first(words: [u32], reach: [u32], symbols: [u32], order: [u32]) {
-  require corpus.counts_down(reach), are_symbols(words, reach, symbols), order.size == words.size
-  require induced_sort.is_in_order(symbols, order), every at in order { at < words.size }
-  require every at in 0..words.size { lists(order, at) }
-  claim is_suffix_array(words, reach, order[..corpus.readable_before(reach, reach.size)])
+proof fn readable_come_first(words: [u32], reach: [u32], symbols: [u32], suffixes: [u32]) {
+  require corpus.counts_down(reach), are_symbols(words, reach, symbols), suffixes.size == words.size
+  require induced_sort.is_in_order(symbols, suffixes), every at in suffixes { at < words.size }
+  require every at in 0..words.size { lists(suffixes, at) }
+  claim is_suffix_array(words, reach, suffixes[..corpus.readable_before(reach, reach.size)])
 
-  induced_sort.in_order_has_no_repeats(symbols, order)
-  prove every later in 0..order.size {
+  induced_sort.in_order_has_no_repeats(symbols, suffixes)
+  prove every later in 0..suffixes.size {
     every earlier in 0..later {
-      reach[order[later]] == 0 or comes_before(words, reach, order[earlier], order[later])
+      reach[suffixes[later]] == 0 or comes_before(words, reach, suffixes[earlier], suffixes[later])
     }
   } by {
-    symbols_keep_order(words, reach, symbols, order[earlier], order[later])
+    symbols_keep_order(words, reach, symbols, suffixes[earlier], suffixes[later])
   }
 
-  count = order.find_where(at => (reach.get(at) else 0) == 0) else order.size
-  prove every rank, at in order { (reach[at] > 0) == (rank < count) }
-  counting.count_of_listed(order[..count], reach.size, at => (reach.get(at) else 0) > 0)
+  count = suffixes.find_where(at => (reach.get(at) else 0) == 0) else suffixes.size
+  prove every rank, at in suffixes { (reach[at] > 0) == (rank < count) }
+  counting.count_of_listed(suffixes[..count], reach.size, at => (reach.get(at) else 0) > 0)
 }

@@ -2,7 +2,7 @@
 
 import ../repeats { last_change_before, least_shared, trimmed_length }
 import ../rules { Input }
-import ../suffixes
+import ../suffix_array
 import ./counting
 import ./indexing { Index }
 import ./runs { Run, ranked }
@@ -23,8 +23,8 @@ pub proof fn run_has_a_whole_phrase(index: Index, run: Run) {
   claim whole >= run.length, Run { ..run, length: whole }.is_in(index)
 
   repeats.least_is_least(index.shared, run.first, run.end)
-  own = index.order.find_where(at => at == run.start) else 0
-  suffixes.suffix_array_has_no_repeats(index.input.words, index.reach, index.order)
+  own = index.suffixes.find_where(at => at == run.start) else 0
+  suffix_array.suffix_array_has_no_repeats(index.input.words, index.reach, index.suffixes)
   runs.occurs_across(index, whole, own, if own == run.first { run.end - 1 } else { run.first })
 }
 
@@ -44,12 +44,12 @@ pub proof fn own_group_trims_alike(index: Index, run: Run, longer: Run) {
   claim run.first + 1 < run.end
   claim last_change_before(ranked(index).words_before, run.end) > run.first
   claim index.input.trims_to(
-    index.order[run.end - 1],
+    index.suffixes[run.end - 1],
     least_shared(index.shared, run.first, run.end),
     run.length,
   )
 
-  suffixes.suffix_array_has_no_repeats(index.input.words, index.reach, index.order)
+  suffix_array.suffix_array_has_no_repeats(index.input.words, index.reach, index.suffixes)
 
   // The longer phrase's run is inside this one, so its words before differ here too.
   prove run.first <= longer.first and longer.end <= run.end
@@ -63,7 +63,7 @@ pub proof fn own_group_trims_alike(index: Index, run: Run, longer: Run) {
   repeats.least_is_least(index.shared, run.first, run.end)
   prove whole <= longer.length
   runs.run_has_the_occurrences(index, Run { ..run, length: whole })
-  occurrences_trim_alike(index.input, run.start, whole, run.length, index.order[run.end - 1])
+  occurrences_trim_alike(index.input, run.start, whole, run.length, index.suffixes[run.end - 1])
 }
 
 proof fn occurrences_trim_alike(input: Input, start: Int, whole: Int, length: Int, at: Int) {

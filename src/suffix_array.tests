@@ -4,34 +4,34 @@ import ./samples { Sample, junk }
 
 fn index(sample: Sample) -> Index {
   size = sample.words.size
-  var reach = junk(size), order = junk(size), a = junk(size), b = junk(size), c = junk(size)
+  var reach = junk(size), suffixes = junk(size), a = junk(size), b = junk(size), c = junk(size)
   readable = corpus.measure_reach(sample.manuscript_ends, sample.gaps, edit reach)
-  sort(sample.words, reach, edit order, edit a, edit b, edit c)
-  order.truncate(readable)
+  sort(sample.words, reach, edit suffixes, edit a, edit b, edit c)
+  suffixes.truncate(readable)
 
   var shared = junk(readable)
-  measure_shared(sample.words, reach, order, edit shared, edit a)
-  Index { order, shared }
+  measure_shared(sample.words, reach, suffixes, edit shared, edit a)
+  Index { suffixes, shared }
 }
 
 test "one passage is sorted like any text" {
   expect index(samples.parse("banana"))
-    == Index { order: [5, 3, 1, 0, 4, 2], shared: [0, 1, 3, 0, 0, 2] }
+    == Index { suffixes: [5, 3, 1, 0, 4, 2], shared: [0, 1, 3, 0, 0, 2] }
 }
 
 test "equal suffixes go by position, whatever follows their passages" {
   expect index(samples.parse("ab|c|ab,ab"))
-    == Index { order: [0, 3, 5, 1, 4, 6, 2], shared: [0, 2, 2, 0, 1, 1, 0] }
+    == Index { suffixes: [0, 3, 5, 1, 4, 6, 2], shared: [0, 2, 2, 0, 1, 1, 0] }
 }
 
 test "unreadable words are left out" {
-  expect index(samples.parse("a?a")) == Index { order: [0, 2], shared: [0, 1] }
-  expect index(samples.parse("??")) == Index { order: [], shared: [] }
+  expect index(samples.parse("a?a")) == Index { suffixes: [0, 2], shared: [0, 1] }
+  expect index(samples.parse("??")) == Index { suffixes: [], shared: [] }
 }
 
 test "no word number is reserved" {
   sample = Sample { words: [0xFFFF_FFFF, 0, 0xFFFF_FFFF, 0], manuscript_ends: [4], gaps: [] }
-  expect index(sample) == Index { order: [3, 1, 2, 0], shared: [0, 1, 0, 2] }
+  expect index(sample) == Index { suffixes: [3, 1, 2, 0], shared: [0, 1, 0, 2] }
 }
 
 test "every tiny corpus is sorted as the model sorts it" {

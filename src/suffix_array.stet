@@ -26,14 +26,16 @@ pub spec fn comes_before(words: [u32], reach: [u32], a: Int, b: Int) -> Bool {
   reach[b] > 1 and comes_before(words, reach, a + 1, b + 1)
 }
 
-// `order` has all the readable positions and no others, in the order of their suffixes.
-pub spec fn is_suffix_array(words: [u32], reach: [u32], order: [u32]) -> Bool {
+// `suffixes` has all the readable positions and no others, in the order of their suffixes.
+pub spec fn is_suffix_array(words: [u32], reach: [u32], suffixes: [u32]) -> Bool {
   reach.size == words.size
     and corpus.counts_down(reach)
-    and (every at in order { at < words.size and reach[at] > 0 })
-    and (every at in 0..words.size { reach[at] == 0 or lists(order, at) })
-    and every later in 0..order.size {
-      every earlier in 0..later { comes_before(words, reach, order[earlier], order[later]) }
+    and (every at in suffixes { at < words.size and reach[at] > 0 })
+    and (every at in 0..words.size { reach[at] == 0 or lists(suffixes, at) })
+    and every later in 0..suffixes.size {
+      every earlier in 0..later {
+        comes_before(words, reach, suffixes[earlier], suffixes[later])
+      }
     }
 }
 
@@ -48,41 +50,41 @@ pub spec fn common(words: [u32], reach: [u32], a: Int, b: Int) -> Int {
   if reach[a] == 1 or reach[b] == 1 { 1 } else { 1 + common(words, reach, a + 1, b + 1) }
 }
 
-// `order` is the suffix array, and `shared` has what each suffix shares with the one before it.
+// `suffixes` is the suffix array, and `shared` has what each suffix shares with the one before it.
 pub spec fn is_sorted_and_measured(
   words: [u32],
   reach: [u32],
-  order: [u32],
+  suffixes: [u32],
   shared: [u32],
 ) -> Bool {
-  is_suffix_array(words, reach, order)
-    and shared.size == order.size
+  is_suffix_array(words, reach, suffixes)
+    and shared.size == suffixes.size
     and every rank, length in shared {
-      length == if rank == 0 { 0 } else { common(words, reach, order[rank - 1], order[rank]) }
+      length == if rank == 0 { 0 } else { common(words, reach, suffixes[rank - 1], suffixes[rank]) }
     }
 }
 
-// Fills `order` with the readable positions in the order of their suffixes, and then the unreadable
-// ones. A suffix comes before any longer one that begins with it, and equal ones are in the order
-// of their positions. The last three parameters are scratch space.
+// Fills `suffixes` with the readable positions in the order of their suffixes, and then the
+// unreadable ones. A suffix comes before any longer one that begins with it, and equal ones are in
+// the order of their positions. The last three parameters are scratch space.
 pub fn sort(
   words: [u32],
   reach: [u32],
-  edit order: [u32],
+  edit suffixes: [u32],
   edit symbols: [u32],
   edit sizes: [u32],
   edit cursors: [u32],
 ) {
-  require reach.size == words.size, order.size == words.size, symbols.size == words.size
+  require reach.size == words.size, suffixes.size == words.size, symbols.size == words.size
   require sizes.size == words.size, cursors.size == words.size
   proved require words.size <= corpus.max_words, corpus.counts_down(reach)
   claim never panics except ["deep recursion"]
-  claim is_suffix_array(words, reach, order[..corpus.readable_before(reach, reach.size)])
+  claim is_suffix_array(words, reach, suffixes[..corpus.readable_before(reach, reach.size)])
 
   vocabulary = renumber(words, reach, edit symbols, edit sizes)
   alphabet = separate_passages(reach, edit symbols, edit sizes[..vocabulary])
-  induced_sort.sort_suffixes(symbols, alphabet, edit order, edit sizes, edit cursors)
-  proof readable_come_first(words, reach, symbols, order)
+  induced_sort.sort_suffixes(symbols, alphabet, edit suffixes, edit sizes, edit cursors)
+  proof readable_come_first(words, reach, symbols, suffixes)
 }
 
 // Gives the readable words numbers that are in the same order as the caller's, and small enough to
@@ -250,34 +252,34 @@ fn add_up(edit counts: [u32]) -> u32 {
   total
 }
 
-// Sets `shared[rank]` to the number of words that the suffix at `order[rank]` has in common with
-// the one before it, or 0 for the first. `order` has just the readable positions, sorted.
+// Sets `shared[rank]` to the number of words that the suffix at `suffixes[rank]` has in common with
+// the one before it, or 0 for the first. `suffixes` has just the readable positions, sorted.
 // `by_position` is scratch space.
 pub fn measure_shared(
   words: [u32],
   reach: [u32],
-  order: [u32],
+  suffixes: [u32],
   edit shared: [u32],
   edit by_position: [u32],
 ) {
-  require reach.size == words.size, by_position.size == words.size, shared.size == order.size
-  proved require words.size <= corpus.max_words, is_suffix_array(words, reach, order)
+  require reach.size == words.size, by_position.size == words.size, shared.size == suffixes.size
+  proved require words.size <= corpus.max_words, is_suffix_array(words, reach, suffixes)
   claim never panics
-  claim is_sorted_and_measured(words, reach, order, shared)
+  claim is_sorted_and_measured(words, reach, suffixes, shared)
 
   no_neighbor = u32(words.size)
   by_position.fill(no_neighbor)
-  proof suffix_array_has_no_repeats(words, reach, order)
-  for rank in 1..order.size {
+  proof suffix_array_has_no_repeats(words, reach, suffixes)
+  for rank in 1..suffixes.size {
     invariant every at, neighbor in by_position {
       neighbor == no_neighbor or comes_before(words, reach, neighbor, at)
     }
 
-    by_position[order[rank]] = order[rank - 1]
+    by_position[suffixes[rank]] = suffixes[rank - 1]
   }
 
   spec neighbors = by_position
-  proof neighbors_share_most(words, reach, order, neighbors)
+  proof neighbors_share_most(words, reach, suffixes, neighbors)
 
   // Each entry changes from a neighbor to a length. A suffix shares at most one word fewer than the
   // one that starts a word earlier, so going through the text in order takes linear time.
@@ -306,7 +308,7 @@ pub fn measure_shared(
     by_position[at] = u32(length)
   }
 
-  for rank, at in order {
+  for rank, at in suffixes {
     shared[rank] = if rank == 0 { 0 } else { by_position[at] }
   }
 }
