@@ -9,7 +9,7 @@ part proofs/valleys, proofs/buckets, proofs/scans, proofs/names, proofs/seeds
 
 import ./proofs/counting { count_below, has_no_repeats, lists, nth_passing }
 
-// Set on an entry of `order` while the suffix before it rises and hasn't been placed yet.
+// Set on an entry of `suffixes` while the suffix before it rises and hasn't been placed yet.
 const follows_a_rise: u32 = 1 << 31
 
 // How many entries ahead a scan asks for the memory that it will need.
@@ -23,56 +23,56 @@ pub spec fn precedes(text: [u32], a: Int, b: Int) -> Bool {
   a == text.size or text[a] < text[b] or (text[a] == text[b] and precedes(text, a + 1, b + 1))
 }
 
-pub spec fn is_in_order(text: [u32], order: [u32]) -> Bool {
-  every later in 0..order.size {
-    every earlier in 0..later { precedes(text, order[earlier], order[later]) }
+pub spec fn is_in_order(text: [u32], suffixes: [u32]) -> Bool {
+  every later in 0..suffixes.size {
+    every earlier in 0..later { precedes(text, suffixes[earlier], suffixes[later]) }
   }
 }
 
-// Fills `order` with the positions of `text`, sorted by the suffixes that start there. Each symbol
-// has to be below `alphabet`. `sizes` and `cursors` are scratch space.
+// Fills `suffixes` with the positions of `text`, sorted by the suffixes that start there. Each
+// symbol has to be below `alphabet`. `sizes` and `cursors` are scratch space.
 pub fn sort_suffixes(
   text: [u32],
   alphabet: Size,
-  edit order: [u32],
+  edit suffixes: [u32],
   edit sizes: [u32],
   edit cursors: [u32],
 ) {
   require text.size < follows_a_rise, alphabet <= text.size
-  require order.size == text.size, sizes.size >= text.size, cursors.size >= text.size
+  require suffixes.size == text.size, sizes.size >= text.size, cursors.size >= text.size
   proved require every symbol in text { symbol < alphabet }
   decreases 32 - u32(text.size).leading_zeros()  // The number of bits in the size.
   claim never panics except ["deep recursion"]
-  claim is_in_order(text, order)
-  claim (every at in order { at < text.size }), every at in 0..text.size { lists(order, at) }
+  claim is_in_order(text, suffixes)
+  claim (every at in suffixes { at < text.size }), every at in 0..text.size { lists(suffixes, at) }
 
   if text.is_empty() { return }
 
   // Inducing from unsorted valleys sorts each one as far as the next valley.
   count_symbols(text, edit sizes[..alphabet])
   point_at_ends(proof_only(text), sizes[..alphabet], edit cursors[..alphabet])
-  unsorted = seed_valleys(text, edit order, edit cursors[..alphabet])
+  unsorted = seed_valleys(text, edit suffixes, edit cursors[..alphabet])
   induce(
     text,
     unsorted,
-    edit order,
+    edit suffixes,
     sizes[..alphabet],
     edit cursors[..alphabet],
     only_valleys: true,
   )
-  spec induced = order
-  valleys = move_to_front(edit order)
+  spec induced = suffixes
+  valleys = move_to_front(edit suffixes)
   proof {
-    kept_valleys(text, unsorted, induced, order[..valleys])
+    kept_valleys(text, unsorted, induced, suffixes[..valleys])
     valleys_are_sparse(text, text.size)
   }
 
   // If some tie that far, sort the suffixes of a text that has one symbol for each valley. It's at
   // most half as long, so this goes at most 31 calls deep.
-  names = name_valleys(text, unsorted, order[..valleys], edit order[valleys..])
+  names = name_valleys(text, unsorted, suffixes[..valleys], edit suffixes[valleys..])
   if names < valleys {
-    reduce(proof_only(text), edit order[valleys..], names)
-    order.edit_split(valleys, (sorted, rest) => {
+    reduce(proof_only(text), edit suffixes[valleys..], names)
+    suffixes.edit_split(valleys, (sorted, rest) => {
       sort_suffixes(rest[..valleys], names, edit sorted, edit sizes, edit cursors)
       restore_positions(text, edit sorted, edit rest[..valleys])
     })
@@ -81,12 +81,20 @@ pub fn sort_suffixes(
   }
 
   point_at_ends(proof_only(text), sizes[..alphabet], edit cursors[..alphabet])
-  seeds = seed_sorted_valleys(text, valleys, edit order, edit cursors[..alphabet])
-  induce(text, seeds, edit order, sizes[..alphabet], edit cursors[..alphabet], only_valleys: false)
-  proof sorted_seeds_sort_all(text, seeds, order)
+  seeds = seed_sorted_valleys(text, valleys, edit suffixes, edit cursors[..alphabet])
+  induce(
+    text,
+    seeds,
+    edit suffixes,
+    sizes[..alphabet],
+    edit cursors[..alphabet],
+    only_valleys: false,
+  )
+  proof sorted_seeds_sort_all(text, seeds, suffixes)
 }
 
-// The suffixes that begin with the same symbol have a run of `order` to themselves, their *bucket*.
+// The suffixes that begin with the same symbol have a run of `suffixes` to themselves,
+// their *bucket*.
 fn count_symbols(text: [u32], edit sizes: [u32]) {
   proved require is_text(text, sizes.size)
   claim never panics
@@ -124,14 +132,14 @@ fn point_at_ends(text: ProofOnly<List<u32>>, sizes: [u32], edit cursors: [u32]) 
   }
 }
 
-inline fn push_front(edit order: [u32], edit cursor: u32, entry: u32) {
-  order[cursor] = entry
+inline fn push_front(edit suffixes: [u32], edit cursor: u32, entry: u32) {
+  suffixes[cursor] = entry
   cursor += 1
 }
 
-inline fn push_back(edit order: [u32], edit cursor: u32, entry: u32) {
+inline fn push_back(edit suffixes: [u32], edit cursor: u32, entry: u32) {
   cursor -= 1
-  order[cursor] = entry
+  suffixes[cursor] = entry
 }
 
 // For a scan from the end of the text. Says whether `at` is a valley, and changes `rises` from
@@ -146,13 +154,13 @@ inline fn passes_valley(text: [u32], at: Int, edit rises: Bool) -> Bool {
 }
 
 // Puts the valleys at the ends of their buckets, and zeros elsewhere.
-fn seed_valleys(text: [u32], edit order: [u32], edit cursors: [u32]) -> Ranks {
-  proved require is_text(text, cursors.size), 0 < text.size == order.size
+fn seed_valleys(text: [u32], edit suffixes: [u32], edit cursors: [u32]) -> Ranks {
+  proved require is_text(text, cursors.size), 0 < text.size == suffixes.size
   proved require are_at_ends(text, cursors)
   claim never panics
-  claim are_seeds(text, result), holds(order, result)
+  claim are_seeds(text, result), holds(suffixes, result)
 
-  order.fill(0)
+  suffixes.fill(0)
   var ranks: Ranks = proof_only(none_placed(text)), rises = false
   proof backward_fill_starts(text, ranks, cursors)
   for at in reverse 1..text.size {
@@ -161,27 +169,27 @@ fn seed_valleys(text: [u32], edit order: [u32], edit cursors: [u32]) -> Ranks {
     }
 
     if passes_valley(text, at, edit rises) {
-      place_rising(text, u32(at), edit order, edit cursors, edit ranks)
+      place_rising(text, u32(at), edit suffixes, edit cursors, edit ranks)
     }
   }
 
   ranks
 }
 
-// The same, for valleys that are at the front of `order`. It keeps them in that order.
+// The same, for valleys that are at the front of `suffixes`. It keeps them in that order.
 fn seed_sorted_valleys(
   text: [u32],
   valleys: Size,
-  edit order: [u32],
+  edit suffixes: [u32],
   edit cursors: [u32],
 ) -> Ranks {
-  proved require is_text(text, cursors.size), valleys <= text.size == order.size
-  proved require are_at_ends(text, cursors), are_sorted_valleys(text, order[..valleys])
+  proved require is_text(text, cursors.size), valleys <= text.size == suffixes.size
+  proved require are_at_ends(text, cursors), are_sorted_valleys(text, suffixes[..valleys])
   claim never panics
-  claim are_seeds(text, result), holds(order, result), are_sorted_seeds(text, result)
+  claim are_seeds(text, result), holds(suffixes, result), are_sorted_seeds(text, result)
 
-  spec sorted = order[..valleys]
-  order[valleys..].fill(0)
+  spec sorted = suffixes[..valleys]
+  suffixes[valleys..].fill(0)
   var ranks: Ranks = proof_only(none_placed(text))
   proof backward_fill_starts(text, ranks, cursors)
   for rank in reverse 0..valleys {
@@ -189,10 +197,10 @@ fn seed_sorted_valleys(
       ranks[other] == text.size
         or (is_valley(text, other)
           and rank <= ranks[other] < text.size
-          and order[ranks[other]] == other)
+          and suffixes[ranks[other]] == other)
     }
 
-    invariant every index, entry in order {
+    invariant every index, entry in suffixes {
       if index < rank {
         entry == sorted[index]
       } else {
@@ -200,10 +208,10 @@ fn seed_sorted_valleys(
       }
     }
 
-    if rank >= lookahead { text.prefetch(order[rank - lookahead]) }
+    if rank >= lookahead { text.prefetch(suffixes[rank - lookahead]) }
     proof move_step(text, sorted, ranks, cursors, rank)
-    at = replace(edit order[rank], 0)
-    place_rising(text, at, edit order, edit cursors, edit ranks)
+    at = replace(edit suffixes[rank], 0)
+    place_rising(text, at, edit suffixes, edit cursors, edit ranks)
   }
 
   proof moved_seeds_are_sorted(text, sorted, ranks)
@@ -216,52 +224,52 @@ fn seed_sorted_valleys(
 inline fn induce(
   text: [u32],
   seeds: Ranks,
-  edit order: [u32],
+  edit suffixes: [u32],
   sizes: [u32],
   edit cursors: [u32],
   only_valleys: Bool,
 ) {
   proved require is_text(text, sizes.size), are_sizes(text, sizes), cursors.size == sizes.size
-  proved require 0 < text.size == order.size, are_seeds(text, seeds), holds(order, seeds)
+  proved require 0 < text.size == suffixes.size, are_seeds(text, seeds), holds(suffixes, seeds)
   claim never panics
-  claim is_induced_order(text, seeds, order, only_valleys)
+  claim is_induced_order(text, seeds, suffixes, only_valleys)
 
   point_at_starts(proof_only(text), sizes, edit cursors)
-  fallen = induce_falling(text, seeds, edit order, edit cursors, only_valleys)
+  fallen = induce_falling(text, seeds, edit suffixes, edit cursors, only_valleys)
   point_at_ends(proof_only(text), sizes, edit cursors)
-  ranks = induce_rising(text, seeds, fallen, edit order, edit cursors, only_valleys)
-  proof order_is_induced(text, seeds, ranks, order, only_valleys)
+  ranks = induce_rising(text, seeds, fallen, edit suffixes, edit cursors, only_valleys)
+  proof order_is_induced(text, seeds, ranks, suffixes, only_valleys)
 }
 
 inline fn induce_falling(
   text: [u32],
   seeds: Ranks,
-  edit order: [u32],
+  edit suffixes: [u32],
   edit cursors: [u32],
   only_valleys: Bool,
 ) -> Ranks {
-  proved require is_text(text, cursors.size), 0 < text.size == order.size
-  proved require are_seeds(text, seeds), holds(order, seeds)
+  proved require is_text(text, cursors.size), 0 < text.size == suffixes.size
+  proved require are_seeds(text, seeds), holds(suffixes, seeds)
   proved require are_at_starts(text, cursors)
   claim never panics
   claim have_fallen(text, seeds, result)
-  claim holds_forward(text, order, result, text.size, only_valleys)
+  claim holds_forward(text, suffixes, result, text.size, only_valleys)
 
   var ranks = seeds
 
-  place_falling(text, u32(text.size - 1), edit order, edit cursors, edit ranks)
-  for rank in 0..order.size {
+  place_falling(text, u32(text.size - 1), edit suffixes, edit cursors, edit ranks)
+  for rank in 0..suffixes.size {
     invariant fills_forward(text, ranks, cursors)
     invariant is_placed_before(text, seeds, ranks, rank)
     invariant follow_the_next(text, ranks, false)
-    invariant holds_forward(text, order, ranks, rank, only_valleys)
+    invariant holds_forward(text, suffixes, ranks, rank, only_valleys)
 
-    if order.get(rank + lookahead) is some(soon) { text.prefetch(Int(soon) - 1) }
-    entry = order[rank]
+    if suffixes.get(rank + lookahead) is some(soon) { text.prefetch(Int(soon) - 1) }
+    entry = suffixes[rank]
     if 0 < entry < follows_a_rise {
       proof forward_step(text, seeds, ranks, cursors, entry - 1)
-      if only_valleys { order[rank] = 0 }
-      place_falling(text, entry - 1, edit order, edit cursors, edit ranks)
+      if only_valleys { suffixes[rank] = 0 }
+      place_falling(text, entry - 1, edit suffixes, edit cursors, edit ranks)
     }
   }
 
@@ -272,32 +280,35 @@ inline fn induce_rising(
   text: [u32],
   seeds: Ranks,
   fallen: Ranks,
-  edit order: [u32],
+  edit suffixes: [u32],
   edit cursors: [u32],
   only_valleys: Bool,
 ) -> Ranks {
   proved require is_text(text, cursors.size), have_fallen(text, seeds, fallen)
-  proved require holds_forward(text, order, fallen, text.size, only_valleys)
+  proved require holds_forward(text, suffixes, fallen, text.size, only_valleys)
   proved require are_at_ends(text, cursors)
   claim never panics
-  claim is_induced(text, seeds, result), holds_backward(text, order, result, 0, only_valleys)
+  claim is_induced(text, seeds, result), holds_backward(text, suffixes, result, 0, only_valleys)
 
   var ranks: Ranks = proof_only(without_rising(text, fallen))
   proof backward_fill_starts(text, ranks, cursors)
 
-  for rank in reverse 0..order.size {
+  for rank in reverse 0..suffixes.size {
     invariant fills_backward(text, ranks, cursors)
     invariant is_placed_after(text, fallen, ranks, rank)
     invariant follow_the_next(text, ranks, true)
-    invariant holds_backward(text, order, ranks, rank, only_valleys)
+    invariant holds_backward(text, suffixes, ranks, rank, only_valleys)
 
-    if order.get(rank - lookahead) is some(soon) { text.prefetch(Int(soon) - follows_a_rise - 1) }
-    entry = order[rank]
+    if suffixes.get(rank - lookahead) is some(soon) {
+      text.prefetch(Int(soon) - follows_a_rise - 1)
+    }
+
+    entry = suffixes[rank]
     if entry > follows_a_rise {
       at = entry - follows_a_rise
       proof backward_step(text, fallen, ranks, cursors, at - 1)
-      order[rank] = if only_valleys { 0 } else { at }
-      place_rising(text, at - 1, edit order, edit cursors, edit ranks)
+      suffixes[rank] = if only_valleys { 0 } else { at }
+      place_rising(text, at - 1, edit suffixes, edit cursors, edit ranks)
     }
   }
 
@@ -308,43 +319,43 @@ inline fn induce_rising(
 inline fn place_falling(
   text: [u32],
   at: u32,
-  edit order: [u32],
+  edit suffixes: [u32],
   edit cursors: [u32],
   edit ranks: Ranks,
 ) {
-  proved require fills_forward(text, ranks, cursors), order.size == text.size
+  proved require fills_forward(text, ranks, cursors), suffixes.size == text.size
   proved require at < text.size, not rises_at(text, at), ranks[at] == text.size
   spec rank = (old cursors)[text[at]]
   claim never panics
   claim rank < text.size, every other in 0..text.size { (old ranks)[other] != rank }
   claim ranks == (old ranks).with_item_at(at, rank), fills_forward(text, ranks, cursors)
-  claim order == (old order).with_item_at(rank, u32(entry_for(text, at)))
+  claim suffixes == (old suffixes).with_item_at(rank, u32(entry_for(text, at)))
 
   proof front_has_room(text, ranks, cursors, at)
   ranks = proof_only(ranks.with_item_at(at, cursors[text[at]]))
   previous_rises = at > 0 and text[at - 1] < text[at]
-  push_front(edit order, edit cursors[text[at]], marked(at, previous_rises))
+  push_front(edit suffixes, edit cursors[text[at]], marked(at, previous_rises))
 }
 
 inline fn place_rising(
   text: [u32],
   at: u32,
-  edit order: [u32],
+  edit suffixes: [u32],
   edit cursors: [u32],
   edit ranks: Ranks,
 ) {
-  proved require fills_backward(text, ranks, cursors), order.size == text.size
+  proved require fills_backward(text, ranks, cursors), suffixes.size == text.size
   proved require rises_at(text, at), ranks[at] == text.size
   spec rank = (old cursors)[text[at]] - 1
   claim never panics
   claim 0 <= rank < text.size, every other in 0..text.size { (old ranks)[other] != rank }
   claim ranks == (old ranks).with_item_at(at, rank), fills_backward(text, ranks, cursors)
-  claim order == (old order).with_item_at(rank, u32(entry_for(text, at)))
+  claim suffixes == (old suffixes).with_item_at(rank, u32(entry_for(text, at)))
 
   proof back_has_room(text, ranks, cursors, at)
   ranks = proof_only(ranks.with_item_at(at, cursors[text[at]] - 1))
   previous_rises = at > 0 and text[at - 1] <= text[at]
-  push_back(edit order, edit cursors[text[at]], marked(at, previous_rises))
+  push_back(edit suffixes, edit cursors[text[at]], marked(at, previous_rises))
 }
 
 inline fn marked(at: u32, previous_rises: Bool) -> u32 {

@@ -3,13 +3,13 @@ import random
 // The buffers start with junk in them, as a caller's may.
 fn expect_sorted(text: [u32]) {
   junk = List.filled(text.size, u32(0xDEAD_BEEF))
-  var order = copy junk, sizes = copy junk, cursors = copy junk
+  var suffixes = copy junk, sizes = copy junk, cursors = copy junk
   alphabet = if text.max() is some(largest) { largest + 1 } else { 0 }
-  sort_suffixes(text, alphabet, edit order, edit sizes, edit cursors)
+  sort_suffixes(text, alphabet, edit suffixes, edit sizes, edit cursors)
 
   var expected = List.filled_by(text.size, at => u32(at))
   expected.sort_with((a, b) => text[a..] < text[b..])
-  expect order == expected
+  expect suffixes == expected
 }
 
 fn expect_all_sorted(size: Size, alphabet: Size) {

@@ -46,11 +46,11 @@ spec fn are_induced_valleys(text: [u32], seeds: [Int], sorted: [u32]) -> Bool {
     }
 }
 
-proof fn kept_valleys(text: [u32], seeds: [Int], order: [u32], kept: [u32]) {
-  require is_induced_order(text, seeds, order, true), are_nonzeros(order, kept)
+proof fn kept_valleys(text: [u32], seeds: [Int], suffixes: [u32], kept: [u32]) {
+  require is_induced_order(text, seeds, suffixes, true), are_nonzeros(suffixes, kept)
   claim are_induced_valleys(text, seeds, kept)
 
-  prove every index, at in kept { at == order[source_of(order, index)] }
+  prove every index, at in kept { at == suffixes[source_of(suffixes, index)] }
 
   counting.count_of_listed(kept, text.size, at => is_valley(text, at))
 }

@@ -2,13 +2,13 @@
 
 part of induced_sort
 
-// `order` has each suffix that's placed at its rank, and zeros elsewhere.
-spec fn holds(order: [u32], ranks: [Int]) -> Bool {
-  ranks.size == order.size + 1
-    and (every at in 0..order.size {
-      ranks[at] == order.size or (0 <= ranks[at] < order.size and order[ranks[at]] == at)
+// `suffixes` has each suffix that's placed at its rank, and zeros elsewhere.
+spec fn holds(suffixes: [u32], ranks: [Int]) -> Bool {
+  ranks.size == suffixes.size + 1
+    and (every at in 0..suffixes.size {
+      ranks[at] == suffixes.size or (0 <= ranks[at] < suffixes.size and suffixes[ranks[at]] == at)
     })
-    and (every rank, at in order { at == 0 or (at < order.size and ranks[at] == rank) })
+    and (every rank, at in suffixes { at == 0 or (at < suffixes.size and ranks[at] == rank) })
 }
 
 // Just the valleys are placed.
@@ -56,35 +56,41 @@ spec fn entry_for(text: [u32], at: Int) -> Int {
   if rises_at(text, at - 1) { at + follows_a_rise } else { at }
 }
 
-// What `order` holds when the forward scan is at `scan`.
-spec fn holds_forward(text: [u32], order: [u32], ranks: [Int], scan: Int, erases: Bool) -> Bool {
-  order.size == text.size
+// What `suffixes` holds when the forward scan is at `scan`.
+spec fn holds_forward(text: [u32], suffixes: [u32], ranks: [Int], scan: Int, erases: Bool) -> Bool {
+  suffixes.size == text.size
     and ranks.size == text.size + 1
     and (every at in 0..text.size {
       ranks[at] == text.size
         or (0 <= ranks[at] < text.size
-          and order[ranks[at]]
+          and suffixes[ranks[at]]
             == if erases and ranks[at] < scan and not rises_at(text, at - 1) {
               0
             } else {
               entry_for(text, at)
             })
     })
-    and (every rank, entry in order {
+    and (every rank, entry in suffixes {
       at = if entry < follows_a_rise { Int(entry) } else { entry - follows_a_rise }
       entry == 0 or (at < text.size and ranks[at] == rank)
     })
 }
 
-// What `order` holds when the backward scan has done the ranks from `scan` on. Seeds may be left at
-// the ranks that aren't filled yet, but they have no mark.
-spec fn holds_backward(text: [u32], order: [u32], ranks: [Int], scan: Int, erases: Bool) -> Bool {
-  order.size == text.size
+// What `suffixes` holds when the backward scan has done the ranks from `scan` on. Seeds may be left
+// at the ranks that aren't filled yet, but they have no mark.
+spec fn holds_backward(
+  text: [u32],
+  suffixes: [u32],
+  ranks: [Int],
+  scan: Int,
+  erases: Bool,
+) -> Bool {
+  suffixes.size == text.size
     and ranks.size == text.size + 1
     and (every at in 0..text.size {
       ranks[at] == text.size
         or (0 <= ranks[at] < text.size
-          and order[ranks[at]]
+          and suffixes[ranks[at]]
             == if ranks[at] < scan and rises_at(text, at - 1) {
               at + follows_a_rise
             } else if erases and not is_valley(text, at) {
@@ -93,7 +99,7 @@ spec fn holds_backward(text: [u32], order: [u32], ranks: [Int], scan: Int, erase
               at
             })
     })
-    and (every rank, entry in order {
+    and (every rank, entry in suffixes {
       entry < follows_a_rise
         or (entry - follows_a_rise < text.size and ranks[entry - follows_a_rise] == rank)
     })
@@ -224,34 +230,34 @@ proof fn induced_order(text: [u32], seeds: [Int], ranks: [Int], a: Int, b: Int) 
   }
 }
 
-// `order` has every suffix, or only the valleys among zeros, in the order that the seeds induce.
-spec fn is_induced_order(text: [u32], seeds: [Int], order: [u32], only_valleys: Bool) -> Bool {
-  (every at in order {
+// `suffixes` has every suffix, or only the valleys among zeros, in the order that the seeds induce.
+spec fn is_induced_order(text: [u32], seeds: [Int], suffixes: [u32], only_valleys: Bool) -> Bool {
+  (every at in suffixes {
     at < text.size and (not only_valleys or at == 0 or is_valley(text, at))
   })
     and (every at in 0..text.size {
-      lists(order, at) or (only_valleys and not is_valley(text, at))
+      lists(suffixes, at) or (only_valleys and not is_valley(text, at))
     })
-    and every later in 0..order.size {
+    and every later in 0..suffixes.size {
       every earlier in 0..later {
-        (only_valleys and (order[earlier] == 0 or order[later] == 0))
-          or is_induced_before(text, seeds, order[earlier], order[later])
+        (only_valleys and (suffixes[earlier] == 0 or suffixes[later] == 0))
+          or is_induced_before(text, seeds, suffixes[earlier], suffixes[later])
       }
     }
 }
 
-proof fn order_is_induced(text: [u32], seeds: [Int], ranks: [Int], order: [u32], erases: Bool) {
-  require is_induced(text, seeds, ranks), holds_backward(text, order, ranks, 0, erases)
-  claim is_induced_order(text, seeds, order, erases)
+proof fn order_is_induced(text: [u32], seeds: [Int], ranks: [Int], suffixes: [u32], erases: Bool) {
+  require is_induced(text, seeds, ranks), holds_backward(text, suffixes, ranks, 0, erases)
+  claim is_induced_order(text, seeds, suffixes, erases)
 
   pigeonhole_in_range(range_list(0, text.size), at => ranks.get(at) else 0, 0, text.size)
 
-  prove every later in 0..order.size {
+  prove every later in 0..suffixes.size {
     every earlier in 0..later {
-      (erases and (order[earlier] == 0 or order[later] == 0))
-        or is_induced_before(text, seeds, order[earlier], order[later])
+      (erases and (suffixes[earlier] == 0 or suffixes[later] == 0))
+        or is_induced_before(text, seeds, suffixes[earlier], suffixes[later])
     }
   } by {
-    induced_order(text, seeds, ranks, order[earlier], order[later])
+    induced_order(text, seeds, ranks, suffixes[earlier], suffixes[later])
   }
 }

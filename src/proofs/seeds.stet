@@ -17,9 +17,9 @@ proof fn sorted_valleys_are_all(text: [u32], sorted: [u32]) {
   counting.count_of_listed(sorted, text.size, at => is_valley(text, at))
 }
 
-pub proof fn in_order_has_no_repeats(text: [u32], order: [u32]) {
-  require is_in_order(text, order)
-  claim has_no_repeats(order)
+pub proof fn in_order_has_no_repeats(text: [u32], suffixes: [u32]) {
+  require is_in_order(text, suffixes)
+  claim has_no_repeats(suffixes)
 }
 
 spec fn is_lower_or_waiting(text: [u32], ranks: [Int], of_kind: Int, at: Int) -> Bool {
@@ -98,13 +98,13 @@ proof fn moved_seeds_are_sorted(text: [u32], sorted: [u32], seeds: [Int]) {
   sorted_valleys_are_all(text, sorted)
 }
 
-proof fn sorted_seeds_sort_all(text: [u32], seeds: [Int], order: [u32]) {
-  require are_sorted_seeds(text, seeds), is_induced_order(text, seeds, order, false)
-  claim is_in_order(text, order)
+proof fn sorted_seeds_sort_all(text: [u32], seeds: [Int], suffixes: [u32]) {
+  require are_sorted_seeds(text, seeds), is_induced_order(text, seeds, suffixes, false)
+  claim is_in_order(text, suffixes)
 
-  prove every later in 0..order.size {
-    every earlier in 0..later { precedes(text, order[earlier], order[later]) }
+  prove every later in 0..suffixes.size {
+    every earlier in 0..later { precedes(text, suffixes[earlier], suffixes[later]) }
   } by {
-    equal_stretches_are_skipped(text, order[earlier], order[later])
+    equal_stretches_are_skipped(text, suffixes[earlier], suffixes[later])
   }
 }
