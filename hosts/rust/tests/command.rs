@@ -7,22 +7,19 @@ use std::path::Path;
 use std::process::{self, Command};
 use std::sync::atomic::{AtomicUsize, Ordering};
 
-const USAGE: &str = "\
-usage: stock_phrases [--min-words N] [--max-words N] [--min-sagas N] [--by-sagas] [--trim WORDS]
-                     ROWS SAGA SAGA...
-Each SAGA is a FILE, or --saga NAME FILE for a manuscript of the saga NAME.
-WORDS are the words to trim from the ends of phrases, with commas between them.
-";
+const SAMPLES: &[(&str, &str)] = &[
+    ("samples/bard.txt", include_str!("../samples/bard.txt")),
+    ("samples/grim.txt", include_str!("../samples/grim.txt")),
+    ("samples/thora.txt", include_str!("../samples/thora.txt")),
+];
+
+const PHRASE: &str = "hann var mikill maðr";
 
 /// The exit code, the output and the errors.
 type Outcome = (i32, String, String);
 
-fn run(args: &[&str]) -> Outcome {
-    run_in(Path::new("."), args)
-}
-
-/// Runs in a new folder, which has a file for each path and text.
-fn run_on(files: &[(&str, impl AsRef<[u8]>)], args: impl IntoIterator<Item: AsRef<OsStr>>) -> Outcome {
+/// Runs the caller in a new folder, which has a file for each path and text.
+fn run(files: &[(&str, impl AsRef<[u8]>)], args: Vec<&OsStr>) -> Outcome {
     static RUNS: AtomicUsize = AtomicUsize::new(0);
     let name = format!("{}-{}", process::id(), RUNS.fetch_add(1, Ordering::Relaxed));
     let folder = Path::new(env!("CARGO_TARGET_TMPDIR")).join(name);
@@ -32,172 +29,170 @@ fn run_on(files: &[(&str, impl AsRef<[u8]>)], args: impl IntoIterator<Item: AsRe
         fs::write(path, text).unwrap();
     }
 
-    let outcome = run_in(&folder, args);
-    fs::remove_dir_all(folder).unwrap();
-    outcome
-}
-
-fn run_in(folder: &Path, args: impl IntoIterator<Item: AsRef<OsStr>>) -> Outcome {
     let output =
-        Command::new(env!("CARGO_BIN_EXE_stock_phrases")).current_dir(folder).args(args).output().unwrap();
+        Command::new(env!("CARGO_BIN_EXE_stock_phrases")).current_dir(&folder).args(args).output().unwrap();
+    fs::remove_dir_all(folder).unwrap();
+
     let text = |bytes| String::from_utf8(bytes).unwrap();
     (output.status.code().unwrap(), text(output.stdout), text(output.stderr))
 }
 
-#[test]
-fn it_prints_the_best_phrases_of_the_samples() {
-    let table = "\
-words sagas times  phrase
-    8     2     2  ok er nú kyrrt um hríð ok lýkr (bard, grim)
-    7     2     2  þat var einn dag um sumarit at (bard, thora)
-    7     2     2  nú er þar til máls at taka (bard, grim)
-    6     2     2  hann var mikill maðr ok sterkr (bard, grim)
-    5     3     3  hann var mikill maðr ok (bard, grim, thora)
-5 of 30 phrases
-";
-    let result = run(&["5", "samples/bard.txt", "samples/grim.txt", "samples/thora.txt"]);
-    assert_eq!(result, (0, table.into(), "".into()));
-}
-
-#[test]
-fn it_names_a_file_that_it_cannot_read() {
-    let (code, output, errors) = run(&["5", "samples/bard.txt", "lost.txt"]);
-    assert_eq!((code, output.as_str()), (1, ""));
-    assert!(errors.starts_with("stock_phrases: lost.txt: "), "{errors}");
-}
-
-#[test]
-fn it_needs_a_number_of_rows_and_two_sagas() {
-    for args in [&[][..], &["5", "samples/bard.txt"], &["many", "samples/bard.txt", "samples/grim.txt"]] {
-        assert_eq!(run(args), (2, "".into(), USAGE.into()));
-    }
-}
-
-/// Runs a command line, in which BARD, GRIM and THORA stand for the samples.
-fn run_line(line: &str) -> Outcome {
+/// Splits a command line, in which BARD, GRIM and THORA stand for the samples' paths.
+fn args(line: &str) -> Vec<&OsStr> {
     let args = line.split(' ').map(|arg| match arg {
         "BARD" => "samples/bard.txt",
         "GRIM" => "samples/grim.txt",
         "THORA" => "samples/thora.txt",
         other => other,
     });
-    run(&args.collect::<Vec<_>>())
+    args.map(OsStr::new).collect()
 }
 
-fn assert_prints(line: &str, rows: &str) {
-    assert_eq!(run_line(line), (0, format!("words sagas times  phrase{rows}\n"), "".into()));
+/// `lines` follow the heading. They begin with a line break, so that a test can line its rows up.
+fn table(lines: &str) -> Outcome {
+    (0, format!("words sagas times  phrase{lines}\n"), "".into())
+}
+
+fn only_row(words: usize, sagas: usize, times: usize, phrase_and_names: &str) -> Outcome {
+    table(&format!("\n{words:5} {sagas:5} {times:5}  {phrase_and_names}\n1 of 1 phrases"))
+}
+
+fn no_phrases() -> Outcome {
+    table("\n0 of 0 phrases")
+}
+
+fn refusal(reason: &str) -> Outcome {
+    (1, "".into(), format!("stock_phrases: {reason}\n"))
+}
+
+fn usage() -> Outcome {
+    let errors = "\
+usage: stock_phrases [--min-words N] [--max-words N] [--min-sagas N] [--by-sagas] [--trim WORDS]
+                     ROWS SAGA SAGA...
+Each SAGA is a FILE, or --saga NAME FILE for a manuscript of the saga NAME.
+WORDS are the words to trim from the ends of phrases, with commas between them.
+";
+    (2, "".into(), errors.into())
+}
+
+#[test]
+fn it_prints_the_best_phrases_of_the_samples() {
+    let lines = "
+    8     2     2  ok er nú kyrrt um hríð ok lýkr (bard, grim)
+    7     2     2  þat var einn dag um sumarit at (bard, thora)
+    7     2     2  nú er þar til máls at taka (bard, grim)
+    6     2     2  hann var mikill maðr ok sterkr (bard, grim)
+    5     3     3  hann var mikill maðr ok (bard, grim, thora)
+5 of 30 phrases";
+    assert_eq!(run(SAMPLES, args("5 BARD GRIM THORA")), table(lines));
+}
+
+#[test]
+fn it_names_a_file_that_it_cannot_read() {
+    let (code, output, errors) = run(SAMPLES, args("5 BARD lost.txt"));
+    assert_eq!((code, output.as_str()), (1, ""));
+    assert!(errors.starts_with("stock_phrases: lost.txt: "), "{errors}");
+}
+
+#[test]
+fn it_needs_a_number_of_rows_and_two_files() {
+    for given in [vec![], args("5 BARD"), args("many BARD GRIM")] {
+        assert_eq!(run(SAMPLES, given), usage());
+    }
 }
 
 #[test]
 fn it_ranks_by_sagas() {
-    assert_prints(
-        "--by-sagas --min-words 4 4 BARD GRIM THORA",
-        "
+    let lines = "
     5     3     3  hann var mikill maðr ok (bard, grim, thora)
     5     3     3  þat var einn dag um (bard, grim, thora)
     4     3     3  nú er þar til (bard, grim, thora)
     8     2     2  ok er nú kyrrt um hríð ok lýkr (bard, grim)
-4 of 9 phrases",
-    );
-}
-
-#[test]
-fn it_trims_the_listed_words() {
-    assert_prints(
-        "--by-sagas --min-words 4 --trim OK,um,,dreki 4 BARD GRIM THORA",
-        "
-    4     3     3  hann var mikill maðr (bard, grim, thora)
-    4     3     3  þat var einn dag (bard, grim, thora)
-    4     3     3  nú er þar til (bard, grim, thora)
-    8     2     2  ok er nú kyrrt um hríð ok lýkr (bard, grim)
-4 of 9 phrases",
-    );
+4 of 9 phrases";
+    assert_eq!(run(SAMPLES, args("--by-sagas --min-words 4 4 BARD GRIM THORA")), table(lines));
 }
 
 #[test]
 fn it_trims_the_same_words_however_they_are_listed() {
-    let table = "\
-words sagas times  phrase
+    let lines = "
     4     3     3  hann var mikill maðr (bard, grim, thora)
     4     3     3  þat var einn dag (bard, grim, thora)
     4     3     3  nú er þar til (bard, grim, thora)
     8     2     2  ok er nú kyrrt um hríð ok lýkr (bard, grim)
-4 of 9 phrases
-";
-    let search = ["4", "samples/bard.txt", "samples/grim.txt", "samples/thora.txt"];
+4 of 9 phrases";
     for lists in [
-        &["--trim", "ok, um"][..],
-        &["--trim", "ok um"],
-        &["--trim", "ok", "--trim", "um"],
-        &["--trim", " ok", "--trim", "um"],
-        &["--trim", "„OK“ um"],
-        &["--trim", "ok,[dag],um"],
+        &["OK,um,,dreki"][..],
+        &["ok, um"],
+        &["ok um"],
+        &["ok", "um"],
+        &[" ok", "um"],
+        &["„OK“ um"],
+        &["ok,[dag],um"],
     ] {
-        let args = [&["--by-sagas", "--min-words", "4"], lists, &search].concat();
-        assert_eq!(run(&args), (0, table.into(), "".into()), "for {lists:?}");
+        let given = args_to_trim(lists, "--by-sagas --min-words 4 4 BARD GRIM THORA");
+        assert_eq!(run(SAMPLES, given), table(lines), "for {lists:?}");
     }
 }
 
 #[test]
 fn it_trims_a_word_that_ends_in_a_parenthesis() {
     let files = [("a", "hann var mikill o(k) sterkr"), ("b", "hann var mikill o(k) vænn")];
-    assert_eq!(
-        run_on(&files, ["--trim", "o(k)", "9", "a", "b"]),
-        only_row(3, 2, 2, "hann var mikill (a, b)")
-    );
+    assert_eq!(run(&files, args("--trim o(k) 9 a b")), only_row(3, 2, 2, "hann var mikill (a, b)"));
 }
 
 #[test]
 fn every_list_to_trim_counts_whatever_its_case() {
-    assert_prints(
-        "--trim var,MAÐR --trim Ok --min-sagas 3 --min-words 3 --max-words 3 1 BARD GRIM THORA",
-        "\n    3     3     3  hann var mikill (bard, grim, thora)\n1 of 1 phrases",
-    );
+    let line = "--trim var,MAÐR --trim Ok --min-sagas 3 --min-words 3 --max-words 3 1 BARD GRIM THORA";
+    assert_eq!(run(SAMPLES, args(line)), only_row(3, 3, 3, "hann var mikill (bard, grim, thora)"));
 }
 
 #[test]
 fn trimming_an_empty_or_unknown_word_does_nothing() {
-    let search = ["99", "samples/bard.txt", "samples/grim.txt", "samples/thora.txt"];
+    let line = "99 BARD GRIM THORA";
     for list in ["", ",", "dreki", "5", " ", "„“", "[ok]"] {
-        assert_eq!(run(&[&["--trim", list][..], &search].concat()), run(&search), "for {list:?}");
+        assert_eq!(run(SAMPLES, args_to_trim(&[list], line)), run(SAMPLES, args(line)), "for {list:?}");
     }
 }
 
 #[test]
 fn it_counts_the_manuscripts_of_a_saga_as_one() {
-    assert_prints(
-        "--min-words 5 --max-words 7 10 --saga dala BARD GRIM --saga dala THORA",
-        "
+    let lines = "
     7     2     2  nú er þar til máls at taka (dala, grim)
     6     2     2  hann var mikill maðr ok sterkr (dala, grim)
     5     2     3  hann var mikill maðr ok (dala, grim)
     5     2     3  þat var einn dag um (dala, grim)
     5     2     2  þeir skildu með vináttu ok (dala, grim)
-5 of 5 phrases",
+5 of 5 phrases";
+    assert_eq!(
+        run(SAMPLES, args("--min-words 5 --max-words 7 10 --saga dala BARD GRIM --saga dala THORA")),
+        table(lines)
     );
 }
 
 #[test]
-fn a_bare_file_is_its_own_saga_whatever_it_is_called() {
-    for (files, refusal) in [
+fn a_bare_file_with_another_sagas_name_is_refused_and_not_grouped() {
+    for (files, expected) in [
         ("BARD --saga bard GRIM THORA", name_refusal("bard", "samples/bard.txt", "samples/grim.txt")),
         ("--saga grim BARD GRIM THORA", name_refusal("grim", "samples/bard.txt", "samples/grim.txt")),
         ("BARD BARD THORA", name_refusal("bard", "samples/bard.txt", "samples/bard.txt")),
     ] {
-        assert_eq!(run_line(&format!("1 {files}")), refusal);
+        assert_eq!(run(SAMPLES, args(&format!("1 {files}"))), expected);
     }
+}
 
-    assert_prints(
-        "--min-sagas 3 --min-words 5 1 BARD --saga samples/bard.txt GRIM THORA",
-        "\n    5     3     3  hann var mikill maðr ok (bard, samples/bard.txt, thora)\n1 of 2 phrases",
+#[test]
+fn a_saga_may_be_named_after_a_bare_files_whole_path() {
+    assert_eq!(
+        run(SAMPLES, args("--min-sagas 3 --min-words 5 1 BARD --saga samples/bard.txt GRIM THORA")),
+        table("\n    5     3     3  hann var mikill maðr ok (bard, samples/bard.txt, thora)\n1 of 2 phrases")
     );
 }
 
 #[test]
 fn choices_that_no_phrase_meets_give_no_rows() {
-    assert_prints("5 --saga dala BARD --saga dala GRIM", "\n0 of 0 phrases");
-    assert_prints("--min-sagas 4 5 BARD GRIM THORA", "\n0 of 0 phrases");
-    assert_prints("--min-words 4294967297 5 BARD GRIM", "\n0 of 0 phrases");
+    assert_eq!(run(SAMPLES, args("5 --saga dala BARD --saga dala GRIM")), no_phrases());
+    assert_eq!(run(SAMPLES, args("--min-sagas 4 5 BARD GRIM THORA")), no_phrases());
+    assert_eq!(run(SAMPLES, args("--min-words 4294967297 5 BARD GRIM")), no_phrases());
 }
 
 #[test]
@@ -223,7 +218,7 @@ fn a_bad_option_gives_the_usage() {
         "5 BARD --saga --saga dala GRIM",
         "5 --saga dala BARD",
     ] {
-        assert_eq!(run_line(line), (2, "".into(), USAGE.into()), "for {line}");
+        assert_eq!(run(SAMPLES, args(line)), usage(), "for {line}");
     }
 }
 
@@ -235,29 +230,15 @@ fn refused_choices_give_the_reason() {
         ("--max-words 0", "the most words can't be below the least words"),
         ("--min-sagas 1", "the least number of sagas can't be below 2"),
     ] {
-        let expected = (1, "".into(), format!("stock_phrases: {reason}\n"));
-        assert_eq!(run_line(&format!("{options} 5 BARD GRIM")), expected);
+        assert_eq!(run(SAMPLES, args(&format!("{options} 5 BARD GRIM"))), refusal(reason));
     }
 }
 
-const PHRASE: &str = "hann var mikill maðr";
-
-fn only_row(words: usize, sagas: usize, times: usize, phrase_and_names: &str) -> Outcome {
-    let row = format!("{words:5} {sagas:5} {times:5}  {phrase_and_names}");
-    (0, format!("words sagas times  phrase\n{row}\n1 of 1 phrases\n"), "".into())
-}
-
-fn no_phrases() -> Outcome {
-    (0, "words sagas times  phrase\n0 of 0 phrases\n".into(), "".into())
-}
-
 fn name_refusal(name: &str, first_file: &str, second_file: &str) -> Outcome {
-    let errors = format!(
-        "stock_phrases: two sagas would be named \"{name}\", ignoring case: those of {first_file} and \
-         {second_file}\nUse --saga NAME FILE to give them different names, or exactly the same name if \
-         they're one saga.\n"
-    );
-    (1, "".into(), errors)
+    refusal(&format!(
+        "two sagas would be named \"{name}\", ignoring case: those of {first_file} and {second_file}\n\
+         Use --saga NAME FILE to give them different names, or exactly the same name if they're one saga."
+    ))
 }
 
 #[test]
@@ -270,7 +251,7 @@ fn two_sagas_with_one_name_are_refused() {
         ("9 --saga Njála a --saga njála b", name_refusal("Njála", "a", "b")),
         ("9 --saga njala a njala.1", name_refusal("njala", "a", "njala.1")),
     ] {
-        assert_eq!(run_on(&files, line.split(' ')), expected, "for {line}");
+        assert_eq!(run(&files, args(line)), expected, "for {line}");
     }
 }
 
@@ -281,7 +262,7 @@ fn files_with_one_name_can_be_grouped_or_told_apart() {
         ("9 --saga njala njala.1 --saga njala njala.2 b", 3, "njala, b"),
         ("9 --saga first njala.1 njala.2", 2, "first, njala"),
     ] {
-        assert_eq!(run_on(&files, line.split(' ')), only_row(4, 2, times, &format!("{PHRASE} ({names})")));
+        assert_eq!(run(&files, args(line)), only_row(4, 2, times, &format!("{PHRASE} ({names})")));
     }
 }
 
@@ -336,13 +317,13 @@ fn any_three_manuscripts_are_refused_just_if_two_sagas_would_show_one_name() {
 
         let files = given.map(|manuscript| (manuscript.file, PHRASE));
         let args = [OsStr::new("9")].into_iter().chain(given.iter().flat_map(|manuscript| manuscript.args()));
-        assert_eq!(run_on(&files, args), expected, "for {given:?}");
+        assert_eq!(run(&files, args.collect()), expected, "for {given:?}");
     }
 }
 
 /// Compares two files, `a` and `b`, that have these texts.
 fn compare(a: &str, b: &str) -> Outcome {
-    run_on(&[("a", a), ("b", b)], ["9", "a", "b"])
+    run(&[("a", a), ("b", b)], args("9 a b"))
 }
 
 fn assert_each_is_the_phrase(texts: &[&str]) {
@@ -399,10 +380,10 @@ fn damage_to_either_part_of_a_split_word_makes_all_of_it_unreadable() {
     assert_eq!(compare("[mik]-\nill kona", "ill kona"), only_row(1, 2, 2, "kona (a, b)"));
 }
 
-/// Compares two files that have the same text, with a `--trim` for each list.
-fn trim(text: &str, lists: &[impl AsRef<[u8]>]) -> Outcome {
+/// Puts a `--trim` for each list before a command line. A list may have spaces, or any other bytes.
+fn args_to_trim<'a>(lists: &'a [impl AsRef<[u8]>], line: &'a str) -> Vec<&'a OsStr> {
     let options = lists.iter().flat_map(|list| [OsStr::new("--trim"), OsStr::from_bytes(list.as_ref())]);
-    run_on(&[("a", text), ("b", text)], options.chain(["9", "a", "b"].map(OsStr::new)))
+    options.chain(args(line)).collect()
 }
 
 #[test]
@@ -422,11 +403,13 @@ fn any_words_that_are_listed_as_a_file_writes_them_are_trimmed() {
         for second in words {
             for between in [",", ", ", " ", "\n", ";", "…", "--", " - "] {
                 let list = format!("{first}{between}{second}");
-                assert_eq!(trim(&format!("{PHRASE} {list}"), &[&list]), expected, "for {list:?}");
+                let files = ["a", "b"].map(|path| (path, format!("{PHRASE} {list}")));
+                assert_eq!(run(&files, args_to_trim(&[&list], "9 a b")), expected, "for {list:?}");
             }
 
-            let text = format!("{PHRASE} {first} {second}");
-            assert_eq!(trim(&text, &[first, second, ""]), expected, "for {first:?} and {second:?}");
+            let files = ["a", "b"].map(|path| (path, format!("{PHRASE} {first} {second}")));
+            let lists = [first, second, ""];
+            assert_eq!(run(&files, args_to_trim(&lists, "9 a b")), expected, "for {lists:?}");
         }
     }
 }
@@ -436,16 +419,13 @@ fn a_listed_word_with_a_bracket_or_bad_bytes_does_nothing_even_to_its_neighbors(
     let bracketed = ["[maðr]", "[maðr", "maðr]", "ma[ðr]", "[]maðr", "[", "]"].map(str::as_bytes);
     let unreadable = [&bracketed[..], &[b"\xFF", b"ma\xC3\xB0r\xFF", b"ma\xF0r"]].concat();
     for kept in ["var maðr", "var ma\u{FFFD}r"] {
+        let files = ["a", "b"].map(|path| (path, format!("{kept} en ok um")));
         let expected = only_row(2, 2, 2, &format!("{kept} (a, b)"));
         for &first in &unreadable {
             for &second in &unreadable {
                 let list = [b"en ", first, b",ok,", second, b" um"].concat();
-                assert_eq!(
-                    trim(&format!("{kept} en ok um"), &[&list]),
-                    expected,
-                    "for {}",
-                    list.escape_ascii()
-                );
+                let outcome = run(&files, args_to_trim(&[&list], "9 a b"));
+                assert_eq!(outcome, expected, "for {}", list.escape_ascii());
             }
         }
     }
@@ -453,13 +433,13 @@ fn a_listed_word_with_a_bracket_or_bad_bytes_does_nothing_even_to_its_neighbors(
 
 #[test]
 fn no_rows_still_gives_the_count() {
-    assert_prints("0 BARD GRIM THORA", "\n0 of 30 phrases");
+    assert_eq!(run(SAMPLES, args("0 BARD GRIM THORA")), table("\n0 of 30 phrases"));
 }
 
 #[test]
 fn the_last_of_two_limits_counts_and_a_number_may_fill_64_bits() {
     assert_eq!(
-        run_line("--min-words 9 --min-words 8 18446744073709551615 BARD GRIM THORA"),
+        run(SAMPLES, args("--min-words 9 --min-words 8 18446744073709551615 BARD GRIM THORA")),
         only_row(8, 2, 2, "ok er nú kyrrt um hríð ok lýkr (bard, grim)")
     );
 }
@@ -467,15 +447,15 @@ fn the_last_of_two_limits_counts_and_a_number_may_fill_64_bits() {
 #[test]
 fn a_file_that_is_named_like_an_option_needs_its_folder() {
     let files = [("--a", PHRASE), ("b", PHRASE)];
-    assert_eq!(run_on(&files, ["9", "./--a", "b"]), only_row(4, 2, 2, "hann var mikill maðr (--a, b)"));
-    assert_eq!(run_on(&files, ["9", "--a", "b"]), (2, "".into(), USAGE.into()));
+    assert_eq!(run(&files, args("9 ./--a b")), only_row(4, 2, 2, "hann var mikill maðr (--a, b)"));
+    assert_eq!(run(&files, args("9 --a b")), usage());
 }
 
 #[test]
 fn a_file_counts_each_time_that_it_is_given() {
     for (line, times) in [("9 --saga x b --saga y b", 2), ("9 --saga x b --saga x b --saga y b", 3)] {
         let expected = only_row(4, 2, times, "hann var mikill maðr (x, y)");
-        assert_eq!(run_on(&[("b", PHRASE)], line.split(' ')), expected, "for {line}");
+        assert_eq!(run(&[("b", PHRASE)], args(line)), expected, "for {line}");
     }
 }
 
@@ -487,27 +467,25 @@ fn it_names_a_file_with_an_unmatched_bracket() {
 
 #[test]
 fn it_names_a_file_that_is_not_utf8() {
-    let (code, output, errors) = run_on(&[("a", &b"ma\xF0r"[..]), ("b", PHRASE.as_bytes())], ["9", "a", "b"]);
+    let (code, output, errors) = run(&[("a", &b"ma\xF0r"[..]), ("b", PHRASE.as_bytes())], args("9 a b"));
     assert_eq!((code, output.as_str()), (1, ""));
     assert!(errors.starts_with("stock_phrases: a: "), "{errors}");
 }
 
 #[test]
 fn names_are_checked_before_any_file_is_read() {
-    assert_eq!(run_line("9 lost.1 lost.2"), name_refusal("lost", "lost.1", "lost.2"));
+    assert_eq!(run(SAMPLES, args("9 lost.1 lost.2")), name_refusal("lost", "lost.1", "lost.2"));
 }
 
 #[test]
 fn a_folio_number_a_page_number_or_a_sign_splits_a_phrase() {
-    let table = "\
-words sagas times  phrase
+    let lines = "
     2     2     2  hann var (a, b)
     2     2     2  mikill maðr (a, b)
-2 of 2 phrases
-";
+2 of 2 phrases";
     for mark in ["[12r]", "12", "|", "†"] {
         let text = format!("hann var {mark} mikill maðr");
-        assert_eq!(compare(&text, PHRASE), (0, table.into(), "".into()), "for {mark}");
+        assert_eq!(compare(&text, PHRASE), table(lines), "for {mark}");
     }
 }
 
