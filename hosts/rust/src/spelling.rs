@@ -1,6 +1,7 @@
 //! Turns the text of manuscripts into word numbers, and back. The library never sees any spelling.
 
 use crate::Corpus;
+use std::borrow::Cow;
 use std::collections::HashMap;
 use stet_sagaphrases::Gap;
 
@@ -90,17 +91,23 @@ fn tokens(text: &str) -> Result<Vec<Token>, &'static str> {
 
 /// Returns the words of a file or a list, in lower case, with any square brackets still in them.
 fn words(text: &str) -> Vec<String> {
-    let text = join_split_words(text).replace(is_invisible, "").replace("--", "—");
+    // Lines are joined first, since splitting the text loses its line breaks. A split only looks at one
+    // character, so `--` has to become one, once nothing invisible can be between its halves.
+    let text = join_visible_lines(text).replace("--", "—");
+
+    // Only now are a word's ends known. Marks come off them, and a letter such as Σ has a different
+    // lower case there.
     let pieces = text.split(parts_words).map(|piece| piece.trim_matches(is_edge_mark));
     pieces.filter(|word| !word.is_empty()).map(str::to_lowercase).collect()
 }
 
-/// Takes out each hyphen and line break that split a word, with the spaces around the break.
-fn join_split_words(text: &str) -> String {
+/// Returns what's visible of a text, without each hyphen and line break that split a word, or the spaces
+/// around that break.
+fn join_visible_lines(text: &str) -> String {
     let mut joined = String::with_capacity(text.len());
     let mut in_word = false;
-    for line in text.split_inclusive('\n') {
-        let line = if in_word { line.trim_start_matches(is_blank) } else { line };
+    for line in text.split_inclusive('\n').map(visible_line) {
+        let line = if in_word { line.trim_start_matches(is_blank) } else { &line };
         let head = before_joining_hyphen(line);
         joined.push_str(head.unwrap_or(line));
         in_word = head.is_some();
@@ -108,27 +115,46 @@ fn join_split_words(text: &str) -> String {
     joined
 }
 
+/// Returns a line as a page would show it: with no invisible characters, but with a plain hyphen for a
+/// soft one at its end. This is the first step, so that no other has to allow for such characters.
+fn visible_line(line: &str) -> Cow<'_, str> {
+    if !line.contains(is_invisible) {
+        return line.into();
+    }
+
+    // The margin is all that follows the last visible character.
+    let body = line.trim_end_matches(|c: char| c.is_whitespace() || is_invisible(c));
+    let margin = &line[body.len()..];
+
+    // A soft hyphen doesn't show after a space, or after a hyphen, where the two would make a dash.
+    let mut touching_body = margin.chars().take_while(|c| !c.is_whitespace());
+    let shows_hyphen = touching_body.any(|c| c == SOFT_HYPHEN) && !body.ends_with(HYPHENS);
+
+    let mut visible = String::with_capacity(line.len());
+    visible.extend(body.split(is_invisible));
+    visible.extend(shows_hyphen.then_some('-'));
+    visible.extend(margin.chars().filter(|&c| !is_invisible(c)));
+    visible.into()
+}
+
 /// If a line ends with a single hyphen that touches a word, returns what's before that hyphen.
 fn before_joining_hyphen(line: &str) -> Option<&str> {
-    let seen = line.trim_end_matches(|c: char| c.is_whitespace() || is_invisible(c));
-    let unseen = &line[seen.len()..];
-    let has_soft_hyphen = unseen.chars().take_while(|&c| is_invisible(c)).any(|c| c == SOFT_HYPHEN);
-    let head = seen.strip_suffix(HYPHENS).or(has_soft_hyphen.then_some(seen))?;
+    let before_break = line.strip_suffix("\r\n").or(line.strip_suffix('\n'))?;
+    let head = before_break.trim_end_matches(is_blank).strip_suffix(HYPHENS)?;
 
-    let touched = head.chars().rfind(|&c| !is_invisible(c))?;
-    let line_break = unseen.trim_start_matches(is_blank).replace(is_invisible, "");
-    let joins = !parts_words(touched) && !HYPHENS.contains(&touched) && matches!(&*line_break, "\n" | "\r\n");
-    joins.then_some(head)
+    // A hyphen that stands alone or follows another is meant as a dash.
+    let touches_word = head.ends_with(|c| !parts_words(c) && !HYPHENS.contains(&c));
+    touches_word.then_some(head)
 }
 
 fn parts_words(c: char) -> bool {
     c.is_whitespace() || SEPARATORS.contains(&c)
 }
 
-/// Whether it's a space of any width, a tab or an invisible character, none of which ends a line.
+/// Whether it's a tab or a space of any width, and not a kind of line break.
 fn is_blank(c: char) -> bool {
     let ends_line = matches!(c, '\n'..='\r' | '\u{85}' | '\u{2028}' | '\u{2029}');
-    (c.is_whitespace() && !ends_line) || is_invisible(c)
+    c.is_whitespace() && !ends_line
 }
 
 /// These are dropped from a word's ends, but may be inside one, as in "Skalla-Grímr" or "k(onun)gr".
