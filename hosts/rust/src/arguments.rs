@@ -1,10 +1,10 @@
 //! Reads the command line.
 
+use std::borrow::Cow;
 use std::collections::HashMap;
 use std::ffi::{OsStr, OsString};
 use std::path::Path;
 use std::str::FromStr;
-use stet_sagaphrases::{Choices, Order};
 
 pub const USAGE: &str = "\
 usage: stock_phrases [--min-words N] [--max-words N] [--min-sagas N] [--by-sagas] [--trim WORDS]
@@ -12,80 +12,72 @@ usage: stock_phrases [--min-words N] [--max-words N] [--min-sagas N] [--by-sagas
 Each SAGA is a FILE, or --saga NAME FILE for a manuscript of the saga NAME.
 WORDS are the words to trim from the ends of phrases, with commas between them.";
 
-#[derive(Default)]
 pub struct Request<'a> {
-    /// The limits and the order. The words to trim and the saga numbers are kept apart, below.
-    pub choices: Choices,
-    /// The list after each `--trim`. Its words have no numbers until the files are read.
-    pub trim_lists: Vec<String>,
+    pub options: Options,
     pub rows: usize,
-    /// Each manuscript's file.
-    pub paths: Vec<&'a Path>,
-    /// Each manuscript's saga, which is an index into `saga_names`.
-    pub saga_numbers: Vec<u32>,
-    /// The sagas, in the order that they were first given.
-    pub saga_names: Vec<&'a OsStr>,
+    pub manuscripts: Vec<Manuscript<'a>>,
 }
 
-impl Request<'_> {
-    /// Refuses two sagas whose names would be shown alike, ignoring case.
-    pub fn check_names(&self) -> Result<(), String> {
-        let name_of = |saga: u32| self.saga_names[saga as usize].to_string_lossy();
-        let mut firsts = HashMap::new();
-        for (&saga, path) in self.saga_numbers.iter().zip(&self.paths) {
-            let (first_saga, first_path) =
-                *firsts.entry(name_of(saga).to_lowercase()).or_insert((saga, path));
-            if saga != first_saga {
-                return Err(format!(
-                    "two sagas would be named \"{}\", ignoring case: those of {} and {}\n\
-                     Use --saga NAME FILE to give them different names, or exactly the same name if they're \
-                     one saga.",
-                    name_of(first_saga),
-                    first_path.display(),
-                    path.display()
-                ));
-            }
-        }
-        Ok(())
-    }
+/// The options as they were given. They can't be `Choices` until the files' words have numbers.
+#[derive(Default)]
+pub struct Options {
+    pub min_words: Option<u64>,
+    pub max_words: Option<u64>,
+    pub min_sagas: Option<u64>,
+    pub by_sagas: bool,
+    /// The list after each `--trim`.
+    pub trim_lists: Vec<String>,
+}
+
+pub struct Manuscript<'a> {
+    pub path: &'a Path,
+    /// The sagas are numbered from 0, in the order that they were first given.
+    pub saga_number: u32,
+    /// The name as a table shows it.
+    pub saga_name: Cow<'a, str>,
 }
 
 /// Returns `None` if the arguments don't fit the usage. It's for the library to judge the choices.
 pub fn parse(args: &[OsString]) -> Option<Request<'_>> {
     let mut args = args.iter().map(OsString::as_os_str);
-    let mut request = Request::default();
-    request.rows = loop {
+    let mut options = Options::default();
+    let rows = loop {
         let arg = args.next()?;
         match arg.to_str()? {
-            "--min-words" => request.choices.least_words = number(args.next()?)?,
-            "--max-words" => request.choices.most_words = Some(number(args.next()?)?),
-            "--min-sagas" => request.choices.least_sagas = number(args.next()?)?,
-            "--by-sagas" => request.choices.order = Order::BySagas,
-            "--trim" => request.trim_lists.push(list_text(value(args.next()?)?)),
+            "--min-words" => options.min_words = Some(number(args.next()?)?),
+            "--max-words" => options.max_words = Some(number(args.next()?)?),
+            "--min-sagas" => options.min_sagas = Some(number(args.next()?)?),
+            "--by-sagas" => options.by_sagas = true,
+            "--trim" => options.trim_lists.push(list_text(value(args.next()?)?)),
             _ => break number(arg)?,
         }
     };
 
+    let manuscripts = manuscripts(args)?;
+    (manuscripts.len() >= 2).then_some(Request { options, rows, manuscripts })
+}
+
+fn manuscripts<'a>(mut args: impl Iterator<Item = &'a OsStr>) -> Option<Vec<Manuscript<'a>>> {
+    let mut manuscripts = vec![];
+    let mut saga_count = 0;
+
     // A bare file isn't in here, so no other file can join its saga.
     let mut named = HashMap::new();
     while let Some(arg) = args.next() {
-        let new_saga = request.saga_names.len().try_into().ok()?;
-        let (name, path, saga) = if arg == "--saga" {
+        let (name, path, saga_number) = if arg == "--saga" {
             let (name, file) = (value(args.next()?)?, value(args.next()?)?);
-            (name, Path::new(file), *named.entry(name).or_insert(new_saga))
+            (name, Path::new(file), *named.entry(name).or_insert(saga_count))
         } else {
             let path = Path::new(value(arg)?);
-            (path.file_stem().unwrap_or_default(), path, new_saga)
+            (path.file_stem().unwrap_or_default(), path, saga_count)
         };
 
-        request.paths.push(path);
-        request.saga_numbers.push(saga);
-        if saga == new_saga {
-            request.saga_names.push(name);
+        manuscripts.push(Manuscript { path, saga_number, saga_name: name.to_string_lossy() });
+        if saga_number == saga_count {
+            saga_count += 1;
         }
     }
-
-    (request.paths.len() >= 2).then_some(request)
+    Some(manuscripts)
 }
 
 fn number<T: FromStr>(arg: &OsStr) -> Option<T> {

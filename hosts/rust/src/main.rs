@@ -2,11 +2,12 @@
 
 mod arguments;
 
-use arguments::{Request, USAGE};
+use arguments::{Manuscript, Request, USAGE};
+use std::collections::HashMap;
 use std::io::{self, Write};
 use std::{env, error::Error, fs, process::ExitCode};
-use stet_sagaphrases::Choices;
-use stock_phrases::spelling::Reader;
+use stet_sagaphrases::{Choices, Order};
+use stock_phrases::{spelling::Reader, Corpus, Findings};
 
 fn main() -> ExitCode {
     let args: Vec<_> = env::args_os().skip(1).collect();
@@ -15,7 +16,7 @@ fn main() -> ExitCode {
         return ExitCode::from(2);
     };
 
-    match print_phrases(request) {
+    match run(&request) {
         Ok(()) => ExitCode::SUCCESS,
         Err(error) => {
             eprintln!("stock_phrases: {error}");
@@ -24,40 +25,69 @@ fn main() -> ExitCode {
     }
 }
 
-fn print_phrases(request: Request) -> Result<(), Box<dyn Error>> {
-    request.check_names()?;
+fn run(request: &Request) -> Result<(), Box<dyn Error>> {
+    check_names(&request.manuscripts)?;
+    let reader = read_files(&request.manuscripts)?;
+    let found = reader.corpus.search_with(&choices(request, &reader), request.rows)?;
+    Ok(print_table(&request.manuscripts, &reader, &found)?)
+}
 
-    let Request { choices, trim_lists, rows, paths, saga_numbers, saga_names } = request;
+/// Refuses two sagas whose names would be shown alike, ignoring case.
+fn check_names(manuscripts: &[Manuscript]) -> Result<(), String> {
+    let mut firsts = HashMap::new();
+    for manuscript in manuscripts {
+        let first = *firsts.entry(manuscript.saga_name.to_lowercase()).or_insert(manuscript);
+        if manuscript.saga_number != first.saga_number {
+            return Err(format!(
+                "two sagas would be named \"{}\", ignoring case: those of {} and {}\n\
+                 Use --saga NAME FILE to give them different names, or exactly the same name if they're \
+                 one saga.",
+                first.saga_name,
+                first.path.display(),
+                manuscript.path.display()
+            ));
+        }
+    }
+    Ok(())
+}
+
+fn read_files(manuscripts: &[Manuscript]) -> Result<Reader, String> {
     let mut reader = Reader::default();
-    for path in paths {
+    for Manuscript { path, .. } in manuscripts {
         let text = fs::read_to_string(path).map_err(|error| format!("{}: {error}", path.display()))?;
         reader.add_manuscript(&text).map_err(|error| format!("{}: {error}", path.display()))?;
     }
+    Ok(reader)
+}
 
-    let corpus = &reader.corpus;
-    let trim_words = trim_lists.iter().flat_map(|list| reader.look_up(list)).collect();
-    let choices = Choices { saga_numbers: Some(saga_numbers.clone()), trim_words, ..choices };
-    let found = corpus.search_with(&choices, rows)?;
+fn choices(Request { options, manuscripts, .. }: &Request, reader: &Reader) -> Choices {
+    let defaults = Choices::default();
+    Choices {
+        saga_numbers: Some(manuscripts.iter().map(|manuscript| manuscript.saga_number).collect()),
+        least_sagas: options.min_sagas.unwrap_or(defaults.least_sagas),
+        least_words: options.min_words.unwrap_or(defaults.least_words),
+        most_words: options.max_words,
+        order: if options.by_sagas { Order::BySagas } else { defaults.order },
+        trim_words: options.trim_lists.iter().flat_map(|list| reader.look_up(list)).collect(),
+    }
+}
 
+fn print_table(manuscripts: &[Manuscript], reader: &Reader, found: &Findings) -> io::Result<()> {
     let mut out = io::stdout().lock();
     writeln!(out, "words sagas times  phrase")?;
     for phrase in &found.table {
-        let mut sagas: Vec<_> =
-            found.starts_of(phrase).into_iter().map(|at| saga_numbers[corpus.manuscript_at(at)]).collect();
-        sagas.sort_unstable();
-        sagas.dedup();
-        let names: Vec<_> = sagas.iter().map(|&saga| saga_names[saga as usize].to_string_lossy()).collect();
-        let text = reader.spell(corpus.words_of(phrase));
-        writeln!(
-            out,
-            "{:5} {:5} {:5}  {text} ({})",
-            phrase.length,
-            phrase.sagas,
-            phrase.occurrences,
-            names.join(", ")
-        )?;
+        let text = reader.spell(reader.corpus.words_of(phrase));
+        let names = saga_names(manuscripts, &reader.corpus, &found.starts_of(phrase)).join(", ");
+        writeln!(out, "{:5} {:5} {:5}  {text} ({names})", phrase.length, phrase.sagas, phrase.occurrences)?;
     }
 
-    writeln!(out, "{} of {} phrases", found.table.len(), found.phrase_count)?;
-    Ok(())
+    writeln!(out, "{} of {} phrases", found.table.len(), found.phrase_count)
+}
+
+/// Names each saga that has one of the positions, in the order that the sagas were first given.
+fn saga_names<'a>(manuscripts: &'a [Manuscript], corpus: &Corpus, positions: &[u32]) -> Vec<&'a str> {
+    let mut sources: Vec<_> = positions.iter().map(|&at| &manuscripts[corpus.manuscript_at(at)]).collect();
+    sources.sort_unstable_by_key(|source| source.saga_number);
+    sources.dedup_by_key(|source| source.saga_number);
+    sources.into_iter().map(|source| &*source.saga_name).collect()
 }
