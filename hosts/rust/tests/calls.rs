@@ -1,5 +1,8 @@
 //! Tests what crosses between Rust and the library.
 
+mod rows;
+
+use rows::rows_of;
 use stet_sagaphrases::{
     find_phrases, scratch_size, stet, BadCorpus, Buffer, Gap, Phrase, Refusal, MAX_WORDS,
 };
@@ -20,9 +23,7 @@ fn the_buffers_are_filled_and_the_words_are_left_alone() {
     assert_eq!(found.suffixes, [3, 4, 8, 5, 0, 9, 6, 1, 7, 2]);
     assert_eq!(found.shared, [0, 0, 0, 2, 3, 0, 1, 2, 0, 1]);
 
-    let rows: Vec<_> =
-        found.table.iter().map(|p| (corpus.words_of(p), p.sagas, found.starts_of(p))).collect();
-    assert_eq!(rows, [(&[7, 8, 9][..], 2, vec![0, 5]), (&[7, 8][..], 3, vec![0, 5, 8])]);
+    assert_eq!(rows_of(&corpus, &found), [(&[7, 8, 9][..], 2, vec![0, 5]), (&[7, 8][..], 3, vec![0, 5, 8])]);
     assert_eq!(corpus, three_sagas());
 }
 

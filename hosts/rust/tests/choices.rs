@@ -1,5 +1,8 @@
 //! Tests what crosses between Rust and the library in a search with choices.
 
+mod rows;
+
+use rows::rows_of;
 use std::alloc::{GlobalAlloc, Layout, System};
 use std::cell::Cell;
 use stet_sagaphrases::{
@@ -23,9 +26,7 @@ fn numbered(saga_numbers: &[u32]) -> Choices {
 fn a_row_has_its_occurrences_in_every_manuscript() {
     let corpus = three_manuscripts();
     let found = corpus.search_with(&numbered(&[2, 0, 2]), 10).unwrap();
-    let rows: Vec<_> =
-        found.table.iter().map(|p| (corpus.words_of(p), p.sagas, found.starts_of(p))).collect();
-    assert_eq!(rows, [(&[1, 2][..], 2, vec![1, 5, 9])]);
+    assert_eq!(rows_of(&corpus, &found), [(&[1, 2][..], 2, vec![1, 5, 9])]);
 }
 
 #[test]
@@ -33,9 +34,7 @@ fn a_trimmed_row_has_all_the_occurrences_of_what_is_left() {
     let corpus = three_manuscripts();
     let choices = Choices { trim_words: vec![u32::MAX, 3, 2, 3], ..Choices::default() };
     let found = corpus.search_with(&choices, 10).unwrap();
-    let rows: Vec<_> =
-        found.table.iter().map(|p| (corpus.words_of(p), p.sagas, found.starts_of(p))).collect();
-    assert_eq!(rows, [(&[0, 1][..], 2, vec![0, 8]), (&[1][..], 3, vec![1, 5, 9])]);
+    assert_eq!(rows_of(&corpus, &found), [(&[0, 1][..], 2, vec![0, 8]), (&[1][..], 3, vec![1, 5, 9])]);
 }
 
 #[test]

@@ -2,7 +2,9 @@
 //! far larger.
 
 mod made_up;
+mod rows;
 
+use rows::{rows_of, Row};
 use std::cmp::Reverse;
 use std::collections::{BTreeMap, BTreeSet};
 use std::time::{Duration, Instant};
@@ -10,9 +12,6 @@ use stet_sagaphrases::{Choices, Order};
 use stock_phrases::{Corpus, Findings};
 
 const SIZE: usize = 1_000_000;
-
-/// A phrase's words, how many sagas use it, and where it occurs.
-type Row<'a> = (&'a [u32], usize, Vec<u32>);
 
 /// Returns the words that can be read from each position.
 fn plain_suffixes(corpus: &Corpus) -> Vec<&[u32]> {
@@ -117,10 +116,11 @@ fn assert_agrees_with_the_plain_search(corpus: &Corpus) {
     }
 }
 
-fn assert_has_rows(corpus: &Corpus, found: &Findings, rows: Vec<Row>) {
-    assert_eq!((found.phrase_count, found.table.len()), (rows.len(), rows.len()));
-    for (phrase, row) in found.table.iter().zip(rows) {
-        assert_eq!((corpus.words_of(phrase), phrase.sagas as usize, found.starts_of(phrase)), row);
+/// Compares a row at a time, so that a failure doesn't print the whole table.
+fn assert_has_rows(corpus: &Corpus, found: &Findings, expected: Vec<Row>) {
+    assert_eq!((found.phrase_count, found.table.len()), (expected.len(), expected.len()));
+    for (row, expected_row) in rows_of(corpus, found).into_iter().zip(expected) {
+        assert_eq!(row, expected_row);
     }
 }
 
