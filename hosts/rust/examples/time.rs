@@ -1,5 +1,5 @@
-//! Times a plain search, one with choices and one that also trims, on each made-up corpus or just one:
-//! `time WORDS [NAME]`.
+//! Times `find_phrases`, a search with choices and one that also trims, on each made-up corpus or just
+//! one: `time WORDS [NAME]`.
 
 #[path = "../tests/made_up/mod.rs"]
 mod made_up;

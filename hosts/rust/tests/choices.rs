@@ -70,7 +70,7 @@ fn bad_choices_are_refused_before_anything_is_written() {
 
 /// A new case of `Refusal` would stop this from compiling, as it would a program of the owner's.
 #[test]
-fn the_plain_search_has_no_new_refusals() {
+fn find_phrases_has_no_new_refusals() {
     let corpus = Corpus { manuscript_ends: vec![4], ..three_manuscripts() };
     let Err(stet::Error::Failed(refusal)) = corpus.search(10) else { panic!("it wasn't refused") };
     match refusal {

@@ -2,118 +2,93 @@
 //! far larger.
 
 mod made_up;
+mod model;
 mod rows;
 
+use model::Model;
 use rows::{rows_of, Row};
-use std::cmp::Reverse;
-use std::collections::{BTreeMap, BTreeSet};
 use std::time::{Duration, Instant};
 use stet_sagaphrases::{Choices, Order};
 use stock_phrases::{Corpus, Findings};
 
 const SIZE: usize = 1_000_000;
 
-/// Returns the words that can be read from each position.
-fn plain_suffixes(corpus: &Corpus) -> Vec<&[u32]> {
-    let breaks: BTreeSet<u32> =
-        corpus.gaps.iter().map(|gap| gap.start).chain(corpus.manuscript_ends.clone()).collect();
-    let mut suffixes: Vec<&[u32]> = (0..corpus.words.len())
-        .map(|at| &corpus.words[at..*breaks.range(at as u32 + 1..).next().unwrap() as usize])
-        .collect();
-    for gap in &corpus.gaps {
-        suffixes[gap.start as usize..gap.end as usize].fill(&[]);
-    }
-    suffixes
-}
+/// Makes a module of four tests on a corpus, so that a failure names both the corpus and what went wrong.
+macro_rules! compare_with_the_model {
+    ($name:ident, $corpus:expr) => {
+        mod $name {
+            use super::*;
 
-/// Finds the phrases without a suffix array, by growing each one a word at a time.
-fn plain_rows<'a>(corpus: &Corpus, suffixes: &[&'a [u32]], choices: &Choices) -> Vec<Row<'a>> {
-    let saga_of = |manuscript: usize| {
-        choices.saga_numbers.as_ref().map_or(manuscript, |numbers| numbers[manuscript] as usize)
+            #[test]
+            fn index() {
+                assert_index_is_the_models(&$corpus);
+            }
+
+            #[test]
+            fn defaults() {
+                assert_defaults_give_the_models_rows(&$corpus);
+            }
+
+            #[test]
+            fn saga_numbers_order_and_limits() {
+                assert_choices_give_the_models_rows(&$corpus, stock_phrase_searches);
+            }
+
+            #[test]
+            fn trimming() {
+                assert_choices_give_the_models_rows(&$corpus, trimming_searches);
+            }
+        }
     };
-    let mut found = BTreeSet::new();
-    let mut rows = vec![];
-    let mut to_grow = vec![(0, (0..suffixes.len() as u32).collect::<Vec<_>>())];
-    while let Some((length, starts)) = to_grow.pop() {
-        let sagas = starts.iter().map(|&at| saga_of(corpus.manuscript_at(at))).collect::<BTreeSet<_>>().len();
-        if sagas < 2 {
-            continue;
-        }
-
-        let mut by_next_word = BTreeMap::<u32, Vec<u32>>::new();
-        for &at in &starts {
-            if let Some(&word) = suffixes[at as usize].get(length) {
-                by_next_word.entry(word).or_default().push(at);
-            }
-        }
-
-        let word_before = |at: u32| suffixes[at.checked_sub(1)? as usize].get(..2).map(|pair| pair[0]);
-        let extends_left =
-            word_before(starts[0]).is_some_and(|word| starts.iter().all(|&at| word_before(at) == Some(word)));
-        let extends_right = by_next_word.values().any(|longer| longer.len() == starts.len());
-        if length > 0 && !extends_left {
-            let words = &suffixes[starts[0] as usize][..length];
-            if !extends_right {
-                let last = words.iter().rposition(|word| !choices.trim_words.contains(word));
-                found.extend(last.map(|last| &words[..=last]));
-            }
-
-            // A phrase that extends to the right may still be what another is trimmed to.
-            if !extends_right || choices.trim_words.contains(by_next_word.keys().next().unwrap()) {
-                rows.push((words, sagas, starts));
-            }
-        }
-        to_grow.extend(by_next_word.into_values().map(|longer| (length + 1, longer)));
-    }
-
-    rows.retain(|(words, _, _)| found.contains(words));
-    assert_eq!(rows.len(), found.len());
-
-    let lengths = choices.least_words..=choices.most_words.unwrap_or(u64::MAX);
-    rows.retain(|(words, sagas, _)| {
-        lengths.contains(&(words.len() as u64)) && *sagas as u64 >= choices.least_sagas
-    });
-    rows.sort_by_key(|(words, sagas, starts)| (Reverse((words.len(), *sagas, starts.len())), *words));
-    if choices.order == Order::BySagas {
-        rows.sort_by_key(|(_, sagas, _)| Reverse(*sagas));
-    }
-    rows
 }
 
-fn assert_agrees_with_the_plain_search(corpus: &Corpus) {
+compare_with_the_model!(prose, made_up::prose(SIZE));
+compare_with_the_model!(prose_with_huge_word_numbers, made_up::hashed_prose(SIZE));
+compare_with_the_model!(a_manuscript_for_each_word, made_up::tiny_sagas(SIZE));
+
+// It's smaller than the others, since the model takes quadratic time on it.
+compare_with_the_model!(a_fibonacci_word, made_up::fibonacci(20_000));
+
+fn assert_index_is_the_models(corpus: &Corpus) {
     let found = corpus.search(usize::MAX).unwrap();
-    let suffixes = plain_suffixes(corpus);
+    let (suffixes, shared) = Model::new(corpus).index();
+    assert!(found.suffixes == suffixes);
+    assert!(found.shared == shared);
+}
 
-    let mut order: Vec<usize> = (0..suffixes.len()).filter(|&at| !suffixes[at].is_empty()).collect();
-    order.sort_by_key(|&at| suffixes[at]);
-    assert!(found.suffixes.iter().map(|&at| at as usize).eq(order.iter().copied()));
-
-    let shared = order
-        .windows(2)
-        .map(|pair| suffixes[pair[0]].iter().zip(suffixes[pair[1]]).take_while(|(a, b)| a == b).count());
-    assert!(found.shared.iter().map(|&words| words as usize).eq([0].into_iter().chain(shared)));
-
-    assert_has_rows(corpus, &found, plain_rows(corpus, &suffixes, &Choices::default()));
+fn assert_defaults_give_the_models_rows(corpus: &Corpus) {
+    let found = corpus.search(usize::MAX).unwrap();
+    assert_has_rows(corpus, &found, Model::new(corpus).rows(&Choices::default()));
     assert_eq!(corpus.search(1000).unwrap().table, found.table[..found.table.len().min(1000)]);
     assert!(corpus.search_with(&Choices::default(), usize::MAX).unwrap() == found);
+}
 
-    let by_sagas = made_up::stock_phrase_choices(corpus);
-    let limited = Choices { least_sagas: 7, least_words: 4, most_words: Some(8), ..by_sagas.clone() };
+/// Each search also has to keep its best rows in a small table, and leave the index as it is by default.
+fn assert_choices_give_the_models_rows(corpus: &Corpus, searches: fn(&Corpus) -> [Choices; 2]) {
+    let model = Model::new(corpus);
+    let by_default = corpus.search(usize::MAX).unwrap();
+    for choices in searches(corpus) {
+        let found = corpus.search_with(&choices, usize::MAX).unwrap();
+        assert_has_rows(corpus, &found, model.rows(&choices));
+        assert_eq!(corpus.search_with(&choices, 50).unwrap().table, found.table[..found.table.len().min(50)]);
+        assert!(found.suffixes == by_default.suffixes && found.shared == by_default.shared);
+    }
+}
 
+fn stock_phrase_searches(corpus: &Corpus) -> [Choices; 2] {
+    [made_up::stock_phrase_choices(corpus), limited_choices(corpus)]
+}
+
+fn trimming_searches(corpus: &Corpus) -> [Choices; 2] {
     // The list leaves out the commonest word, so that a corpus of two words still has phrases.
     let mut trim_words = made_up::linking_words(corpus);
     trim_words.pop();
-    let trimmed = Choices { trim_words: trim_words.clone(), ..Choices::default() };
-    let trimmed_and_limited = Choices { trim_words, ..limited.clone() };
-    for choices in [by_sagas, limited, trimmed, trimmed_and_limited] {
-        let chosen = corpus.search_with(&choices, usize::MAX).unwrap();
-        assert!(chosen.suffixes == found.suffixes && chosen.shared == found.shared);
-        assert_has_rows(corpus, &chosen, plain_rows(corpus, &suffixes, &choices));
-        assert_eq!(
-            corpus.search_with(&choices, 50).unwrap().table,
-            chosen.table[..chosen.table.len().min(50)]
-        );
-    }
+    [Choices::default(), limited_choices(corpus)]
+        .map(|choices| Choices { trim_words: trim_words.clone(), ..choices })
+}
+
+fn limited_choices(corpus: &Corpus) -> Choices {
+    Choices { least_sagas: 7, least_words: 4, most_words: Some(8), ..made_up::stock_phrase_choices(corpus) }
 }
 
 /// Compares a row at a time, so that a failure doesn't print the whole table.
@@ -122,27 +97,6 @@ fn assert_has_rows(corpus: &Corpus, found: &Findings, expected: Vec<Row>) {
     for (row, expected_row) in rows_of(corpus, found).into_iter().zip(expected) {
         assert_eq!(row, expected_row);
     }
-}
-
-#[test]
-fn prose() {
-    assert_agrees_with_the_plain_search(&made_up::prose(SIZE));
-}
-
-#[test]
-fn prose_with_huge_word_numbers() {
-    assert_agrees_with_the_plain_search(&made_up::hashed_prose(SIZE));
-}
-
-#[test]
-fn a_saga_for_each_word() {
-    assert_agrees_with_the_plain_search(&made_up::tiny_sagas(SIZE));
-}
-
-/// It's smaller than the others, since the plain search takes quadratic time on it.
-#[test]
-fn a_fibonacci_word() {
-    assert_agrees_with_the_plain_search(&made_up::fibonacci(20_000));
 }
 
 #[test]
