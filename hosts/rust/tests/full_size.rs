@@ -8,7 +8,7 @@ mod rows;
 use model::Model;
 use rows::{rows_of, Row};
 use std::time::{Duration, Instant};
-use stet_sagaphrases::{Choices, Order};
+use stet_sagaphrases::Choices;
 use stock_phrases::{Corpus, Findings};
 
 const SIZE: usize = 1_000_000;

@@ -1,6 +1,6 @@
 //! Tests the files that are refused, and the odd ones that aren't.
 
-use crate::{args, compare, no_phrases, only_row, run, usage, PHRASE, SAMPLES};
+use crate::{args, compare, no_phrases, only_row, refusal, run, usage, PHRASE, SAMPLES};
 
 #[test]
 fn it_names_a_file_that_it_cannot_read() {
@@ -18,8 +18,8 @@ fn it_names_a_file_that_is_not_utf8() {
 
 #[test]
 fn it_names_a_file_with_an_unmatched_bracket() {
-    assert_eq!(compare("hann [var", PHRASE), (1, "".into(), "stock_phrases: a: a [ has no ]\n".into()));
-    assert_eq!(compare("hann var]", PHRASE), (1, "".into(), "stock_phrases: a: a ] has no [\n".into()));
+    assert_eq!(compare("hann [var", PHRASE), refusal("a: a [ has no ]"));
+    assert_eq!(compare("hann var]", PHRASE), refusal("a: a ] has no ["));
 }
 
 #[test]
