@@ -93,8 +93,10 @@ export fn find_phrases(
   spec input = Input { words, ends: saga_ends, gaps, choices }
   spec given = old Buffers { suffixes, shared, scratch, table }
 
-  // src/rules.stet begins with these terms, and `is_answer` lists each rule about the answer.
+  // The answer keeps each rule that `is_answer` lists, at the top of src/rules.stet.
   claim if succeeds { input.is_answer(result, suffixes, shared, table) }
+
+  // Just the calls with bad input are refused, for a true reason, and with nothing written.
   claim succeeds == input.can_be_searched(given)
   claim if fails refusal { input.deserves_refusal(given, refusal) }
   claim if fails { Buffers { suffixes, shared, scratch, table } == given }
@@ -143,8 +145,10 @@ export fn find_phrases_with(
   spec input = Input { words, ends: manuscript_ends, gaps, choices }
   spec given = old Buffers { suffixes, shared, scratch, table }
 
-  // src/rules.stet begins with these terms, and `is_answer` lists each rule about the answer.
+  // The answer keeps each rule that `is_answer` lists, at the top of src/rules.stet.
   claim if succeeds { input.is_answer(result, suffixes, shared, table) }
+
+  // Just the calls with bad input are refused, for a true reason, and with nothing written.
   claim succeeds == input.can_be_searched(given)
   claim if fails refusal { input.deserves_search_refusal(given, refusal) }
   claim if fails { Buffers { suffixes, shared, scratch, table } == given }
