@@ -126,11 +126,7 @@ pub fn measure_reach(manuscript_ends: [u32], gaps: [Gap], edit reach: [u32]) -> 
   // manuscript's end acts as an empty gap. So note each start under its gap's end, and carry the
   // least one backward. That takes the same time however the gaps overlap.
   reach.fill(u32(reach.size))
-  for index, end in manuscript_ends {
-    invariant every done in manuscript_ends[..index] { is_noted(done, done, reach) }
-
-    note_stop(Gap { start: end, end }, edit reach)
-  }
+  for end in manuscript_ends { note_stop(Gap { start: end, end }, edit reach) }
 
   for gap in gaps { note_stop(gap, edit reach) }
 

@@ -162,7 +162,6 @@ fn seed_valleys(text: [u32], edit suffixes: [u32], edit cursors: [u32]) -> Ranks
 
   suffixes.fill(0)
   var ranks: Ranks = proof_only(none_placed(text)), rises = false
-  proof backward_fill_starts(text, ranks, cursors)
   for at in reverse 1..text.size {
     invariant every other in 0..text.size {
       (ranks[other] != text.size) == (other >= at and is_valley(text, other))
@@ -261,7 +260,6 @@ inline fn induce_falling(
   for rank in 0..suffixes.size {
     invariant fills_forward(text, ranks, cursors)
     invariant is_placed_before(text, seeds, ranks, rank)
-    invariant follow_the_next(text, ranks, false)
     invariant holds_forward(text, suffixes, ranks, rank, only_valleys)
 
     if suffixes.get(rank + lookahead) is some(soon) { text.prefetch(Int(soon) - 1) }

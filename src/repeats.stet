@@ -188,12 +188,7 @@ pub fn collect(
   claim ranked.are_the_rows(offered), result == offered.size <= suffixes.size
   claim ranking.is_keeping(choices.order, table, offered)
 
-  proof no_rows_yet(ranked)
-
-  if suffixes.is_empty() {
-    proof all_rows_are_found(ranked, offered)
-    return 0
-  }
+  if suffixes.is_empty() { return 0 }
 
   // The stack has each group's first rank and its echoes. It needn't have their lengths, since a
   // group's first suffix shares exactly the enclosing group's phrase with the suffix before it.
@@ -210,14 +205,16 @@ pub fn collect(
   for rank, at in suffixes {
     invariant lengths.size == top + 1, top_length == lengths[top] == (shared.get(rank) else 0)
     invariant is_stack(shared, firsts, lengths, rank)
-    invariant are_echoes(ranked.saga_by_rank, firsts, echoes, top, rank, 0)
-    invariant are_latest(ranked.saga_by_rank, latest, rank)
     invariant last_change == last_change_before(ranked.words_before, rank)
     invariant rank == 0 or is_word(previous_word, ranked.words_before[rank - 1])
     invariant found == offered.size,
       found + top <= rank,
       ranking.is_keeping(choices.order, table, offered)
     invariant has_rows(ranked, offered, rank, top_length)
+
+    // The stack has the echoes so far, and `latest` has each saga's last rank.
+    invariant are_echoes(ranked.saga_by_rank, firsts, echoes, top, rank, 0),
+      are_latest(ranked.saga_by_rank, latest, rank)
 
     if suffixes.get(rank + lookahead) is some(soon) {
       words.prefetch(Int(soon) - 1)
@@ -249,9 +246,6 @@ pub fn collect(
       invariant first == rank or least_shared(shared, first, rank + 1) > next_length
       invariant inner_echoes == echo_count(ranked.saga_by_rank, first, rank + 1)
       invariant are_echoes(ranked.saga_by_rank, firsts, echoes, top, rank + 1, inner_echoes)
-      invariant found == offered.size,
-        found + top <= rank,
-        ranking.is_keeping(choices.order, table, offered)
       invariant has_rows(ranked, offered, rank + 1, top_length)
 
       first = firsts[top]
@@ -281,7 +275,6 @@ pub fn collect(
       top_length = shared[first]
     }
 
-    proof rank_is_done(ranked, offered, rank + 1, top_length)
     if top_length < next_length {
       top += 1
       top_length = next_length

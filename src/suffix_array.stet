@@ -139,8 +139,6 @@ fn drop_repeats(edit numbers: [u32]) -> Size {
 
   var count: Size = 1
   for at in 1..numbers.size {
-    invariant every later in at..numbers.size { numbers[later] == (old numbers)[later] }
-
     if numbers[at] != numbers[count - 1] {
       numbers[count] = numbers[at]
       count += 1
@@ -285,8 +283,10 @@ pub fn measure_shared(
   // one that starts a word earlier, so going through the text in order takes linear time.
   var length: Size = 0
   for at in 0..words.size {
-    // The entries before `at` are exact lengths, and `length` is the last of them.
+    // `length` is what the suffix before `at` shares with its neighbor.
     invariant length == if at == 0 { 0 } else { common(words, reach, neighbors[at - 1], at - 1) }
+
+    // The entries before `at` are exact lengths, and the rest are still neighbors.
     invariant every other, entry in by_position {
       is_done = other < at
       entry

@@ -74,23 +74,11 @@ pub proof fn least_is_least(shared: [u32], first: Int, end: Int) {
   if first + 2 < end { least_is_least(shared, first, end - 1) }
 }
 
-proof fn no_rows_yet(ranked: Ranked) { claim has_rows(ranked, [], 0, 0) }
-
 // A group only ends at a suffix that shares less than its phrase.
 proof fn next_rank_starts(ranked: Ranked, offered: [Phrase], rank: Int, length: Int) {
   require 0 <= rank < ranked.shared.size, length <= ranked.shared[rank]
   require has_rows(ranked, offered, rank, length)
   claim has_rows(ranked, offered, rank + 1, ranked.shared[rank])
-}
-
-proof fn rank_is_done(ranked: Ranked, offered: [Phrase], end: Int, length: Int) {
-  require 0 <= end <= ranked.shared.size, has_rows(ranked, offered, end, length)
-
-  spec next = ranked.shared.get(end) else 0
-
-  require length <= next
-
-  claim has_rows(ranked, offered, end, next)
 }
 
 // No other group ends with this one, and has a length between it and the one that encloses it.
@@ -105,11 +93,5 @@ proof fn group_ends(ranked: Ranked, offered: [Phrase], group: Phrase) {
   spec more = if ranked.is_row(row) { offered + [row] } else { offered }
   claim not offered.has(row), has_rows(ranked, more, end_of(row), outer)
 
-  unfold has_rows(ranked, offered, end_of(row), group.length)
   least_is_least(ranked.shared, row.first_suffix, end_of(row))
-}
-
-proof fn all_rows_are_found(ranked: Ranked, offered: [Phrase]) {
-  require has_rows(ranked, offered, ranked.shared.size, 0)
-  claim ranked.are_the_rows(offered)
 }

@@ -146,7 +146,6 @@ proof fn naming_is_done(text: [u32], seeds: [Int], sorted: [u32], names: [u32]) 
   claim are_names(text, names, last)
   claim last < sorted.size or are_sorted_valleys(text, sorted)
 
-  prove every at in 0..text.size { not is_valley(text, at) or 1 <= names[at / 2] <= last }
   prove every i, a in sorted {
     every j, b in sorted { names_compare(text, a, b, names[a / 2], names[b / 2]) }
   } by {
@@ -223,7 +222,6 @@ proof fn reduction_keeps_order(text: [u32], reduced: [u32], a: Int, b: Int) {
     unfold names_compare(text, a, b, a_name, b_name)
     if a_name == b_name {
       next_valley_is_counted_next(text, a)
-      next_valley_is_counted_next(text, b)
       reduction_keeps_order(text, reduced, next_valley(text, a), next_valley(text, b))
     }
   }

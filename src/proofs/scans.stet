@@ -193,8 +193,6 @@ proof fn scans_induce(text: [u32], seeds: [Int], fallen: [Int], ranks: [Int]) {
       if kind(text, b + 1) < kind(text, a + 1) {
         lower_kind_ranks_lower(text, fallen, b + 1, a + 1)
       }
-
-      if kind(text, a + 1) < kind(text, b + 1) { lower_kind_ranks_lower(text, ranks, a + 1, b + 1) }
     }
   }
 }

@@ -55,6 +55,7 @@ proof fn stops_give_reach(manuscript_ends: [u32], gaps: [Gap], stops: [u32], rea
   claim is_reach(manuscript_ends, gaps, reach), counts_down(reach)
   claim readable_before(reach, reach.size) == passing_before(stops, stops.size)
 
+  // A reach ends at the least of the stops after it, so none of the others breaks it.
   prove every at in 0..reach.size {
     reach[at] == 0 or is_unbroken(manuscript_ends, gaps, at, at + reach[at])
   } by {

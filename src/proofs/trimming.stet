@@ -61,8 +61,9 @@ pub proof fn own_group_trims_alike(index: Index, run: Run, longer: Run) {
   // This group's phrase stops among the listed words that the longer one ends in.
   whole = least_shared(index.shared, run.first, run.end)
   repeats.least_is_least(index.shared, run.first, run.end)
-  prove whole <= longer.length
   runs.run_has_the_occurrences(index, Run { ..run, length: whole })
+
+  // So it trims to the same words, and does so at the occurrence that its row names.
   occurrences_trim_alike(index.input, run.start, whole, run.length, index.suffixes[run.end - 1])
 }
 
