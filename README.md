@@ -12,7 +12,7 @@ These words are used throughout:
 A phrase is found if two or more sagas have it. It's left out if all its occurrences extend to the same longer phrase, so a shared sentence isn't listed again for each of its parts.
 
 ## Try it
-You need `stet` and Rust's `cargo`. From the top of the project, build the library, and then run the small caller on three made-up scraps of saga. It takes the number of rows to print, and then a text file for each manuscript, with its gaps in square brackets.
+You need `stet` and Rust's `cargo`. From the top of the project, build the library, and then run the small caller on three made-up scraps of saga. It takes the number of rows to print, and then a text file for each manuscript, with its gaps in square brackets. The table comes after the build's own report.
 ```sh
 stet release --lib rust sagaphrases.stet -o dist/rust
 cd hosts/rust
